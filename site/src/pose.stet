@@ -1,0 +1,66 @@
+// A pose is only angles. It has no lengths to get wrong, and its type keeps every joint in range.
+import ./anatomy { Limb, Link, Part }
+
+// What she stands on. A line of action starts along `limb`, and may run out along `lead`.
+pub table Stance | label: Str | limb: Limb | lead: Limb {
+  foot           | "Foot"     | :far_leg   | :far_arm
+  hand           | "Hand"     | :far_arm   | :far_leg
+}
+
+// The way that her supporting toes or fingers point.
+pub table Facing | sign: F64 {
+  right          | 1.0
+  left           | -1.0
+}
+
+pub fn Facing.opposite(self) -> Facing {
+  if self == :right { :left } else { :right }
+}
+
+// The angles of one part's three joints.
+pub type Bend = [F64; 3]
+
+pub type Pose { pub readonly stance: Stance, pub readonly facing: Facing, bends: [Bend; 5] }
+  // Every joint is within its limits.
+  claim every part: Part {
+    every link in 0..3 { part.joints()[link].allows(@bends[Int(part)][link]) }
+  }
+
+// She is straight as a post, on her foot or on her hand.
+pub fn Pose.upright(stance: Stance, facing: Facing) -> Pose {
+  claim result.stance == stance and result.facing == facing
+
+  var pose = Pose { stance, facing, bends: [[0.0; 3]; 5] }
+  pose.set_bend(stance.limb, if stance == :foot { [0.0, 0.0, 74.0] } else { [180.0, 0.0, 86.0] })
+  pose
+}
+
+pub fn Pose.bend(self, part: Part) -> Bend { @bends[Int(part)] }
+
+pub spec fn differs_only_in(part: Part, before: Pose, after: Pose) -> Bool {
+  after.stance == before.stance and after.facing == before.facing and every other: Part {
+    other == part or identical(after.bend(other), before.bend(other))
+  }
+}
+
+// Bends one part as asked, or as far as its joints go.
+pub fn Pose.set_bend(edit self, part: Part, bend: Bend) {
+  claim differs_only_in(part, old self, self)
+  claim every link in 0..3 {
+    if part.joints()[link].allows(bend[link]) { @bend(part)[link] == bend[link] }
+  }
+
+  joints = part.joints()
+  @bends[Int(part)] = [joints[0].limit(bend[0]), joints[1].limit(bend[1]), joints[2].limit(bend[2])]
+}
+
+pub fn Pose.turn(edit self, part: Part, link: Link, degrees: F64) {
+  claim differs_only_in(part, old self, self)
+
+  var bend = @bend(part)
+  bend[link] += degrees
+  @set_bend(part, bend)
+}
+
+// Whatever the table of limits says, a knee or an elbow mustn't bend backward or fold flat.
+pub proof fn hinges_never_break(pose: Pose, limb: Limb) { claim 0.0 <= pose.bend(limb)[1] < 160.0 }
