@@ -1,0 +1,37 @@
+import ./pose { Stance }
+
+fn is_at(point: Point, x: F64, y: F64) -> Bool { point.distance_to(Point(x, y)) < 0.1 }
+
+test "standing upright, she is 160 cm tall with her toes on the beam" {
+  skeleton = Skeleton(Pose.upright(:foot, :right))
+  expect is_at(skeleton.hips, 0.0, 85.0)
+  expect is_at(skeleton.chain(:spine)[3], 0.0, 160.0)
+  expect is_at(skeleton.chain(:near_arm)[3], 0.0, 65.0)
+  expect is_at(skeleton.chain(:far_leg)[3], 17.3, 1.0)
+}
+
+test "in a handstand, her toes are on top and her fingers point the way she faces" {
+  skeleton = Skeleton(Pose.upright(:hand, :left))
+  expect is_at(skeleton.shoulders(), 0.0, 52.1)
+  expect is_at(skeleton.chain(:near_leg)[3], 0.0, 195.1)
+  expect is_at(skeleton.chain(:far_arm)[3], -16.0, 1.0)
+}
+
+test "a hip swings her knee forward, and the knee folds her shin back" {
+  facing = each(Facing.right, Facing.left)
+  var pose = Pose.upright(:foot, facing)
+  pose.set_bend(:near_leg, [90.0, 90.0, 0.0])
+  skeleton = Skeleton(pose)
+  expect is_at(skeleton.chain(:near_leg)[1], 40.0 * facing.sign, 85.0)
+  expect is_at(skeleton.chain(:near_leg)[2], 40.0 * facing.sign, 46.0)
+}
+
+test "her support stays planted however she bends" (stance: Stance, turns: List<(Part, u8, i8)>) {
+  var pose = Pose.upright(stance, :right)
+  upright = Skeleton(pose)
+  for (part, link, degrees) in turns { pose.turn(part, link % 3, F64(degrees)) }
+  bent = Skeleton(pose)
+  for node in 2..4 {
+    expect bent.chain(stance.limb)[node].distance_to(upright.chain(stance.limb)[node]) < 1e-9
+  }
+}
