@@ -65,3 +65,18 @@ pub fn Support.under(pose: Pose, all_pads: [Pad]) -> Support {
 pub spec fn touches_at(all_pads: [Pad], x: Int) -> Bool {
   any pad in all_pads { pad.is_touching() and millimeters(pad.x) == x }
 }
+
+// How badly a part dips into the beam, or into the clearance above it. It's 0 if it doesn't.
+pub fn sinking(skeleton: Skeleton, part: Part, clearance: F64 = 0.0) -> F64 {
+  var total = if part == :spine { dip(pad_at(skeleton.hips, :pelvis), clearance) } else { 0.0 }
+  for link, bone in part.bones() {
+    total += dip(pad_at(skeleton.chain(part)[link + 1], bone), clearance)
+  }
+
+  total
+}
+
+fn dip(pad: Pad, clearance: F64) -> F64 {
+  depth = max(clearance - pad.gap, 0.0)
+  depth * depth
+}

@@ -1,0 +1,71 @@
+// Fits her to a line of action, which runs from her support through her spine. A long line goes on
+// out along a limb.
+import ./anatomy { Part }
+import ./curve { Curve, length_of }
+import ./point { Point }
+import ./pose { Facing, Pose, Stance }
+import ./route { Route, follow, goals_along, inward, is_landing, nodes, outward }
+import ./skeleton { Skeleton }
+
+// The end of a stroke that's nearer the beam is her support, whichever way it was drawn. If both
+// ends are on the beam, she stands on the first.
+pub fn from_support(stroke: Curve) -> Curve {
+  above = stroke.map(point => Point(point.x, max(point.y, 0.0)))
+  if is_landing(above.start()) or above.start().y <= above.end().y {
+    above
+  } else {
+    above.reversed()
+  }
+}
+
+// The curve starts at the origin. `has_lead` says whether it runs out along the stance's lead limb.
+pub data Line { curve: Curve, stance: Stance, has_lead: Bool }
+
+pub fn Line.new(stroke: Curve, stance: Stance) -> Line {
+  grounded = from_support(stroke)
+  curve = grounded.map(point => point - grounded.start())
+  (short, long) = (Line { curve, stance, has_lead: false }, Line { curve, stance, has_lead: true })
+  is_long = curve.length() > (short.on_body().length() + long.on_body().length()) / 2.0
+  if is_long or is_landing(curve.end()) { long } else { short }
+}
+
+pub fn Line.runs_through(self, part: Part) -> Bool {
+  part == :spine or part == @stance.limb or (@has_lead and part == @stance.lead)
+}
+
+fn Line.route(self) -> Route {
+  spine = match @stance {
+    :foot => outward(:spine, count: if @has_lead { 2 } else { 3 })
+    :hand => inward(:spine, count: 2)
+  }
+
+  inward(@stance.limb) + spine + outward(@stance.lead, count: if @has_lead { 3 } else { 0 })
+}
+
+// The curve at her size, from her supporting ankle or wrist.
+pub fn Line.on_body(self) -> Curve {
+  own = nodes(@route(), Skeleton(Pose.upright(@stance, :right)))
+  length = length_of(own[..own.size - if @lands_on_palm() { 1 } else { 0 }])
+  @curve.placed(own[0], length)
+}
+
+fn Line.lands_on_palm(self) -> Bool {
+  @has_lead and @stance.lead.is_arm() and is_landing(@curve.end())
+}
+
+// She faces as she's told to, or else whichever way follows the line better.
+pub fn Line.fit(self, facing: Facing? = none) -> Pose {
+  if facing is some(chosen) { return @fit_facing(chosen).0 }
+  (right, right_misfit) = @fit_facing(:right)
+  (left, left_misfit) = @fit_facing(:left)
+  if left_misfit + 1.0 < right_misfit { left } else { right }
+}
+
+fn Line.fit_facing(self, facing: Facing) -> (Pose, F64) {
+  var pose = Pose.upright(@stance, facing)
+
+  // Unless the line runs through her head, she lifts her chin, or watches her hand.
+  pose.turn(:spine, 2, if @stance == :foot { -18.0 } else { -40.0 })
+  misfit = follow(edit pose, @route(), goals_along(@curve, @route(), pose))
+  (pose, misfit)
+}

@@ -1,0 +1,127 @@
+// A route is a run of joints through her body, such as from an ankle to a wrist. This bends one to
+// lie along a curve, which serves both for a line of action and for a stroke that directs a limb.
+import ./anatomy { Bone, Link, Part }
+import ./curve { Curve, length_of }
+import ./point { Point }
+import ./pose { Pose }
+import ./search { Move, Turn, improve }
+import ./skeleton { Skeleton }
+import ./support { sinking }
+
+// A joint on a route, and whether the route passes it on the way out from the pelvis or back in.
+pub data Hinge { part: Part, link: Link, is_outward: Bool }
+pub type Route = List<Hinge>
+
+// A part's first joints, outward.
+pub fn outward(part: Part, count: Int = 3) -> Route {
+  List.filled_by(count, link => Hinge { part, link, is_outward: true })
+}
+
+pub fn inward(part: Part, count: Int = 3) -> Route {
+  outward(part, count).reversed().map(hinge => Hinge { ..hinge, is_outward: false })
+}
+
+// The turn that swings the rest of the route counterclockwise, while she faces right.
+fn Hinge.turn(self, share: F64 = 1.0) -> Turn {
+  outward_share = share * @part.joints()[@link].turn
+  Turn { part: @part, link: @link, share: if @is_outward { outward_share } else { -outward_share } }
+}
+
+// Where the route's joints are, and then where its last bone ends.
+pub fn nodes(route: Route, skeleton: Skeleton) -> List<Point> {
+  var found = route.map(hinge => skeleton.chain(hinge.part)[hinge.link])
+  if route.last() is some(last) {
+    found.push(
+      if last.is_outward { skeleton.chain(last.part)[last.link + 1] } else { skeleton.hips }
+    )
+  }
+
+  found
+}
+
+// A stroke that ends this close to the beam means "put it down here".
+pub fn is_landing(point: Point) -> Bool { point.y < 12.0 }
+
+// Where each node would be if the route lay along the curve. The curve is resized to fit her, and
+// never the other way around.
+pub fn goals_along(curve: Curve, route: Route, pose: Pose) -> List<Point> {
+  var own = nodes(route, Skeleton(pose))
+  lands = is_landing(curve.end())
+  lands_on_palm = lands and route[route.size - 1].part.is_arm()
+  if lands_on_palm { own.pop() }
+
+  placed = curve.placed(own[0], length_of(own))
+  var goals = List.filled_by(own.size, at => placed.at(length_of(own[..at + 1])))
+  if lands { goals[own.size - 1].y = 0.0 }
+  if lands_on_palm {
+    goals.push(Point(placed.end().x + Bone.hand.length * pose.facing.sign, 0.0))
+  }
+
+  goals
+}
+
+// Bends the route's joints, and no others, to bring its nodes close to their goals. It returns the
+// misfit that's left.
+pub fn follow(edit pose: Pose, route: Route, goals: [Point]) -> ignorable F64 {
+  for at, hinge in route {
+    own = nodes(route, Skeleton(pose))
+    swing(edit pose, hinge, (goals[at + 1] - own[at]).heading() - (own[at + 1] - own[at]).heading())
+  }
+
+  var parts = route.map(hinge => hinge.part)
+  parts.dedup()
+  improve(edit pose, moves(route), trial => misfit(trial, route, goals, parts))
+  misfit(pose, route, goals, parts)
+}
+
+// Swings what lies past a hinge counterclockwise, going whichever way around the joint prefers.
+pub fn swing(edit pose: Pose, hinge: Hinge, degrees: F64) {
+  joint = hinge.part.joints()[hinge.link]
+  now = pose.bend(hinge.part)[hinge.link]
+  wanted = now + degrees * hinge.turn().share * pose.facing.sign
+  least = (joint.low + joint.high) / 2.0 - 180.0
+  pose.turn(hinge.part, hinge.link, least + (wanted - least).floor_mod(360.0) - now)
+}
+
+// Turning one joint moves all that follows it. So two more kinds of move keep the rest steady: one
+// tilts a single bone, and one pushes a single joint sideways.
+pub fn moves(route: Route) -> List<Move> {
+  var found = List<Move>()
+  for at, hinge in route {
+    found.push([hinge.turn()])
+    if route.get(at + 1) is some(second) {
+      found.push([hinge.turn(), second.turn(share: -1.0)])
+      if route.get(at + 2) is some(third) {
+        found.push([hinge.turn(), second.turn(share: -2.0), third.turn()])
+      }
+    }
+  }
+
+  found
+}
+
+fn misfit(pose: Pose, route: Route, goals: [Point], parts: [Part]) -> F64 {
+  skeleton = Skeleton(pose)
+  var total = route.sum(hinge => strain(pose, hinge))
+  for at, node in nodes(route, skeleton) {
+    total += (node - goals[at]).squared_length()
+
+    // Missing the beam by a little would cost her a support.
+    if goals[at].y == 0.0 { total += 12.0 * node.y * node.y }
+  }
+
+  total + 400.0 * parts.sum(part => sinking(skeleton, part))
+}
+
+// A gymnast is taught to lock her knees and elbows, point her toes, and arch rather than slouch. So
+// she gives up a little accuracy for those.
+fn strain(pose: Pose, hinge: Hinge) -> F64 {
+  angle = pose.bend(hinge.part)[hinge.link]
+  match hinge.part.joints()[hinge.link] {
+    :knee => 3.0 * min(angle, 30.0)
+    :elbow => if hinge.is_outward { 0.0 } else { 3.0 * min(angle, 30.0) }
+    :ankle => if hinge.is_outward { angle } else { 0.0 }
+    :waist | :back => max(angle, 0.0)
+    else => 0.0
+  }
+}
