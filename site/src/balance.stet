@@ -1,0 +1,105 @@
+// Places her free limbs so as to bring her weight over her support, as gracefully as it can.
+import ./anatomy { Limb, Part }
+import ./pose { Bend, Pose }
+import ./search { Move, Turn, improve }
+import ./skeleton { Skeleton }
+import ./support { sinking }
+import ./weight { weigh }
+
+// She starts from the shapes that she has trained. The plainer one is, the less she likes it.
+table Shape     | is_for_arm: Bool | bend: Bend          | plainness: F64 {
+  arabesque     | false            | [-72.0, 0.0, 0.0]   | 0.0
+  attitude      | false            | [-72.0, 70.0, 0.0]  | 3.0
+  low_arabesque | false            | [-42.0, 0.0, 0.0]   | 10.0
+  high_kick     | false            | [135.0, 0.0, 0.0]   | 2.0
+  front_hold    | false            | [90.0, 0.0, 0.0]    | 3.0
+  stag          | false            | [100.0, 90.0, 0.0]  | 6.0
+  passe         | false            | [75.0, 135.0, 0.0]  | 4.0
+  coupe         | false            | [35.0, 85.0, 0.0]   | 12.0
+  overhead      | true             | [165.0, 15.0, 10.0] | 4.0
+  salute        | true             | [215.0, 0.0, 20.0]  | 2.0
+  reach         | true             | [125.0, 8.0, -12.0] | 0.0
+  offer         | true             | [85.0, 12.0, -12.0] | 2.0
+  wing          | true             | [-82.0, 6.0, -18.0] | 0.0
+  trail         | true             | [-52.0, 8.0, -22.0] | 2.0
+}
+
+// Only the free limbs move. If they can't balance her, they get her as close as they can.
+pub fn counterpoise(edit pose: Pose, free: [Limb]) {
+  claim pose.stance == old pose.stance and pose.facing == old pose.facing
+  claim every part: Part {
+    (any limb in free { limb == part }) or identical(pose.bend(part), (old pose).bend(part))
+  }
+
+  proposal = propose(pose, free)
+  for limb in free { pose.set_bend(limb, proposal.bend(limb)) }
+}
+
+fn propose(take pose: Pose, free: [Limb]) -> Pose {
+  // The answer mustn't depend on where the limbs happened to be.
+  for limb in free {
+    pose.set_bend(limb, if limb.is_arm() { Shape.overhead.bend } else { Shape.passe.bend })
+  }
+
+  // The legs choose first, since they're the heaviest. Then each limb gets to answer the others.
+  for limb in free.sorted_by(each => each.is_arm()).repeat(2) {
+    take_best_shape(edit pose, limb, free)
+  }
+
+  trained = copy pose
+  var moves = List<Move>()
+  for limb in free {
+    for link in 0..2 { moves.push([Turn { part: limb, link }]) }
+  }
+
+  improve(
+    edit pose,
+    moves,
+    trial => cost(trial, free) + free.sum(limb => drift(trial, trained, limb)),
+  )
+  pose
+}
+
+fn take_best_shape(edit pose: Pose, limb: Limb, free: [Limb]) {
+  shapes = Shape.all.filter(shape => shape.is_for_arm == limb.is_arm())
+  best = shapes.min_by(shape => {
+    var trial = copy pose
+    trial.set_bend(limb, shape.bend)
+    cost(trial, free) + shape.plainness
+  })
+
+  if best is some(shape) { pose.set_bend(limb, shape.bend) }
+}
+
+fn drift(pose: Pose, trained: Pose, limb: Limb) -> F64 {
+  (now, then) = (pose.bend(limb), trained.bend(limb))
+  0.1 * (now[0] - then[0]).abs() + 0.3 * (now[1] - then[1]).abs()
+}
+
+// She likes to have this many centimeters to spare, and to keep her free limbs this far off the
+// beam.
+const comfortable_margin = 7.0
+const clearance = 8.0
+
+fn cost(pose: Pose, free: [Limb]) -> F64 {
+  skeleton = Skeleton(pose)
+  margin = weigh(pose).margin()
+  unease = max(comfortable_margin - margin, 0.0).powi(2)
+  falling = 1000.0 * max(0.5 - margin, 0.0)
+
+  // Putting a foot down would be cheating, so it has to cost more than any fall.
+  touching = 50_000.0 * free.sum(limb => sinking(skeleton, limb, clearance: clearance))
+  unease + falling + touching + free.sum(limb => crowding(skeleton, limb))
+}
+
+// A pose reads best when its silhouette is open, so a wrist or an ankle keeps away from the rest.
+fn crowding(skeleton: Skeleton, limb: Limb) -> F64 {
+  own = skeleton.chain(limb)[2]
+  var total = 0.0
+  for part in Part.all {
+    if part == limb { continue }
+    for node in skeleton.chain(part) { total += 0.25 * max(36.0 - own.distance_to(node), 0.0) }
+  }
+
+  total
+}
