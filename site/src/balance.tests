@@ -3,9 +3,7 @@ import ./line { Line }
 
 const all_free: List<Limb> = [:near_arm, :far_arm, :near_leg]
 
-fn leaning(degrees: Int) -> Pose {
-  Line(arc(155.0, 90.0 - F64(degrees)), :foot).fit(facing: :right)
-}
+fn leaning(degrees: Int) -> Pose { Line(arc(155.0, 90.0 - F64(degrees)), :foot).fit(:right).0 }
 
 test "as she leans forward, her free leg goes back and saves her" {
   var pose = leaning(15)

@@ -53,15 +53,8 @@ fn Line.lands_on_palm(self) -> Bool {
   @has_lead and @stance.lead.is_arm() and is_landing(@curve.end())
 }
 
-// She faces as she's told to, or else whichever way follows the line better.
-pub fn Line.fit(self, facing: Facing? = none) -> Pose {
-  if facing is some(chosen) { return @fit_facing(chosen).0 }
-  (right, right_misfit) = @fit_facing(:right)
-  (left, left_misfit) = @fit_facing(:left)
-  if left_misfit + 1.0 < right_misfit { left } else { right }
-}
-
-fn Line.fit_facing(self, facing: Facing) -> (Pose, F64) {
+// The pose that follows the line best, and its misfit. The limbs that aren't on the line hang limp.
+pub fn Line.fit(self, facing: Facing) -> (Pose, F64) {
   var pose = Pose.upright(@stance, facing)
 
   // Unless the line runs through her head, she lifts her chin, or watches her hand.

@@ -1,11 +1,12 @@
 import ./arcs { arc }
+import ./study { Study }
 import ./weight { weigh }
 
 // How far the joint that's furthest from the line is from it.
 fn worst_miss(line: Line) -> F64 {
   curve = line.on_body()
   ink = List.filled_by(200, at => curve.at(F64(at)))
-  joints = nodes(line.route(), Skeleton(line.fit()))
+  joints = nodes(line.route(), Skeleton(Study(line).pose))
   joints.filter_map(joint => ink.map(point => point.distance_to(joint)).min()).max()
     else panic("no joints")
 }
@@ -31,12 +32,7 @@ test "a line is the same when it's drawn from the top, or in midair" {
   expect floating.curve.end().distance_to(stroke.end()) < 1e-9
 }
 
-test "she faces so as to arch into a gentle curve" {
-  expect Line(arc(160.0, 75.0, bow: 50.0), :foot).fit().facing == :right
-  expect Line(arc(160.0, 105.0, bow: -50.0), :foot).fit().facing == :left
-}
-
 test "a line that comes back to the beam gives her a second support" {
-  weighing = weigh(Line(arc(190.0, 90.0, bow: -180.0), each(Stance.foot, Stance.hand)).fit())
+  weighing = weigh(Study(Line(arc(190.0, 90.0, bow: -180.0), each(Stance.foot, Stance.hand))).pose)
   expect weighing.support.right > 1000 and weighing.is_balanced()
 }

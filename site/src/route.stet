@@ -63,15 +63,40 @@ pub fn goals_along(curve: Curve, route: Route, pose: Pose) -> List<Point> {
 // Bends the route's joints, and no others, to bring its nodes close to their goals. It returns the
 // misfit that's left.
 pub fn follow(edit pose: Pose, route: Route, goals: [Point]) -> ignorable F64 {
+  var aimed = pose
   for at, hinge in route {
-    own = nodes(route, Skeleton(pose))
-    swing(edit pose, hinge, (goals[at + 1] - own[at]).heading() - (own[at + 1] - own[at]).heading())
+    own = nodes(route, Skeleton(aimed))
+    swing(
+      edit aimed,
+      hinge,
+      (goals[at + 1] - own[at]).heading() - (own[at + 1] - own[at]).heading(),
+    )
   }
 
+  refine(edit pose, aimed, route, trial => misfit(trial, route, goals))
+  misfit(pose, route, goals)
+}
+
+// Improves on a first guess while keeping her out of the beam. If the guess is stuck in the beam,
+// this starts again from the pose that she had, and takes no step that goes into it.
+pub fn refine(edit pose: Pose, take guess: Pose, route: Route, cost: fn(Pose) -> F64) {
   var parts = route.map(hinge => hinge.part)
   parts.dedup()
-  improve(edit pose, moves(route), trial => misfit(trial, route, goals, parts))
-  misfit(pose, route, goals, parts)
+  improve(edit guess, moves(route), trial => cost(trial) + 400.0 * sunk(trial, parts))
+  if sunk(guess, parts) < 1.0 {
+    pose = guess
+  } else {
+    improve(edit pose, moves(route), trial => if sunk(trial, parts) < 1.0 {
+      cost(trial)
+    } else {
+      F64.infinity()
+    })
+  }
+}
+
+fn sunk(pose: Pose, parts: [Part]) -> F64 {
+  skeleton = Skeleton(pose)
+  parts.sum(part => sinking(skeleton, part))
 }
 
 // Swings what lies past a hinge counterclockwise, going whichever way around the joint prefers.
@@ -85,7 +110,7 @@ pub fn swing(edit pose: Pose, hinge: Hinge, degrees: F64) {
 
 // Turning one joint moves all that follows it. So two more kinds of move keep the rest steady: one
 // tilts a single bone, and one pushes a single joint sideways.
-pub fn moves(route: Route) -> List<Move> {
+fn moves(route: Route) -> List<Move> {
   var found = List<Move>()
   for at, hinge in route {
     found.push([hinge.turn()])
@@ -100,7 +125,7 @@ pub fn moves(route: Route) -> List<Move> {
   found
 }
 
-fn misfit(pose: Pose, route: Route, goals: [Point], parts: [Part]) -> F64 {
+fn misfit(pose: Pose, route: Route, goals: [Point]) -> F64 {
   skeleton = Skeleton(pose)
   var total = route.sum(hinge => strain(pose, hinge))
   for at, node in nodes(route, skeleton) {
@@ -110,7 +135,7 @@ fn misfit(pose: Pose, route: Route, goals: [Point], parts: [Part]) -> F64 {
     if goals[at].y == 0.0 { total += 12.0 * node.y * node.y }
   }
 
-  total + 400.0 * parts.sum(part => sinking(skeleton, part))
+  total
 }
 
 // A gymnast is taught to lock her knees and elbows, point her toes, and arch rather than slouch. So
