@@ -1,13 +1,13 @@
-import ./arcs { arc }
-import ./drawing { Shapes }
-import ./figure
-import ./study { Study }
-import ./line { Line }
+import widgets/toasts
+import ./easel { Easel }
+import ./pen
 
 view Page() {
-  live study = Study(Line(arc(190.0, 75.0, bow: 60.0), :foot))
-
-  <svg viewBox="-200 -220 400 230" role="img" aria-label="The gymnast">
-    <Shapes shapes={figure.shapes(@study.pose)}/>
-  </svg>
+  <main class="light" on.keydown.escape={pen.cancel()}>
+    <header>
+      <h1>"One Stroke, " <em>"One Gymnast"</em></h1>
+    </header>
+    <Easel/>
+    <toasts.ToastList/>
+  </main>
 }

@@ -3,18 +3,18 @@
 pub type Contour = List<(F64, F64)>
 
 pub const thigh: Contour = [
-  (-7.0, 5.0), (2.0, 8.5), (16.0, 8.6), (33.0, 5.2), (40.0, 5.2), (45.0, 3.0), (45.0, -3.0),
-  (38.0, -4.8), (16.0, -7.6), (2.0, -9.0), (-7.0, -5.0),
+  (-7.0, 5.0), (2.0, 8.2), (16.0, 8.4), (35.6, 4.4), (44.4, 4.4), (44.4, -4.4), (35.6, -4.4),
+  (16.0, -7.4), (2.0, -9.4), (-7.0, -5.0),
 ]
 
 pub const shin: Contour = [
-  (-4.0, 3.0), (1.0, 4.8), (10.0, 3.8), (32.0, 2.5), (41.5, 2.9), (41.5, -2.9), (30.0, -2.6),
-  (13.0, -7.0), (2.0, -4.6), (-4.0, -3.0),
+  (-4.4, 4.4), (4.4, 4.4), (12.0, 3.4), (36.4, 2.6), (41.6, 2.6), (41.6, -2.6), (36.4, -2.6),
+  (28.0, -2.8), (13.0, -6.6), (4.4, -4.4), (-4.4, -4.4),
 ]
 
 pub const pointed_foot: Contour = [
-  (-3.0, 2.6), (6.0, 3.6), (14.0, 1.8), (20.0, -0.6), (15.0, -2.6), (8.0, -1.6), (3.0, -5.6),
-  (-3.0, -3.0),
+  (-2.6, 2.6), (2.6, 2.6), (8.0, 3.4), (15.0, 1.8), (19.6, -1.0), (15.0, -2.4), (8.0, -1.2),
+  (3.6, -5.0), (0.6, -2.6), (-2.6, -2.6),
 ]
 
 pub const flat_foot: Contour = [
@@ -23,13 +23,13 @@ pub const flat_foot: Contour = [
 ]
 
 pub const upper_arm: Contour = [
-  (-5.0, 3.0), (1.0, 5.2), (12.0, 3.8), (26.0, 3.1), (30.0, 2.0), (30.0, -2.0), (26.0, -3.1),
-  (12.0, -4.0), (1.0, -5.2), (-5.0, -3.0),
+  (-5.0, 3.0), (1.0, 5.0), (12.0, 3.8), (24.0, 3.0), (30.0, 3.0), (30.0, -3.0), (24.0, -3.0),
+  (12.0, -4.0), (1.0, -5.0), (-5.0, -3.0),
 ]
 
 pub const forearm: Contour = [
-  (-2.5, 2.6), (6.0, 3.6), (22.5, 1.9), (22.5, 1.9), (22.5, -1.9), (22.5, -1.9), (6.0, -3.4),
-  (-2.5, -2.6),
+  (-3.0, 3.0), (3.0, 3.0), (7.0, 3.4), (22.5, 1.9), (22.5, 1.9), (22.5, -1.9), (22.5, -1.9),
+  (7.0, -3.3), (3.0, -3.0), (-3.0, -3.0),
 ]
 
 pub const hand: Contour = [
@@ -42,7 +42,7 @@ pub const neck: Contour = [
 ]
 
 pub const face: Contour = [
-  (28.5, 0.0), (26.5, 8.6), (19.0, 9.4), (18.0, 9.2), (14.6, 12.0), (14.0, 9.4), (11.5, 9.6),
+  (28.5, 0.0), (26.5, 8.6), (19.0, 9.4), (18.0, 9.2), (14.8, 11.4), (14.0, 9.4), (11.5, 9.6),
   (7.4, 9.0), (8.6, 3.0), (13.0, -4.0), (22.0, -8.0),
 ]
 

@@ -1,3 +1,7 @@
+import ./figure
+import ./marks
+import ./pose { Pose }
+import ./weight { weigh }
 import ./shape { Shape }
 
 // The fill covers the inner half of the stroke, so the bones of one limb share one outline.
@@ -12,5 +16,30 @@ pub view Shapes(shapes: List<Shape>, ...g) {
         stroke-width={shape.width}
       />
     }
+  </g>
+}
+
+// If the pose isn't balanced, she rocks on the edge of her support. A faint copy shows where she's
+// going, which also works on paper and for people who have turned motion off.
+pub view Gymnast(pose: Pose) {
+  live weighing = weigh(pose)
+  live shapes = figure.shapes(pose)
+  live pivot = @weighing.pivot()
+
+  if not @weighing.is_balanced() {
+    <Shapes
+      class="echo"
+      shapes={@shapes}
+      opacity={marks.echo_opacity}
+      transform={marks.echo_transform(@weighing)}
+    />
+  }
+  <g
+    class="gymnast"
+    class.wobbling={not @weighing.is_balanced()}
+    class.leftward={@weighing.overhang() < 0.0}
+    style.transform-origin="{@pivot}px 0"
+  >
+    <Shapes shapes={@shapes}/>
   </g>
 }

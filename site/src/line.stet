@@ -7,10 +7,12 @@ import ./pose { Facing, Pose, Stance }
 import ./route { Route, follow, goals_along, inward, is_landing, nodes, outward }
 import ./skeleton { Skeleton }
 
+pub fn above_beam(point: Point) -> Point { Point(point.x, max(point.y, 0.0)) }
+
 // The end of a stroke that's nearer the beam is her support, whichever way it was drawn. If both
 // ends are on the beam, she stands on the first.
 pub fn from_support(stroke: Curve) -> Curve {
-  above = stroke.map(point => Point(point.x, max(point.y, 0.0)))
+  above = stroke.map(above_beam)
   if is_landing(above.start()) or above.start().y <= above.end().y {
     above
   } else {
@@ -23,7 +25,7 @@ pub data Line { curve: Curve, stance: Stance, has_lead: Bool }
 
 pub fn Line.new(stroke: Curve, stance: Stance) -> Line {
   grounded = from_support(stroke)
-  curve = grounded.map(point => point - grounded.start())
+  curve = grounded.map(point => above_beam(point - grounded.start()))
   (short, long) = (Line { curve, stance, has_lead: false }, Line { curve, stance, has_lead: true })
   is_long = curve.length() > (short.on_body().length() + long.on_body().length()) / 2.0
   if is_long or is_landing(curve.end()) { long } else { short }

@@ -13,6 +13,7 @@ pub table Paint | color: Literal {
   hair          | "#3b2721"
   ink           | "#35261f"
   paper         | "#fffdf8"
+  beam          | "#dcb482"
   chalk         | "#f0552ad9"
   crayon        | "#7a45d1d9"
   steady        | "#1d7a46"

@@ -1,0 +1,77 @@
+import test_tabs { css, open_tab, wait }
+import ./helpers { begin, corners, is_wobbling, path, sweep }
+
+with test_tabs
+
+test "a slight lean is balanced, with the plumb line over her foot" {
+  tab = open_tab("/")
+  sweep(tab, [(-100, 0), (-80, 155)])
+  expect tab.count(css("#easel .arm")) == 2 and tab.count(css("#easel .leg")) == 2
+  expect corners(tab, "#easel .support")[..2] == [Point(-5.0, 0.0), Point(17.3, 0.0)]
+  center = corners(tab, "#easel .plumb-line")[0]
+  expect -5.0 < center.x < 17.3 and 85.0 < center.y < 105.0
+  expect not is_wobbling(tab) and tab.count(css("#easel .echo")) == 0
+  expect tab.attribute(css("#easel .center"), "fill") == "#1d7a46"
+}
+
+test "a steep lean wobbles on the edge that she would fall over" {
+  tab = open_tab("/")
+  side = each(1, -1)
+  sweep(tab, [(-100, 0), (-100 + 95 * side, 125)])
+  expect corners(tab, "#easel .plumb-line")[0].x * F64(side) > 30.0
+  expect is_wobbling(tab) and (tab.count(css("#easel .leftward")) == 1) == (side < 0)
+  expect tab.attribute(css("#easel .echo"), "transform")
+    == "rotate({9 * side} {17.3 * F64(side)} 0)"
+  expect tab.attribute(css("#easel .center"), "fill") == "#c2183f"
+}
+
+test "she stands under the stroke while it's drawn, and then moves to the middle" {
+  tab = open_tab("/")
+  begin(tab, [(-100, 0), (-100, 155)])
+  wait(1s)
+  expect tab.attribute(css(".model"), "transform") == "translate(-100.00)"
+  tab.pointer_up()
+  wait(1s)
+  expect tab.attribute(css(".model"), "transform") == "translate(0.00)"
+}
+
+test "a stroke that can't be a line of action says why, and leaves her alone" {
+  tab = open_tab("/")
+  before = path(tab, "#easel .line-of-action")
+  sweep(tab, [(-150, 0), (-150, 20)])
+  expect tab.is_visible("Sweep a longer curve, from the beam to about her height.")
+  sweep(tab, [(-150, 90), (-150, 200)])
+  expect tab.is_visible("She needs somewhere to stand. Start the line at the beam.")
+  expect path(tab, "#easel .line-of-action") == before
+}
+
+test "Escape abandons a stroke" {
+  tab = open_tab("/")
+  before = path(tab, "#easel .line-of-action")
+  begin(tab, [(-100, 0), (0, 120)])
+  expect path(tab, "#easel .line-of-action") != before and tab.count(css(".wet-ink")) == 1
+  tab.press("escape")
+  tab.pointer_up()
+  expect path(tab, "#easel .line-of-action") == before and tab.count(css(".wet-ink")) == 0
+}
+
+test "a second finger doesn't disturb the first" {
+  tab = open_tab("/")
+  tab.finger_down(css("#easel"), -100.0, 0.0)
+  tab.finger_down(css("#easel"), 120.0, 0.0, finger: 2)
+  tab.finger_move(css("#easel"), 120.0, -160.0, finger: 2)
+  tab.finger_up(finger: 2)
+  tab.finger_move(css("#easel"), 0.0, -120.0)
+  tab.finger_up()
+  wait(1s)
+  expect is_wobbling(tab)
+}
+
+test "a touch that's interrupted leaves her as she was" {
+  tab = open_tab("/")
+  before = path(tab, "#easel .line-of-action")
+  tab.finger_down(css("#easel"), -100.0, 0.0)
+  tab.finger_move(css("#easel"), 0.0, -120.0)
+  tab.cancel_touch()
+  expect path(tab, "#easel .line-of-action") == before and tab.count(css(".wet-ink")) == 0
+}

@@ -1,0 +1,42 @@
+// What a drawing teacher would add over the figure.
+import ./paths { brush, circle, polyline, quarters }
+import ./point { Point }
+import ./pose { Pose }
+import ./shape { Paint, Shape }
+import ./study { Study }
+import ./support { centimeters }
+import ./weight { Weighing, weigh }
+
+pub fn strokes(study: Study) -> List<Shape> {
+  [Shape { name: "line-of-action", fill: :chalk, path: brush(study.line.on_body().points, 2.6) }]
+}
+
+// Her support, her center of weight, and a plumb line from one toward the other.
+pub fn balance(pose: Pose) -> List<Shape> {
+  weighing = weigh(pose)
+  center = weighing.center()
+  paint: Paint = if weighing.is_balanced() { :steady } else { :unsteady }
+  (left, right) = (centimeters(weighing.support.left), centimeters(weighing.support.right))
+  bar = [Point(left, 0.0), Point(right, 0.0), Point(right, -4.0), Point(left, -4.0)]
+  bob = [Point(center.x, 0.0), Point(center.x - 2.6, 6.0), Point(center.x + 2.6, 6.0)]
+  [
+    Shape { name: "support", fill: :steady, path: polyline(bar) },
+    Shape { name: "plumb-line", stroke: paint, width: 0.7, path: polyline([center, bob[0]]) },
+    Shape { name: "plumb-bob", fill: paint, stroke: :paper, path: polyline(bob) + "Z" },
+    Shape {
+      name: "center-ring",
+      fill: :paper,
+      stroke: paint,
+      width: 2.0,
+      path: circle(center, 4.6),
+    },
+    Shape { name: "center", fill: paint, path: quarters(center, 4.6) },
+  ]
+}
+
+pub const echo_opacity = 0.16
+
+// Tips a copy of her over the edge of her support, as an SVG transform.
+pub fn echo_transform(weighing: Weighing) -> Text {
+  "rotate({9.0 * weighing.overhang().sign()} {weighing.pivot()} 0)"
+}
