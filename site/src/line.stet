@@ -1,11 +1,10 @@
 // Fits her to a line of action, which runs from her support through her spine. A long line goes on
 // out along a limb.
 import ./anatomy { Part }
-import ./curve { Curve, length_of }
+import ./curve { Curve }
 import ./point { Point }
 import ./pose { Facing, Pose, Stance }
-import ./route { Route, follow, goals_along, inward, is_landing, nodes, outward }
-import ./skeleton { Skeleton }
+import ./route { Route, follow, inward, is_landing, outward, resized }
 
 pub fn above_beam(point: Point) -> Point { Point(point.x, max(point.y, 0.0)) }
 
@@ -45,15 +44,7 @@ fn Line.route(self) -> Route {
 }
 
 // The curve at her size, from her supporting ankle or wrist.
-pub fn Line.on_body(self) -> Curve {
-  own = nodes(@route(), Skeleton(Pose.upright(@stance, :right)))
-  length = length_of(own[..own.size - if @lands_on_palm() { 1 } else { 0 }])
-  @curve.placed(own[0], length)
-}
-
-fn Line.lands_on_palm(self) -> Bool {
-  @has_lead and @stance.lead.is_arm() and is_landing(@curve.end())
-}
+pub fn Line.on_body(self) -> Curve { resized(@curve, @route(), Pose.upright(@stance, :right)) }
 
 // The pose that follows the line best, and its misfit. The limbs that aren't on the line hang limp.
 pub fn Line.fit(self, facing: Facing) -> (Pose, F64) {
@@ -61,6 +52,6 @@ pub fn Line.fit(self, facing: Facing) -> (Pose, F64) {
 
   // Unless the line runs through her head, she lifts her chin, or watches her hand.
   pose.turn(:spine, 2, if @stance == :foot { -18.0 } else { -40.0 })
-  misfit = follow(edit pose, @route(), goals_along(@curve, @route(), pose))
+  misfit = follow(edit pose, @route(), @curve)
   (pose, misfit)
 }

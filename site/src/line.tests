@@ -1,4 +1,6 @@
 import ./arcs { arc }
+import ./route { nodes }
+import ./skeleton { Skeleton }
 import ./study { Study }
 import ./weight { weigh }
 

@@ -42,27 +42,41 @@ pub fn nodes(route: Route, skeleton: Skeleton) -> List<Point> {
 // A stroke that ends this close to the beam means "put it down here".
 pub fn is_landing(point: Point) -> Bool { point.y < 12.0 }
 
-// Where each node would be if the route lay along the curve. The curve is resized to fit her, and
-// never the other way around.
-pub fn goals_along(curve: Curve, route: Route, pose: Pose) -> List<Point> {
+// Whether the curve puts the route's far end down on the beam.
+fn lands(curve: Curve, own: [Point]) -> Bool {
+  height = curve.placed(own[0], length_of(own)).end().y
+  height < if is_landing(curve.end()) { 35.0 } else { 6.0 }
+}
+
+// The nodes that lie along the curve. A hand that lands lies flat, so the curve ends at its wrist.
+fn nodes_on(curve: Curve, route: Route, pose: Pose) -> List<Point> {
   var own = nodes(route, Skeleton(pose))
-  lands = is_landing(curve.end())
-  lands_on_palm = lands and route[route.size - 1].part.is_arm()
-  if lands_on_palm { own.pop() }
+  if route[route.size - 1].part.is_arm() and lands(curve, own) { own.pop() }
+  own
+}
 
-  placed = curve.placed(own[0], length_of(own))
+// The curve is resized to fit her, and never the other way around.
+pub fn resized(curve: Curve, route: Route, pose: Pose) -> Curve {
+  own = nodes_on(curve, route, pose)
+  curve.placed(own[0], length_of(own))
+}
+
+// Where each node would be if the route lay along the curve.
+fn goals_along(curve: Curve, route: Route, pose: Pose) -> List<Point> {
+  own = nodes_on(curve, route, pose)
+  placed = resized(curve, route, pose)
   var goals = List.filled_by(own.size, at => placed.at(length_of(own[..at + 1])))
-  if lands { goals[own.size - 1].y = 0.0 }
-  if lands_on_palm {
-    goals.push(Point(placed.end().x + Bone.hand.length * pose.facing.sign, 0.0))
-  }
-
+  if lands(curve, nodes(route, Skeleton(pose))) { goals[own.size - 1].y = 0.0 }
+  if goals.size == route.size { goals.push(fingertips(placed.end(), pose)) }
   goals
 }
 
-// Bends the route's joints, and no others, to bring its nodes close to their goals. It returns the
-// misfit that's left.
-pub fn follow(edit pose: Pose, route: Route, goals: [Point]) -> ignorable F64 {
+// Where a hand that lies flat on the beam ends.
+pub fn fingertips(wrist: Point, pose: Pose) -> Point { Point(wrist.x + Bone.hand.length * pose.facing.sign, 0.0) }
+
+// Bends the route's joints to lie along the curve, and returns the misfit that's left.
+pub fn follow(edit pose: Pose, route: Route, curve: Curve) -> ignorable F64 {
+  goals = goals_along(curve, route, pose)
   var aimed = pose
   for at, hinge in route {
     own = nodes(route, Skeleton(aimed))

@@ -1,11 +1,28 @@
 // A study is one pose, together with the strokes that made it.
-import ./anatomy { Limb, limbs }
+import ./aim { Grip, aimed_bend }
+import ./anatomy { Limb, Part, limbs }
 import ./balance { counterpoise }
+import ./curve { Curve }
 import ./line { Line }
 import ./pose { Facing, Pose }
 import ./weight { weigh }
 
-pub type Study { pub readonly line: Line, pub readonly pose: Pose }
+// What decides where a part goes. Each part has just one master.
+pub table Master | label: Str {
+  support        | "holds her up"
+  line           | "follows the line"
+  stroke         | "follows your stroke"
+  balance        | "balances her"
+}
+
+// `directed` has the limbs that strokes control, with the most recent one last.
+pub type Study {
+  pub readonly line: Line,
+  pub readonly pose: Pose,
+  pub readonly directed: List<Limb> = [],
+}
+  claim @pose.stance == @line.stance
+  claim not @directed.has(@line.stance.limb)
 
 // She accepts this much more misfit, if facing the other way lets her keep her balance.
 const wobble_penalty = 250.0
@@ -26,7 +43,57 @@ fn attempt(line: Line, facing: Facing) -> (Study, F64) {
 
 pub fn Study.is_balanced(self) -> Bool { weigh(@pose).is_balanced() }
 
-pub fn Study.free_limbs(self) -> List<Limb> { limbs.filter(limb => not @line.runs_through(limb)) }
+pub fn Study.master(self, limb: Limb) -> Master {
+  if limb == @line.stance.limb { return :support }
+  if @directed.has(limb) { return :stroke }
+  if @line.runs_through(limb) { :line } else { :balance }
+}
+
+pub fn Study.free_limbs(self) -> List<Limb> { limbs.filter(limb => @master(limb) == :balance) }
+
+// Nothing has changed but this one limb, and the limbs that the page is using to balance her.
+spec fn leaves_the_rest(limb: Limb, before: Study, after: Study) -> Bool {
+  identical(after.line, before.line)
+    and after.pose.facing == before.pose.facing
+    and holds_still(:spine, before, after)
+    and every other: Limb {
+      other == limb
+        or (after.master(other) == before.master(other)
+          and (before.master(other) == :balance or holds_still(other, before, after)))
+    }
+}
+
+spec fn holds_still(part: Part, before: Study, after: Study) -> Bool {
+  identical(after.pose.bend(part), before.pose.bend(part))
+}
+
+// A directing stroke controls exactly one limb.
+pub fn Study.direct(edit self, grip: Grip, stroke: Curve) {
+  require grip.limb != @line.stance.limb
+  claim @master(grip.limb) == :stroke
+  claim leaves_the_rest(grip.limb, old self, self)
+
+  bend = aimed_bend(@pose, grip, stroke)
+  @pose.set_bend(grip.limb, bend)
+  @directed.retain(limb => limb != grip.limb)
+  @directed.push(grip.limb)
+  @rebalance()
+}
+
+// Forgets a limb's stroke, so that it goes back to following the line or to balancing her.
+pub fn Study.release(edit self, limb: Limb) {
+  claim @master(limb) != :stroke
+  claim leaves_the_rest(limb, old self, self)
+
+  if not @directed.has(limb) { return }
+  @directed.retain(other => other != limb)
+  if @line.runs_through(limb) {
+    (fitted, _) = @line.fit(@pose.facing)
+    @pose.set_bend(limb, fitted.bend(limb))
+  }
+
+  @rebalance()
+}
 
 fn Study.rebalance(edit self) {
   free = @free_limbs()

@@ -1,3 +1,4 @@
+import ./aim { Hold }
 import ./arcs { arc }
 import ./curve { Curve }
 import ./point { Point }
@@ -25,4 +26,59 @@ test "no scribble puts her through the beam" (stance: Stance, corners: List<(i8,
 
 test "scrubbing to and fro on the beam doesn't bury her in it" {
   expect lowest_gap(Study(Line(scribble([(0, 22), (0, 0), (0, 22), (0, 0)]), :foot))) >= -2.0
+}
+
+fn upright() -> Study { Study(Line(arc(155.0, 90.0), :foot)) }
+fn node(study: Study, limb: Limb, at: Int) -> Point { Skeleton(study.pose).chain(limb)[at] }
+fn to(x: F64, y: F64) -> Curve { Curve.through([Point(0.0, 100.0), Point(x, y)]) }
+
+test "a stroke from the hip lays the leg along it, corner and all" {
+  var study = upright()
+  stroke = Curve.through([Point(0.0, 85.0), Point(40.0, 85.0), Point(40.0, 28.0)])
+  study.direct(Grip { limb: :near_leg, hold: :root }, stroke)
+  expect node(study, :near_leg, 1).distance_to(Point(40.0, 85.0)) < 3.0
+  expect node(study, :near_leg, 3).distance_to(Point(40.0, 28.0)) < 3.0
+}
+
+test "a hand that's dragged goes to the pen, or as near as her arm reaches" {
+  var study = upright()
+  study.direct(Grip { limb: :far_arm, hold: :tip }, to(40.0, 150.0))
+  expect node(study, :far_arm, 3).distance_to(Point(40.0, 150.0)) < 1.0
+  study.direct(Grip { limb: :far_arm, hold: :tip }, to(300.0, 131.0))
+  expect node(study, :far_arm, 3).distance_to(Point(66.0, 131.0)) < 1.0
+  expect study.directed == [:far_arm]
+}
+
+test "a thigh that's dragged points at the pen" {
+  var study = upright()
+  study.direct(Grip { limb: :near_leg, hold: :middle }, to(200.0, 85.0))
+  expect node(study, :near_leg, 1).distance_to(Point(40.0, 85.0)) < 1.0
+}
+
+test "a second hand that's put on the beam lies flat, and widens her support" {
+  var study = Study(Line(arc(190.0, 90.0), :hand))
+  study.direct(Grip { limb: :near_arm, hold: :tip }, to(-12.0, 0.0))
+  expect weigh(study.pose).support.left < -80 and node(study, :near_arm, 3).y < 3.0
+}
+
+test "releasing a limb puts her back as she was" {
+  before = Study(Line(arc(190.0, 80.0, bow: 40.0), :foot))
+  limb: Limb = each(:near_leg, :far_arm)
+  var study = copy before
+  study.direct(Grip { limb, hold: :tip }, to(-50.0, 60.0))
+  expect study.pose != before.pose
+  study.release(limb)
+  expect study == before
+}
+
+test "no directing stroke puts a limb through the beam" (
+  stance: Stance,
+  corners: List<(i8, u8)>,
+  limb: Limb,
+  hold: Hold,
+  stroke: List<(i8, u8)>,
+) {
+  var study = Study(Line(scribble(corners), stance))
+  if limb != stance.limb { study.direct(Grip { limb, hold }, scribble(stroke)) }
+  expect lowest_gap(study) >= -2.0
 }
