@@ -17,6 +17,7 @@ pub fn aimed_bend(take pose: Pose, grip: Grip, stroke: Curve) -> Bend {
     :middle => swing_toward(edit pose, grip.limb, stroke.end())
     :tip => reach(edit pose, grip.limb, stroke.end())
   }
+
   pose.bend(grip.limb)
 }
 
@@ -41,7 +42,8 @@ fn reach(edit pose: Pose, limb: Limb, pen: Point) {
   })
 }
 
-// Bends the elbow or knee until a node is as far from the root as the goal is, by the law of cosines.
+// Bends the elbow or knee until a node is as far from the root as the goal is, by the law of
+// cosines.
 fn folded(take pose: Pose, limb: Limb, node: Int, goal: Point) -> Pose {
   distance = Skeleton(pose).chain(limb)[0].distance_to(goal)
   upper = limb.bones()[0].length
@@ -55,6 +57,10 @@ fn folded(take pose: Pose, limb: Limb, node: Int, goal: Point) -> Pose {
 // Swings the whole limb until a node is in line with the goal.
 fn pointed(take pose: Pose, limb: Limb, node: Int, goal: Point) -> Pose {
   chain = Skeleton(pose).chain(limb)
-  swing(edit pose, outward(limb)[0], (goal - chain[0]).heading() - (chain[node] - chain[0]).heading())
+  swing(
+    edit pose,
+    outward(limb)[0],
+    (goal - chain[0]).heading() - (chain[node] - chain[0]).heading(),
+  )
   pose
 }

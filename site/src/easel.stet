@@ -1,11 +1,14 @@
 // The big picture, which is the one that's drawn on.
+import ./aim { Grip }
 import ./drawing { Gymnast, Shapes }
 import ./gesture { Placed }
 import ./marks
-import ./paths { brush }
+import ./paths { brush, circle, polyline }
 import ./pen
 import ./point { Point }
+import ./pose { Pose }
 import ./shape { Paint }
+import ./skeleton { Skeleton }
 
 // The picture always shows these many centimeters above and below the top of the beam. It's far
 // wider than any window, and is cut off evenly at both sides.
@@ -19,7 +22,9 @@ fn point_of(event: PointerEvent) -> Point {
 }
 
 pub view Easel() {
-  <div class="easel">
+  live ink: Paint = if pen.grip is none { :chalk } else { :crayon }
+
+  <div class="easel" class.gripping={pen.grip is not none}>
     <svg
       id="easel"
       viewBox="{-width / 2.0} {-headroom} {width} {headroom + footroom}"
@@ -30,25 +35,47 @@ pub view Easel() {
       on.pointermove={pen.move(event.id, point_of(event))}
       on.pointerup={pen.lift(event.id)}
       on.pointercancel={pen.lose(event.id)}
+      on.pointerleave={pen.leave()}
     >
       <Beam/>
       if pen.shown is some(placed) { <Model placed={placed}/> }
       if pen.stroke is some(stroke) {
-        <path class="wet-ink" d={brush(stroke.points, 2.6)} fill={Paint.chalk.color}/>
+        <path class="wet-ink" d={brush(stroke.points, 2.6)} fill={@ink.color}/>
       }
     </svg>
+    <p class="hint">{hint(pen.grip)}</p>
   </div>
+}
+
+fn hint(grip: Grip?) -> Text {
+  Grip { limb, hold } = grip else return "Sweep one curve up from the beam, and she takes the pose."
+  if hold == :root {
+    "Draw from here to direct her {limb.label}."
+  } else {
+    "Drag to direct her {limb.label}."
+  }
 }
 
 view Model(placed: Placed) {
   <g class="model" transform="translate({placed.x.to_fixed(2)})">
+    if pen.grip is some(grip) {
+      <path class="halo" d={polyline(Skeleton(placed.study.pose).chain(grip.limb))}/>
+    }
     <Gymnast pose={placed.study.pose}/>
     <Shapes
       shapes={marks.strokes(placed.study)}
       opacity={if pen.stroke is none { 1.0 } else { 0.25 }}
     />
+    <Handles pose={placed.study.pose}/>
     <Shapes shapes={marks.balance(placed.study.pose)}/>
   </g>
+}
+
+// These show where a directing stroke can begin.
+view Handles(pose: Pose) {
+  skeleton = Skeleton(pose)
+
+  <path class="handles" d={circle(skeleton.shoulders(), 2.2) + circle(skeleton.hips, 2.2)}/>
 }
 
 view Beam() {

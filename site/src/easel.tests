@@ -1,5 +1,5 @@
 import test_tabs { css, open_tab, wait }
-import ./helpers { begin, corners, is_wobbling, path, sweep }
+import ./helpers { begin, corners, is_wobbling, path, point_at, sweep }
 
 with test_tabs
 
@@ -74,4 +74,40 @@ test "a touch that's interrupted leaves her as she was" {
   tab.finger_move(css("#easel"), 0.0, -120.0)
   tab.cancel_touch()
   expect path(tab, "#easel .line-of-action") == before and tab.count(css(".wet-ink")) == 0
+}
+
+test "the limb that lights up is the one that a stroke directs" {
+  tab = open_tab("/")
+  sweep(tab, [(-100, 0), (-100, 155)])
+  expect tab.count(css(".halo")) == 0
+  point_at(tab, Point(0.0, 85.0))
+  expect tab.is_visible("Draw from here to direct her near leg.")
+
+  // The stroke goes on up past an arm, which it mustn't pick up.
+  begin(tab, [(0, 85), (80, 145)])
+  wait(1s)
+  expect corners(tab, ".halo")[3].distance_to(Point(77.6, 143.2)) < 1.0
+  tab.pointer_up()
+  expect tab.count(css("#easel .direction")) == 1
+}
+
+test "dragging a foot behind her leaves her line alone" {
+  tab = open_tab("/")
+  sweep(tab, [(-100, 0), (-100, 155)])
+  (line, trunk) = (path(tab, "#easel .line-of-action"), path(tab, "#easel .trunk"))
+  sweep(tab, [(0, 85), (90, 85)])
+  begin(tab, [(95, 85), (0, 130), (-70, 50)])
+  wait(1s)
+  expect corners(tab, ".halo")[3].distance_to(Point(-70.0, 50.0)) < 1.5
+  tab.pointer_up()
+  expect path(tab, "#easel .line-of-action") == line and path(tab, "#easel .trunk") == trunk
+  expect tab.count(css("#easel .direction")) == 1
+}
+
+test "a tap on a shoulder directs nothing" {
+  tab = open_tab("/")
+  sweep(tab, [(-100, 0), (-100, 155)])
+  sweep(tab, [(0, 131)])
+  expect tab.is_visible("Keep pressing, and draw where that limb should go.")
+  expect tab.count(css("#easel .direction")) == 0
 }

@@ -1,11 +1,14 @@
 // What a stroke on the easel means. Its points are in centimeters from the middle of the beam.
+import ./aim { Grip }
 import ./curve { Curve }
+import ./grips { grip_at }
 import ./line { Line, from_support }
 import ./point { Point }
 import ./pose { Stance }
 import ./study { Study }
 
 const shortest_line = 40.0
+const shortest_direction = 6.0
 
 // A line whose lower end is any higher than this has nothing to stand on.
 const highest_start = 50.0
@@ -19,12 +22,33 @@ pub fn centered(study: Study) -> Placed {
   Placed { study, x: -((across.min() else 0.0) + (across.max() else 0.0)) / 2.0 }
 }
 
-pub type Outcome = posed(Placed) | too_short | in_midair
+pub fn Placed.grip_at(self, point: Point) -> Grip? { grip_at(@study, point - Point(@x, 0.0)) }
 
-pub type Gesture { pub readonly points: List<Point>, stance: Stance }
+pub type Outcome = posed(Placed) | refused(Refusal)
+
+pub table Refusal | advice: Str {
+  too_short       | "Sweep a longer curve, from the beam to about her height."
+  in_midair       | "She needs somewhere to stand. Start the line at the beam."
+  only_a_tap      | "Keep pressing, and draw where that limb should go."
+}
+
+// A stroke's purpose is settled as it begins, whatever it crosses later.
+type Purpose = line(Stance) | direct(Grip, Placed)
+
+pub type Gesture { pub readonly points: List<Point>, purpose: Purpose }
   claim @points.size > 0
 
-pub fn Gesture.new(start: Point, stance: Stance) -> Gesture { Gesture { points: [start], stance } }
+pub fn Gesture.new(start: Point, stance: Stance, on_easel: Placed?) -> Gesture {
+  if on_easel is some(placed) and placed.grip_at(start) is some(grip) {
+    return Gesture { points: [start], purpose: :direct(grip, placed) }
+  }
+
+  Gesture { points: [start], purpose: :line(stance) }
+}
+
+pub fn Gesture.grip(self) -> Grip? {
+  if @purpose is :direct(grip, _) { grip } else { none }
+}
 
 // Points that are very close together would only add the hand's tremor to the length.
 pub fn Gesture.extend(edit self, point: Point) {
@@ -33,8 +57,21 @@ pub fn Gesture.extend(edit self, point: Point) {
 
 // What would come of the stroke if it ended now.
 pub fn Gesture.outcome(self) -> Outcome {
-  stroke = from_support(Curve.through(@points))
-  if stroke.length() < shortest_line { return :too_short }
-  if stroke.start().y > highest_start { return :in_midair }
-  :posed(Placed { study: Study(Line(stroke, @stance)), x: stroke.start().x })
+  match @purpose {
+    :line(stance) => as_line(from_support(Curve.through(@points)), stance)
+    :direct(grip, placed) => as_direction(Curve.through(@points), grip, placed)
+  }
+}
+
+fn as_line(stroke: Curve, stance: Stance) -> Outcome {
+  if stroke.length() < shortest_line { return :refused(:too_short) }
+  if stroke.start().y > highest_start { return :refused(:in_midair) }
+  :posed(Placed { study: Study(Line(stroke, stance)), x: stroke.start().x })
+}
+
+fn as_direction(stroke: Curve, grip: Grip, take placed: Placed) -> Outcome {
+  if stroke.length() < shortest_direction { return :refused(:only_a_tap) }
+  support = Point(placed.x, 0.0)
+  placed.study.direct(grip, stroke.map(point => point - support))
+  :posed(placed)
 }

@@ -1,14 +1,30 @@
 // What a drawing teacher would add over the figure.
+import ./curve { Curve }
 import ./paths { brush, circle, polyline, quarters }
 import ./point { Point }
 import ./pose { Pose }
 import ./shape { Paint, Shape }
+import ./skeleton { Skeleton }
 import ./study { Study }
 import ./support { centimeters }
 import ./weight { Weighing, weigh }
 
+// The line of action, and a line down each limb that's directed.
 pub fn strokes(study: Study) -> List<Shape> {
-  [Shape { name: "line-of-action", fill: :chalk, path: brush(study.line.on_body().points, 2.6) }]
+  skeleton = Skeleton(study.pose)
+  var shapes = study.directed.map(limb => Shape {
+    name: "direction",
+    fill: :crayon,
+    path: brush(Curve.through(skeleton.chain(limb)).points, 2.2),
+  })
+
+  shapes.push(Shape {
+    name: "line-of-action",
+    fill: :chalk,
+    path: brush(study.line.on_body().points, 2.6),
+  })
+
+  shapes
 }
 
 // Her support, her center of weight, and a plumb line from one toward the other.

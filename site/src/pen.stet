@@ -1,5 +1,6 @@
 // The stroke that's being drawn. It changes nothing in the book until the pen is lifted.
 import widgets/toasts
+import ./aim { Grip }
 import ./book
 import ./gesture { Gesture, Placed, centered }
 import ./point { Point }
@@ -7,24 +8,28 @@ import ./point { Point }
 data Press { pointer: Int, gesture: Gesture }
 
 var press: Press? = none
+var hover: Point? = none
 
 pub live stroke: Gesture? = @press?.gesture
 live outcome = @stroke?.outcome()
+live at_rest = book.current.map(centered)
 
 // She follows the stroke while it's being drawn.
-pub live shown: Placed? = if @outcome is some(:posed(placed)) {
-  placed
-} else {
-  book.current.map(centered)
-}
+pub live shown: Placed? = if @outcome is some(:posed(placed)) { placed } else { @at_rest }
+
+// The limb that the pen is directing, or that it would direct if it came down.
+pub live grip: Grip? = if @stroke is some(stroke) { stroke.grip() } else { hovered_grip() }
+
+fn hovered_grip() -> Grip? { (try @at_rest).grip_at(try @hover) }
 
 // A second finger, or the side of a hand, doesn't interrupt the first.
 pub fn put_down(pointer: Int, point: Point) {
   if @press is some(held) and held.pointer != pointer { return }
-  @press = Press { pointer, gesture: Gesture(point, :foot) }
+  @press = Press { pointer, gesture: Gesture(point, :foot, @at_rest) }
 }
 
 pub fn move(pointer: Int, point: Point) {
+  @hover = point
   if edit @press is some(held) and held.pointer == pointer { held.gesture.extend(point) }
 }
 
@@ -34,8 +39,7 @@ pub fn lift(pointer: Int) {
   cancel()
   match finished {
     some(:posed(placed)) => book.put(placed.study)
-    some(:too_short) => toasts.show("Sweep a longer curve, from the beam to about her height.")
-    some(:in_midair) => toasts.show("She needs somewhere to stand. Start the line at the beam.")
+    some(:refused(refusal)) => toasts.show(refusal.advice)
     none => {}
   }
 }
@@ -46,3 +50,4 @@ pub fn lose(pointer: Int) {
 }
 
 pub fn cancel() { @press = none }
+pub fn leave() { @hover = none }

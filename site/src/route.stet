@@ -72,7 +72,9 @@ fn goals_along(curve: Curve, route: Route, pose: Pose) -> List<Point> {
 }
 
 // Where a hand that lies flat on the beam ends.
-pub fn fingertips(wrist: Point, pose: Pose) -> Point { Point(wrist.x + Bone.hand.length * pose.facing.sign, 0.0) }
+pub fn fingertips(wrist: Point, pose: Pose) -> Point {
+  Point(wrist.x + Bone.hand.length * pose.facing.sign, 0.0)
+}
 
 // Bends the route's joints to lie along the curve, and returns the misfit that's left.
 pub fn follow(edit pose: Pose, route: Route, curve: Curve) -> ignorable F64 {

@@ -1,0 +1,30 @@
+import ./arcs { arc }
+import ./line { Line }
+
+const shoulders = Point(0.0, 131.0)
+
+test "strokes from the shoulders take the arms in turn" {
+  var study = Study(Line(arc(each(155.0, 190.0), 90.0), :foot))
+  var taken = List<Limb>()
+  for _ in 0..3 {
+    grip = grip_at(study, shoulders) else panic("no grip")
+    taken.push(grip.limb)
+    study.direct(grip, arc(60.0, 0.0, from: shoulders))
+  }
+
+  expect taken == [:near_arm, :far_arm, :near_arm]
+}
+
+test "a leg can be held at the hip, the thigh or the foot" {
+  var study = Study(Line(arc(155.0, 90.0), :foot))
+  study.direct(Grip { limb: :near_leg, hold: :root }, arc(90.0, 0.0, from: Point(0.0, 85.0)))
+  expect grip_at(study, Point(-20.0, 80.0)) == Grip { limb: :near_leg, hold: :root }
+  expect grip_at(study, Point(30.0, 80.0)) == Grip { limb: :near_leg, hold: :middle }
+  expect grip_at(study, Point(95.0, 90.0)) == Grip { limb: :near_leg, hold: :tip }
+  expect grip_at(study, Point(95.0, 60.0)) is none
+}
+
+test "her supporting leg can't be taken from under her" {
+  study = Study(Line(arc(155.0, 90.0), :foot))
+  expect grip_at(study, Point(0.0, each(0.0, 20.0, 45.0))) is none
+}
