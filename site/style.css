@@ -13,4 +13,6 @@
   --unsteady: #c2183f;
 }
 
+h2 { font-family: var(--font-heading); }
+
 body { background: #f3ecdf; }

@@ -11,7 +11,8 @@ import ./skeleton { Skeleton }
 pub type Hold = root | middle | tip
 pub data Grip { limb: Limb, hold: Hold }
 
-pub fn aimed_bend(take pose: Pose, grip: Grip, stroke: Curve) -> Bend {
+pub fn aimed_bend(before: Pose, grip: Grip, stroke: Curve) -> Bend {
+  var pose = copy before
   match grip.hold {
     :root => follow(edit pose, outward(grip.limb), stroke)
     :middle => swing_toward(edit pose, grip.limb, stroke.end())

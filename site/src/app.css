@@ -1,10 +1,11 @@
 main {
   display: grid;
-  grid-template-rows: auto 1fr auto;
+  grid-template: auto 1fr auto / minmax(0, 1fr);
   gap: 0.75rem;
   max-width: 96rem;
   min-height: 100dvh;
   margin-inline: auto;
+  background: none;
   padding: 0.75rem 1.25rem 1rem;
 }
 
@@ -21,3 +22,14 @@ h1 {
 }
 
 h1 em { color: var(--primary-text); }
+
+.studio {
+  display: grid;
+  grid-template-columns: minmax(0, 1fr) 20rem;
+  gap: 0.75rem;
+}
+
+@media (max-width: 50rem) {
+  main { padding-inline: 0.6rem; }
+  .studio { grid-template-columns: minmax(0, 1fr); }
+}

@@ -1,5 +1,7 @@
 import widgets/toasts
 import ./easel { Easel }
+import ./lineup { Lineup }
+import ./panel { Panel }
 import ./pen
 
 view Page() {
@@ -7,7 +9,8 @@ view Page() {
     <header>
       <h1>"One Stroke, " <em>"One Gymnast"</em></h1>
     </header>
-    <Easel/>
+    <div class="studio"><Easel/><Panel/></div>
+    <Lineup/>
     <toasts.ToastList/>
   </main>
 }

@@ -67,7 +67,7 @@ view Model(placed: Placed) {
       opacity={if pen.stroke is none { 1.0 } else { 0.25 }}
     />
     <Handles pose={placed.study.pose}/>
-    <Shapes shapes={marks.balance(placed.study.pose)}/>
+    <Shapes shapes={marks.balance(placed.study.pose, 4.5)}/>
   </g>
 }
 

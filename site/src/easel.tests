@@ -17,7 +17,7 @@ test "a slight lean is balanced, with the plumb line over her foot" {
 test "a steep lean wobbles on the edge that she would fall over" {
   tab = open_tab("/")
   side = each(1, -1)
-  sweep(tab, [(-100, 0), (-100 + 95 * side, 125)])
+  sweep(tab, [(-100 * side, 0), (-5 * side, 125)])
   expect corners(tab, "#easel .plumb-line")[0].x * F64(side) > 30.0
   expect is_wobbling(tab) and (tab.count(css("#easel .leftward")) == 1) == (side < 0)
   expect tab.attribute(css("#easel .echo"), "transform")

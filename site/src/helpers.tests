@@ -37,3 +37,4 @@ pub fn corners(tab: BrowserTab, selector: Str) -> List<Point> {
 fn number(text: Str) -> F64 { text.to_float() else panic("that isn't a number") }
 
 pub fn is_wobbling(tab: BrowserTab) -> Bool { tab.count(css("#easel .wobbling")) == 1 }
+pub fn captions_on(tab: BrowserTab) -> List<Text> { tab.texts(css(".caption")) }

@@ -30,6 +30,10 @@ pub fn Line.new(stroke: Curve, stance: Stance) -> Line {
   if is_long or is_landing(curve.end()) { long } else { short }
 }
 
+pub fn Line.tilted(self, degrees: F64) -> Line {
+  Line { ..self, curve: @curve.map(point => above_beam(point.rotated(degrees))) }
+}
+
 pub fn Line.runs_through(self, part: Part) -> Bool {
   part == :spine or part == @stance.limb or (@has_lead and part == @stance.lead)
 }

@@ -28,27 +28,29 @@ pub fn strokes(study: Study) -> List<Shape> {
 }
 
 // Her support, her center of weight, and a plumb line from one toward the other.
-pub fn balance(pose: Pose) -> List<Shape> {
+pub fn balance(pose: Pose, radius: F64) -> List<Shape> {
   weighing = weigh(pose)
   center = weighing.center()
   paint: Paint = if weighing.is_balanced() { :steady } else { :unsteady }
   (left, right) = (centimeters(weighing.support.left), centimeters(weighing.support.right))
-  bar = [Point(left, 0.0), Point(right, 0.0), Point(right, -4.0), Point(left, -4.0)]
-  bob = [Point(center.x, 0.0), Point(center.x - 2.6, 6.0), Point(center.x + 2.6, 6.0)]
+  bar = [Point(left, 0.0), Point(right, 0.0), Point(right, -3.5), Point(left, -3.5)]
+  arrow = [Point(center.x, -3.5), Point(center.x - 3.2, -9.5), Point(center.x + 3.2, -9.5)]
   [
     Shape { name: "support", fill: :steady, path: polyline(bar) },
-    Shape { name: "plumb-line", stroke: paint, width: 0.7, path: polyline([center, bob[0]]) },
-    Shape { name: "plumb-bob", fill: paint, stroke: :paper, path: polyline(bob) + "Z" },
     Shape {
-      name: "center-ring",
-      fill: :paper,
+      name: "plumb-line",
       stroke: paint,
-      width: 2.0,
-      path: circle(center, 4.6),
+      width: radius / 6.0,
+      path: polyline([center, arrow[0]]),
     },
-    Shape { name: "center", fill: paint, path: quarters(center, 4.6) },
+    Shape { name: "plumb-arrow", fill: paint, path: polyline(arrow) },
+    Shape { name: "ring", fill: :paper, stroke: paint, width: 2.0, path: circle(center, radius) },
+    Shape { name: "center", fill: paint, path: quarters(center, radius) },
   ]
 }
+
+// The sheet's pictures are small, so their center of weight is drawn large.
+pub fn for_sheet(study: Study) -> List<Shape> { strokes(study) + balance(study.pose, 6.6) }
 
 pub const echo_opacity = 0.16
 

@@ -25,7 +25,7 @@ fn hovered_grip() -> Grip? { (try @at_rest).grip_at(try @hover) }
 // A second finger, or the side of a hand, doesn't interrupt the first.
 pub fn put_down(pointer: Int, point: Point) {
   if @press is some(held) and held.pointer != pointer { return }
-  @press = Press { pointer, gesture: Gesture(point, :foot, @at_rest) }
+  @press = Press { pointer, gesture: Gesture(point, book.stance, @at_rest) }
 }
 
 pub fn move(pointer: Int, point: Point) {

@@ -28,3 +28,9 @@ pub fn Point.heading(self) -> F64 { @y.atan2(@x).to_degrees() }
 
 // The point that is a share of the way from this one to the other.
 pub fn Point.mix(self, other: Point, share: F64) -> Point { self + (other - self) * share }
+
+// Turns the point counterclockwise about the origin.
+pub fn Point.rotated(self, degrees: F64) -> Point {
+  turn = Point.toward(degrees)
+  Point(@x * turn.x - @y * turn.y, @x * turn.y + @y * turn.x)
+}

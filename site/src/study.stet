@@ -4,7 +4,9 @@ import ./anatomy { Limb, Part, limbs }
 import ./balance { counterpoise }
 import ./curve { Curve }
 import ./line { Line }
-import ./pose { Facing, Pose }
+import ./pose { Facing, Pose, Stance }
+import ./skeleton { Skeleton }
+import ./support { sinking }
 import ./weight { weigh }
 
 // What decides where a part goes. Each part has just one master.
@@ -93,6 +95,35 @@ pub fn Study.release(edit self, limb: Limb) {
   }
 
   @rebalance()
+}
+
+// These two fit her afresh, so they forget her directing strokes.
+pub fn Study.turned_around(self) -> Study { attempt(@line, @pose.facing.opposite()).0 }
+pub fn Study.standing_on(self, stance: Stance) -> Study { Study(Line(@line.curve, stance)) }
+
+// Tilts the line away from her fall until she is safely balanced, if any tilt does that. A directed
+// limb keeps its bend, and goes along with her.
+pub fn Study.steadied(self) -> Study? {
+  claim if result is some(study) { study.is_balanced() and study.directed == @directed }
+
+  away = weigh(@pose).overhang().sign()
+  for degrees in 2..=90 by 2 {
+    study = @refitted(@line.tilted(F64(degrees) * away))
+    is_clear = limbs.all(limb => sinking(Skeleton(study.pose), limb) < 1.0)
+    if is_clear and study.is_balanced() and weigh(study.pose).margin() >= 3.0 { return study }
+  }
+
+  none
+}
+
+fn Study.refitted(self, take line: Line) -> Study {
+  proved require line.stance == @line.stance
+
+  var pose = line.fit(@pose.facing).0
+  for limb in @directed { pose.set_bend(limb, @pose.bend(limb)) }
+  var study = Study { line, pose, directed: @directed }
+  study.rebalance()
+  study
 }
 
 fn Study.rebalance(edit self) {

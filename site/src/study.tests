@@ -82,3 +82,22 @@ test "no directing stroke puts a limb through the beam" (
   if limb != stance.limb { study.direct(Grip { limb, hold }, scribble(stroke)) }
   expect lowest_gap(study) >= -2.0
 }
+
+test "steadying tilts her no further than it has to, and keeps a directed limb's bend" {
+  side = each(1.0, -1.0)
+  var study = Study(Line(arc(155.0, 90.0 - 40.0 * side), each(Stance.foot, Stance.hand)))
+  study.direct(Grip { limb: :near_arm, hold: :tip }, to(0.0, 200.0))
+  expect not study.is_balanced()
+  steady = study.steadied() else panic("she wasn't steadied")
+  expect weigh(steady.pose).margin() >= 3.0
+  expect weigh(steady.refitted(steady.line.tilted(-2.0 * side)).pose).margin() < 3.0
+  expect steady.pose.bend(:near_arm) == study.pose.bend(:near_arm)
+}
+
+test "turning around keeps the line, and so does changing her support" {
+  study = Study(Line(arc(190.0, 80.0, bow: 40.0), :foot))
+  expect study.turned_around().pose.facing == :left
+    and study.turned_around().turned_around() == study
+  on_hand = study.standing_on(:hand)
+  expect on_hand.pose.stance == :hand and on_hand.line.curve == study.line.curve
+}

@@ -1,0 +1,54 @@
+import test_tabs { BrowserTab, css, open_tab, wait }
+import ./helpers { captions_on, corners, path, sweep }
+
+with test_tabs
+
+test "each pose on the sheet is marked by where its weight falls" {
+  tab = open_tab("/")
+  expect captions_on(tab) == [
+    "1. Front balance Balanced",
+    "2. Attitude Balanced",
+    "3. Split handstand Balanced",
+    "4. Bridge Balanced",
+    "5. Arabesque Wobbling",
+  ]
+  expect tab.texts(css(".tally")) == ["5 poses, 4 balanced"]
+  for number in 1..=5 {
+    row = ".poses li:nth-child({number})"
+    (bar, center) = (corners(tab, "{row} .support"), corners(tab, "{row} .plumb-line")[0])
+    expect (bar[0].x <= center.x <= bar[1].x) == (number != 5)
+    expect (tab.count(css("{row} .wobbling")) == 1) == (number == 5)
+  }
+}
+
+test "a stroke redraws the open pose, and no other" {
+  tab = open_tab("/")
+  var expected = captions_on(tab)
+  tab.click("Edit pose 4")
+  sweep(tab, [(-180, 0), (-180, 155)])
+  expected[3] = "4. High kick Balanced"
+  expect captions_on(tab) == expected
+  expect path(tab, ".poses li:nth-child(4) .plumb-line") == path(tab, "#easel .plumb-line")
+}
+
+test "New pose adds nothing until a line is drawn, even if it's pressed twice" {
+  tab = open_tab("/")
+  tab.double_click("New pose")
+  expect tab.is_visible("An empty beam") and tab.is_disabled("Turn around")
+  expect tab.count(css("#easel .trunk")) == 0 and captions_on(tab).size == 5
+  tab.click("Hand")
+  sweep(tab, [(0, 0), (0, 195)])
+  expect captions_on(tab)[5..] == ["6. Handstand Balanced"]
+}
+
+test "poses can be reordered, removed and cleared" {
+  tab = open_tab("/")
+  tab.focus("Move Front balance")
+  for name in ["space", "right", "right", "space"] { tab.press(name) }
+  expect captions_on(tab)[..3]
+    == ["1. Attitude Balanced", "2. Split handstand Balanced", "3. Front balance Balanced"]
+  tab.click("Remove pose 3")
+  expect captions_on(tab)[2] == "3. Bridge Balanced" and tab.is_visible("4 poses, 3 balanced")
+  tab.click("Clear")
+  expect tab.is_visible("The poses that you draw will line up here.") and tab.is_disabled("Clear")
+}

@@ -1,0 +1,76 @@
+// The verdict on the pose that's on the easel, and the controls for it.
+import icons { Icon }
+import ./anatomy { limbs }
+import ./book
+import ./captions
+import ./pen
+import ./pose { Stance }
+import ./study { Study }
+import ./weight { weigh }
+
+pub view Panel() {
+  <aside aria-label="This pose" tabindex="-1">
+    if pen.shown is some(placed) {
+      <Verdict study={placed.study}/>
+    } else {
+      <section class="verdict">
+        <h2>"An empty beam"</h2>
+        <p>"Try a C, an S, or an arch that comes back down to the beam."</p>
+      </section>
+    }
+    <Controls/>
+    if pen.shown is some(placed) { <Limbs study={placed.study}/> }
+  </aside>
+}
+
+view Verdict(study: Study) {
+  live weighing = weigh(study.pose)
+
+  <section
+    class="verdict"
+    class.steady={@weighing.is_balanced()}
+    class.unsteady={not @weighing.is_balanced()}
+  >
+    <h2 aria-live="polite">{captions.verdict(@weighing)}</h2>
+    if not @weighing.is_balanced() {
+      <button class="small" on.click={book.steady()}>"Steady her"</button>
+    }
+    <p>{captions.explanation(@weighing)}</p>
+  </section>
+}
+
+view Controls() {
+  <div class="controls">
+    <span id="stance-label">"Stands on her"</span>
+    <div class="segmented" role="group" aria-labelledby="stance-label">
+      for stance in Stance.all {
+        <button aria-pressed={book.stance == stance} on.click={book.stand_on(stance)}>
+          {stance.label}
+        </button>
+      }
+    </div>
+    <button disabled={book.current is none} on.click={book.turn_around()}>
+      <Icon name={icons.arrow_left_right}/>"Turn around"
+    </button>
+    <button on.click={book.surprise()}><Icon name={icons.dices}/>"Surprise me"</button>
+  </div>
+}
+
+view Limbs(study: Study) {
+  <ul class="limbs" aria-label="Her limbs">
+    for limb in limbs {
+      master = study.master(limb)
+      <li class="by-{master.name}">
+        <span><b>{limb.label}</b>" {master.label}"</span>
+        if master == :stroke {
+          <button class="link" aria-label="Free her {limb.label}" on.click={book.release(limb)}>
+            "Free"
+          </button>
+        }
+      </li>
+    }
+  </ul>
+  <p class="tip">
+    "To direct a limb, drag it, or draw outward from the purple dot at her shoulder or hip."
+  </p>
+}

@@ -1,0 +1,60 @@
+import test_tabs { BrowserTab, css, open_tab, wait }
+import ./helpers { corners, is_wobbling, path, sweep }
+
+with test_tabs
+
+fn masters(tab: BrowserTab) -> List<Text> {
+  tab.texts(css(".limbs span")).map(text => text.lower_ascii())
+}
+
+test "the verdict agrees with the picture, and Steady her mends a wobble" {
+  tab = open_tab("/")
+  sweep(tab, [(-100, 0), (-5, 125)])
+  past_toes = corners(tab, "#easel .plumb-line")[0].x - 17.3
+  expect tab.texts(css(".verdict h2")) == ["Wobbling"]
+  expect tab.is_visible("Her weight is {past_toes.to_fixed(0)} cm to the right of her support.")
+  tab.click("Steady her")
+  wait(1s)
+  expect tab.texts(css(".verdict h2")) == ["Balanced"]
+  expect not is_wobbling(tab) and not tab.is_visible("Steady her")
+}
+
+test "the list says what moves each limb, and a directed limb can be freed" {
+  tab = open_tab("/")
+  sweep(tab, [(-100, 0), (-100, 195)])
+  sweep(tab, [(0, 131), (60, 131)])
+  directed: List<Text> = [
+    "near arm follows your stroke",
+    "far arm follows the line",
+    "near leg balances her",
+    "far leg holds her up",
+  ]
+  expect masters(tab) == directed
+
+  // She's already on her foot, so this mustn't cost her the stroke.
+  tab.click("Foot")
+  expect masters(tab) == directed
+  tab.click("Free her near arm")
+  expect masters(tab)[0] == "near arm balances her" and tab.count(css("#easel .direction")) == 0
+}
+
+test "on her hand, the next line is a handstand too, and she can turn around" {
+  tab = open_tab("/")
+  tab.click("Hand")
+  sweep(tab, [(-100, 0), (-100, 195)])
+  expect masters(tab)[1] == "far arm holds her up" and masters(tab)[3] == "far leg follows the line"
+  expect corners(tab, "#easel .support")[..2].map(corner => corner.x) == [-2.0, 16.0]
+  tab.click("Turn around")
+  expect corners(tab, "#easel .support")[..2].map(corner => corner.x) == [-16.0, 2.0]
+}
+
+test "Surprise me draws a different line each time" {
+  tab = open_tab("/")
+  var lines = Set<Text>()
+  for _ in 0..3 {
+    tab.click("Surprise me")
+    lines.add(path(tab, "#easel .line-of-action"))
+  }
+
+  expect lines.size == 3
+}
