@@ -1,4 +1,5 @@
 // The gymnast's measurements. She is seen from the side, and is 160 cm tall.
+import json { Json }
 
 // Lengths are in centimeters. A mass is in thousandths of her weight, after de Leva's figures for
 // women athletes. `padding` is the flesh around the bone's far end, which is what meets the beam.
@@ -49,6 +50,8 @@ pub table Part | label: Str {
   near_leg     | "near leg"
   far_leg      | "far leg"
 }
+
+pub Part is Json
 
 pub type Limb = Part where it != :spine
 pub const limbs: List<Limb> = [:near_arm, :far_arm, :near_leg, :far_leg]

@@ -1,4 +1,6 @@
-// The work that has been done so far.
+// The work that has been done so far. It's kept in the browser, and each change can be undone.
+import storage
+import extra/undo { History }
 import widgets/toasts
 import ./anatomy { Limb }
 import ./arcs { improvised }
@@ -8,19 +10,43 @@ import ./samples { sample_sheet }
 import ./sheet { Sheet }
 import ./study { Study }
 
-pub var sheet = sample_sheet()
+// Undo mustn't erase what another tab has done.
+var history = History<Sheet>.new(max_steps: 200)
+live saved = storage.slot("sheet", sample_sheet(), on.outside_change: @history.clear())
+
+pub live sheet = @saved.value
+pub live can_undo = @history.can_undo()
+pub live can_redo = @history.can_redo()
 pub live current = @sheet.current()
 
 // What she will stand on in the next line that's drawn.
 var stance_for_empty_beam = Stance.foot
 pub live stance = @current?.line.stance else @stance_for_empty_beam
 
-pub fn put(study: Study) { @sheet.put(study) }
-pub fn remove(id: Int) { @sheet.remove(id) }
-pub fn move(id: Int, to: Size) { @sheet.move(id, to) }
-pub fn clear() { @sheet = Sheet() }
-pub fn select(id: Int) { @sheet.select(id) }
-pub fn deselect() { @sheet.deselect() }
+fn change(make_change: fn(edit Sheet)) {
+  var changed = copy @sheet
+  @history.change(edit changed, make_change)
+  @saved.set(changed)
+}
+
+pub fn step_back() {
+  var changed = copy @sheet
+  if @history.undo(edit changed) { @saved.set(changed) }
+}
+
+pub fn step_forward() {
+  var changed = copy @sheet
+  if @history.redo(edit changed) { @saved.set(changed) }
+}
+
+pub fn put(study: Study) { change(it => it.put(study)) }
+pub fn remove(id: Int) { change(it => it.remove(id)) }
+pub fn move(id: Int, to: Size) { change(it => it.move(id, to)) }
+pub fn clear() { change(it => it = Sheet()) }
+
+// Turning to another pose isn't a step to undo.
+pub fn select(id: Int) { @saved.change(it => it.select(id)) }
+pub fn deselect() { @saved.change(it => it.deselect()) }
 
 pub fn stand_on(chosen: Stance) {
   @stance_for_empty_beam = chosen

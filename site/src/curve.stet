@@ -1,3 +1,4 @@
+import json { Json }
 import ./point { Point }
 
 const segments = 24
@@ -5,6 +6,8 @@ const segments = 24
 // A stroke, reduced to evenly spaced points. That drops the hand's speed and most of its tremor.
 pub type Curve { pub readonly points: List<Point> }
   claim @points.size == segments + 1
+
+pub Curve is Json
 
 pub fn length_of(points: [Point]) -> F64 {
   var total = 0.0

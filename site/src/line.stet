@@ -1,5 +1,6 @@
 // Fits her to a line of action, which runs from her support through her spine. A long line goes on
 // out along a limb.
+import json { Json }
 import ./anatomy { Part }
 import ./curve { Curve }
 import ./point { Point }
@@ -21,6 +22,7 @@ pub fn from_support(stroke: Curve) -> Curve {
 
 // The curve starts at the origin. `has_lead` says whether it runs out along the stance's lead limb.
 pub data Line { curve: Curve, stance: Stance, has_lead: Bool }
+pub Line is Json
 
 pub fn Line.new(stroke: Curve, stance: Stance) -> Line {
   grounded = from_support(stroke)

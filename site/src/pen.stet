@@ -4,13 +4,20 @@ import ./aim { Grip }
 import ./book
 import ./gesture { Gesture, Placed, centered }
 import ./point { Point }
+import ./sheet { Sheet }
 
-data Press { pointer: Int, gesture: Gesture }
+data Press { pointer: Int, gesture: Gesture, begun_on: Sheet }
 
 var press: Press? = none
 var hover: Point? = none
 
-pub live stroke: Gesture? = @press?.gesture
+// If Undo or another tab changes the sheet under a stroke, it would land on the wrong pose.
+pub live stroke: Gesture? = if @press is some(press) and press.begun_on == book.sheet {
+  press.gesture
+} else {
+  none
+}
+
 live outcome = @stroke?.outcome()
 live at_rest = book.current.map(centered)
 
@@ -25,7 +32,7 @@ fn hovered_grip() -> Grip? { (try @at_rest).grip_at(try @hover) }
 // A second finger, or the side of a hand, doesn't interrupt the first.
 pub fn put_down(pointer: Int, point: Point) {
   if @press is some(held) and held.pointer != pointer { return }
-  @press = Press { pointer, gesture: Gesture(point, book.stance, @at_rest) }
+  @press = Press { pointer, gesture: Gesture(point, book.stance, @at_rest), begun_on: book.sheet }
 }
 
 pub fn move(pointer: Int, point: Point) {

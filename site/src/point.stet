@@ -1,6 +1,9 @@
+import json { Json }
+
 // A place or an offset, in centimeters. The top of the beam is at y = 0, and y points up.
 pub data Point { x: F64 = 0.0, y: F64 = 0.0 }
 pub Point is vector
+pub Point is Json
 
 pub fn Point.new(x: F64, y: F64) -> Point { Point { x, y } }
 

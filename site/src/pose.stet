@@ -1,4 +1,5 @@
 // A pose is only angles. It has no lengths to get wrong, and its type keeps every joint in range.
+import json { Json }
 import ./anatomy { Limb, Link, Part }
 
 // What she stands on. A line of action starts along `limb`, and may run out along `lead`.
@@ -7,11 +8,15 @@ pub table Stance | label: Str | limb: Limb | lead: Limb {
   hand           | "Hand"     | :far_arm   | :far_leg
 }
 
+pub Stance is Json
+
 // The way that her supporting toes or fingers point.
 pub table Facing | sign: F64 {
   right          | 1.0
   left           | -1.0
 }
+
+pub Facing is Json
 
 pub fn Facing.opposite(self) -> Facing {
   if self == :right { :left } else { :right }
@@ -21,10 +26,12 @@ pub fn Facing.opposite(self) -> Facing {
 pub type Bend = [F64; 3]
 
 pub type Pose { pub readonly stance: Stance, pub readonly facing: Facing, bends: [Bend; 5] }
-  // Every joint is within its limits.
-  claim every part: Part {
+  // Every joint is within its limits. This is also tested whenever a saved pose is read.
+  claim every part in Part.all {
     every link in 0..3 { part.joints()[link].allows(@bends[Int(part)][link]) }
   }
+
+pub Pose is Json
 
 // She is straight as a post, on her foot or on her hand.
 pub fn Pose.upright(stance: Stance, facing: Facing) -> Pose {

@@ -26,7 +26,6 @@ pub fn sample_sheet() -> Sheet {
 
 fn attitude() -> Study {
   var study = Study(Line(arc(190.0, 108.0, bow: -12.0, wave: -36.0), :foot))
-  if study.pose.facing == :left { study = study.turned_around() }
   stroke = arc(95.0, 185.0, bow: -110.0, from: Point(0.0, 85.0))
   study.direct(Grip { limb: :near_leg, hold: :root }, stroke)
   study

@@ -1,14 +1,19 @@
 // The reference sheet: the poses in their order along the beam, and which one is on the easel.
+import json { Json }
 import ./study { Study }
 
 pub data Entry { key id: Int, study: Study }
+pub Entry is Json
 
 // `open` is a position. While it's none, the easel is empty, and the next line adds a pose.
 pub type Sheet { pub readonly entries: List<Entry>, pub readonly open: Int? }
   claim if @open is some(at) { 0 <= at < @entries.size }
+  // allow(slow-guard): a sheet has as many poses as someone has drawn by hand.
   claim every later in 0..@entries.size {
     every earlier in 0..later { @entries[earlier].id != @entries[later].id }
   }
+
+pub Sheet is Json
 
 pub fn Sheet.new() -> Sheet { Sheet { entries: [], open: none } }
 

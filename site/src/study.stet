@@ -1,4 +1,5 @@
 // A study is one pose, together with the strokes that made it.
+import json { Json }
 import ./aim { Grip, aimed_bend }
 import ./anatomy { Limb, Part, limbs }
 import ./balance { counterpoise }
@@ -25,6 +26,8 @@ pub type Study {
 }
   claim @pose.stance == @line.stance
   claim not @directed.has(@line.stance.limb)
+
+pub Study is Json
 
 // She accepts this much more misfit, if facing the other way lets her keep her balance.
 const wobble_penalty = 250.0

@@ -1,0 +1,64 @@
+import test_tabs { css, open_tab, wait }
+import ./helpers { begin, captions_on, path, sweep }
+
+with test_tabs
+
+test "a stroke is one step to undo and redo, and so is clearing the sheet" {
+  tab = open_tab("/")
+  first = captions_on(tab)
+  sweep(tab, [(-180, 0), (-180, 80), (-180, 155)])
+  drawn = captions_on(tab)
+  tab.click("Clear")
+  tab.click("Undo")
+  expect captions_on(tab) == drawn and drawn != first
+  tab.press("ctrl+z")
+  expect captions_on(tab) == first and tab.is_disabled("Undo")
+  tab.press("ctrl+shift+z")
+  expect captions_on(tab) == drawn
+}
+
+test "the sheet outlasts a reload, with its directed limbs" {
+  tab = open_tab("/")
+  tab.click("Remove pose 1")
+  tab.click("Edit pose 1")
+  before = captions_on(tab)
+  tab.reload()
+  expect captions_on(tab) == before and before.size == 4
+  expect tab.is_visible("Free her near leg")
+}
+
+test "a saved pose with a broken joint isn't believed" {
+  tab = open_tab("/")
+  tab.click("Remove pose 1")
+  saved = tab.stored(:local, "sheet") else panic("nothing was saved")
+  (head, some(angles)) = saved.cut_text(`"bends":[[`) else panic("there are no angles")
+  (_, some(tail)) = angles.cut(',') else panic("there's only one angle")
+  (waist, poses) = each((50, 4), (51, 5))
+  tab.store(:local, "sheet", head + `"bends":[[` + "{waist},{tail}")
+  tab.reload()
+  expect captions_on(tab).size == poses
+}
+
+test "Undo in the middle of a stroke drops the stroke" {
+  tab = open_tab("/")
+  first = captions_on(tab)
+  tab.click("Clear")
+  begin(tab, [(-100, 0), (0, 120)])
+  tab.press("ctrl+z")
+  tab.pointer_up()
+  expect captions_on(tab) == first
+}
+
+test "two tabs share the sheet, and neither's stroke or Undo spoils the other's work" {
+  (tab, other) = (open_tab("/"), open_tab("/"))
+  tab.click("Turn around")
+  begin(tab, [(-180, 0), (-80, 120)])
+  other.click("Remove pose 1")
+  other.click("Edit pose 1")
+  wait(1s)
+  tab.pointer_up()
+  expect captions_on(tab) == captions_on(other) and captions_on(tab)[0] == "1. Attitude Balanced"
+  expect tab.is_disabled("Undo") and not other.is_disabled("Undo")
+}
+
+test "clicking about at random breaks nothing" { open_tab("/").run_random_steps(60) }
