@@ -1,7 +1,7 @@
 import ./figure
 import ./marks
 import ./pose { Pose }
-import ./weight { weigh }
+import ./weight { Weighing }
 import ./shape { Shape }
 
 // The fill covers the inner half of the stroke, so the bones of one limb share one outline.
@@ -21,24 +21,22 @@ pub view Shapes(shapes: List<Shape>, ...g) {
 
 // If the pose isn't balanced, she rocks on the edge of her support. A faint copy shows where she's
 // going, which also works on paper and for people who have turned motion off.
-pub view Gymnast(pose: Pose) {
-  live weighing = weigh(pose)
+pub view Gymnast(pose: Pose, weighing: Weighing) {
   live shapes = figure.shapes(pose)
-  live pivot = @weighing.pivot()
 
-  if not @weighing.is_balanced() {
+  if not weighing.is_balanced() {
     <Shapes
       class="echo"
       shapes={@shapes}
       opacity={marks.echo_opacity}
-      transform={marks.echo_transform(@weighing)}
+      transform={marks.echo_transform(weighing)}
     />
   }
   <g
     class="gymnast"
-    class.wobbling={not @weighing.is_balanced()}
-    class.leftward={@weighing.overhang() < 0.0}
-    style.transform-origin="{@pivot}px 0"
+    class.wobbling={not weighing.is_balanced()}
+    class.leftward={weighing.overhang() < 0.0}
+    style.transform-origin="{weighing.pivot()}px 0"
   >
     <Shapes shapes={@shapes}/>
   </g>

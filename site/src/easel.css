@@ -23,15 +23,23 @@
 
 .gripping #easel { cursor: grab; }
 
-.handles { fill: var(--crayon); stroke: var(--paper); stroke-width: 0.8; }
-
-.halo {
+.guide {
   fill: none;
-  stroke: var(--crayon);
-  stroke-width: 22;
+  stroke: var(--chalk);
+  stroke-width: 1.6;
+  stroke-dasharray: 1 5;
   stroke-linecap: round;
-  stroke-linejoin: round;
-  opacity: 0.2;
+  opacity: 0.55;
+}
+
+.guide-start { fill: var(--chalk); }
+
+@media (prefers-reduced-motion: no-preference) {
+  .guide { animation: climb 0.5s linear infinite; }
+}
+
+@keyframes climb {
+  to { stroke-dashoffset: -6; }
 }
 
 .hint {

@@ -1,16 +1,12 @@
 // The big picture, which is the one that's drawn on.
 import ./aim { Grip }
-import ./drawing { Gymnast, Shapes }
-import ./gesture { Placed }
-import ./marks
-import ./paths { brush, circle, polyline }
+import ./model { Model }
+import ./paths { brush }
 import ./pen
 import ./point { Point }
-import ./pose { Pose }
 import ./shape { Paint }
-import ./skeleton { Skeleton }
 
-// The picture always shows these many centimeters above and below the top of the beam. It's far
+// The picture always shows this many centimeters above and below the top of the beam. It's far
 // wider than any window, and is cut off evenly at both sides.
 const headroom = 225.0
 const footroom = 35.0
@@ -38,7 +34,11 @@ pub view Easel() {
       on.pointerleave={pen.leave()}
     >
       <Beam/>
-      if pen.shown is some(placed) { <Model placed={placed}/> }
+      if pen.shown is some(placed) {
+        <Model placed={placed}/>
+      } else if pen.stroke is none {
+        <Guide/>
+      }
       if pen.stroke is some(stroke) {
         <path class="wet-ink" d={brush(stroke.points, 2.6)} fill={@ink.color}/>
       }
@@ -56,26 +56,10 @@ fn hint(grip: Grip?) -> Text {
   }
 }
 
-view Model(placed: Placed) {
-  <g class="model" transform="translate({placed.x.to_fixed(2)})">
-    if pen.grip is some(grip) {
-      <path class="halo" d={polyline(Skeleton(placed.study.pose).chain(grip.limb))}/>
-    }
-    <Gymnast pose={placed.study.pose}/>
-    <Shapes
-      shapes={marks.strokes(placed.study)}
-      opacity={if pen.stroke is none { 1.0 } else { 0.25 }}
-    />
-    <Handles pose={placed.study.pose}/>
-    <Shapes shapes={marks.balance(placed.study.pose, 4.5)}/>
-  </g>
-}
-
-// These show where a directing stroke can begin.
-view Handles(pose: Pose) {
-  skeleton = Skeleton(pose)
-
-  <path class="handles" d={circle(skeleton.shoulders(), 2.2) + circle(skeleton.hips, 2.2)}/>
+// An empty easel shows the kind of stroke to make.
+view Guide() {
+  <path class="guide" d="M0,0 Q45,-105 -45,-178"/>
+  <circle class="guide-start" r="3.5"/>
 }
 
 view Beam() {

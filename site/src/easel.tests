@@ -111,3 +111,24 @@ test "a tap on a shoulder directs nothing" {
   expect tab.is_visible("Keep pressing, and draw where that limb should go.")
   expect tab.count(css("#easel .direction")) == 0
 }
+
+test "she flails while she wobbles, and holds still once she's balanced" {
+  tab = open_tab("/")
+  near_arm = "#easel .gymnast .arm:last-child"
+  for (stroke, moves) in [([(-100, 0), (0, 120)], true), ([(-180, 0), (-180, 155)], false)] {
+    sweep(tab, stroke)
+    before = path(tab, near_arm)
+    wait(200ms)
+    expect (path(tab, near_arm) != before) == moves
+  }
+}
+
+test "with motion turned off she doesn't flail, but her fall still shows" {
+  tab = open_tab("/")
+  tab.set_reduced_motion(true)
+  sweep(tab, [(-100, 0), (0, 120)])
+  before = path(tab, "#easel .gymnast .arm:last-child")
+  wait(200ms)
+  expect path(tab, "#easel .gymnast .arm:last-child") == before
+    and tab.is_visible(css("#easel .echo"))
+}

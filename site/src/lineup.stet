@@ -74,7 +74,7 @@ view Thumbnail(entry: Entry) {
       viewBox="{@frame.left} {-headroom} {@frame.width} {headroom + beam_depth}"
       aria-hidden="true"
     >
-      <Gymnast pose={@study.pose}/>
+      <Gymnast pose={@study.pose} weighing={@weighing}/>
       <Shapes shapes={marks.for_sheet(@study)}/>
     </svg>
   </button>

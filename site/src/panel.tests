@@ -45,6 +45,7 @@ test "on her hand, the next line is a handstand too, and she can turn around" {
   expect masters(tab)[1] == "far arm holds her up" and masters(tab)[3] == "far leg follows the line"
   expect corners(tab, "#easel .support")[..2].map(corner => corner.x) == [-2.0, 16.0]
   tab.click("Turn around")
+  wait(1s)
   expect corners(tab, "#easel .support")[..2].map(corner => corner.x) == [-16.0, 2.0]
 }
 
