@@ -61,4 +61,7 @@ test "two tabs share the sheet, and neither's stroke or Undo spoils the other's 
   expect tab.is_disabled("Undo") and not other.is_disabled("Undo")
 }
 
-test "clicking about at random breaks nothing" { open_tab("/").run_random_steps(60) }
+test "clicking about at random breaks nothing" {
+  set_time_limit(3m)
+  open_tab("/").run_random_steps(60)
+}

@@ -23,6 +23,10 @@ pub live current = @sheet.current()
 var stance_for_empty_beam = Stance.foot
 pub live stance = @current?.line.stance else @stance_for_empty_beam
 
+pub var shows_bones = false
+
+pub fn show_bones(is_on: Bool) { @shows_bones = is_on }
+
 fn change(make_change: fn(edit Sheet)) {
   var changed = copy @sheet
   @history.change(edit changed, make_change)

@@ -1,4 +1,5 @@
 // Puts a pose into words.
+import ./anatomy { Part }
 import ./pose { Pose }
 import ./sheet { Sheet }
 import ./skeleton { Skeleton }
@@ -18,6 +19,21 @@ pub fn explanation(weighing: Weighing) -> Text {
 
   side = if weighing.overhang() < 0.0 { "left" } else { "right" }
   "Her weight is {distance} to the {side} of her support."
+}
+
+// Says why she may have left the line. A straight knee is at a limit too, but that's no strain.
+pub fn strained(pose: Pose) -> Text? {
+  var names = List<Text>()
+  for part in Part.all {
+    for link, joint in part.joints() {
+      angle = pose.bend(part)[link]
+      if angle != 0.0 and (angle == joint.low or angle == joint.high) {
+        names.push_unique(joint.label)
+      }
+    }
+  }
+
+  if names.is_empty() { none } else { "Bent to the limit: {names.join(", ")}." }
 }
 
 pub fn tally(sheet: Sheet) -> Text {

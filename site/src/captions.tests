@@ -32,3 +32,8 @@ test "the explanation gives the distance and the side" {
   expect explanation(weigh(with_leg(:foot, :right, [-75.0, 0.0, 0.0])))
     == "Her weight is 2 cm to the left of her support."
 }
+
+test "only a joint that's bent as far as it goes is called strained" {
+  expect strained(with_leg(:foot, :right, [154.0, 0.0, 0.0])) is none
+  expect strained(with_leg(:foot, :right, [-99.0, 170.0, 0.0])) == "Bent to the limit: hip, knee."
+}

@@ -1,3 +1,4 @@
+import ./book
 import ./figure
 import ./marks
 import ./pose { Pose }
@@ -38,6 +39,7 @@ pub view Gymnast(pose: Pose, weighing: Weighing) {
     class.leftward={weighing.overhang() < 0.0}
     style.transform-origin="{weighing.pivot()}px 0"
   >
-    <Shapes shapes={@shapes}/>
+    <Shapes shapes={@shapes} opacity={marks.flesh_opacity(book.shows_bones)}/>
+    if book.shows_bones { <Shapes shapes={marks.bones(pose)}/> }
   </g>
 }

@@ -34,6 +34,7 @@ h2, p { margin: 0; }
   gap: 0.5rem;
 }
 
+.controls label { grid-column: 1 / -1; }
 .segmented { display: flex; width: 100%; }
 .segmented button { flex: 1; }
 
@@ -48,6 +49,7 @@ h2, p { margin: 0; }
 .by-stroke { --tone: var(--crayon); }
 .by-balance { --tone: #bdb2a5; }
 
+.strained { color: #85560a; font-size: 0.82rem; }
 .tip { margin-top: auto; color: var(--muted-foreground); font-size: 0.82rem; }
 
 @media print {

@@ -53,6 +53,7 @@ view Controls() {
       <Icon name={icons.arrow_left_right}/>"Turn around"
     </button>
     <button on.click={book.surprise()}><Icon name={icons.dices}/>"Surprise me"</button>
+    <label><input type="checkbox" role="switch" checked={book.shows_bones} on.change={book.show_bones(checked)}/>"Show her bones"</label>
   </div>
 }
 
@@ -70,6 +71,7 @@ view Limbs(study: Study) {
       </li>
     }
   </ul>
+  if captions.strained(study.pose) is some(note) { <p class="strained">{note}</p> }
   <p class="tip">
     "To direct a limb, drag it, or draw outward from the purple dot at her shoulder or hip."
   </p>

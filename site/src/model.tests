@@ -1,0 +1,50 @@
+// These measure the picture itself, against figures that are written out again here.
+import test_tabs { BrowserTab, css, open_tab, wait }
+import ./helpers { begin, corners, sweep }
+import ./point { Point }
+
+with test_tabs
+
+// Each bone's length and mass, for the two arms, the two legs and the spine.
+const arm: List<(F64, F64)> = [(27.0, 25.0), (23.0, 14.0), (16.0, 5.0)]
+const leg: List<(F64, F64)> = [(40.0, 148.0), (39.0, 48.0), (18.0, 13.0)]
+const spine: List<(F64, F64)> = [(14.0, 125.0), (14.0, 147.0), (18.0, 155.0), (29.0, 67.0)]
+
+// Checks the length of each bone that's drawn, and returns their center of weight.
+fn measure_bones(tab: BrowserTab) -> Point {
+  var center = Point {}
+  for number, bones in [arm, arm, leg, leg, spine] {
+    joints = corners(tab, "#easel .bones:nth-child({number + 1})")
+    for at, (length, mass) in bones {
+      expect joints[at].distance_to(joints[at + 1]).is_near(length, 0.02)
+      center += (joints[at] + joints[at + 1]) * (mass / 2000.0)
+    }
+  }
+
+  center
+}
+
+test "her center of weight is marked where her drawn bones put it" {
+  set_time_limit(2m)
+  tab = open_tab("/")
+  tab.click("Show her bones")
+  for stance in ["Foot", "Hand"] {
+    tab.click(stance)
+    sweep(tab, [(-180, 0), (-195, 60), (-170, 130), (-120, 170)])
+    expect tab.texts(css(".verdict h2")) == ["Balanced"]
+    expect measure_bones(tab).distance_to(corners(tab, "#easel .plumb-line")[0]) < 0.1
+  }
+}
+
+test "her bones keep their lengths on the way into a wild pose, and while she flails" {
+  set_time_limit(2m)
+  tab = open_tab("/")
+  tab.click("Show her bones")
+  begin(tab, [(-180, 0), (-60, 30), (-120, 90), (20, 60), (60, 200)])
+  for _ in 0..4 {
+    wait(50ms)
+    _ = measure_bones(tab)
+  }
+
+  expect tab.texts(css(".verdict h2")) == ["Wobbling"] and tab.is_visible(css(".strained"))
+}
