@@ -15,4 +15,6 @@
 
 h2 { font-family: var(--font-heading); }
 
-body { background: #f3ecdf; }
+@media screen {
+  body { background: #f3ecdf; }
+}

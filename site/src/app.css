@@ -33,3 +33,9 @@ h1 em { color: var(--primary-text); }
   main { padding-inline: 0.6rem; }
   .studio { grid-template-columns: minmax(0, 1fr); }
 }
+
+/* A printout is just the reference sheet. */
+@media print {
+  main { display: block; min-height: 0; }
+  .studio, header button { display: none; }
+}

@@ -63,3 +63,9 @@ h2 { margin: 0; font-size: 1.15rem; }
   background: var(--beam-strip);
   color: var(--muted-foreground);
 }
+
+@media print {
+  .lineup { --picture-height: 5.5cm; padding: 0; border: 0; background: none; }
+  .actions, .remove, .poses :global(.sortable-handle) { display: none; }
+  .lineup .pose { background-color: transparent; }
+}

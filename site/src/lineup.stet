@@ -4,6 +4,7 @@ import extra/sortable { Sortable }
 import ./book
 import ./captions
 import ./drawing { Gymnast, Shapes }
+import ./export { sheet_as_svg }
 import ./frame { beam_depth, frame_of, headroom }
 import ./marks
 import ./sheet { Entry }
@@ -14,18 +15,7 @@ pub view Lineup() {
     <header>
       <h2 id="lineup-title">"Reference sheet"</h2>
       <p class="tally">{captions.tally(book.sheet)}</p>
-      <div class="actions">
-        <button
-          class="ghost small"
-          disabled={book.sheet.entries.is_empty()}
-          on.click={book.clear()}
-        >
-          <Icon name={icons.eraser}/>"Clear"
-        </button>
-        <button class="primary small" on.click={start_pose()}>
-          <Icon name={icons.plus}/>"New pose"
-        </button>
-      </div>
+      <Actions/>
     </header>
     if book.sheet.entries.is_empty() {
       <p class="bare">"The poses that you draw will line up here."</p>
@@ -43,6 +33,30 @@ pub view Lineup() {
       </Sortable>
     }
   </section>
+}
+
+view Actions() {
+  live is_empty = book.sheet.entries.is_empty()
+
+  <div class="actions">
+    <button class="ghost small" disabled={@is_empty} on.click={book.clear()}>
+      <Icon name={icons.eraser}/>"Clear"
+    </button>
+    <button class="ghost small" disabled={@is_empty} on.click={Window.print()}>
+      <Icon name={icons.printer}/>"Print"
+    </button>
+    <button class="ghost small" disabled={@is_empty} on.click={download()}>
+      <Icon name={icons.download}/>"Save SVG"
+    </button>
+    <button class="primary small" on.click={start_pose()}>
+      <Icon name={icons.plus}/>"New pose"
+    </button>
+  </div>
+}
+
+fn download() {
+  picture = sheet_as_svg(book.sheet, book.shows_bones)
+  Files.download(Files.from_bytes("reference-sheet.svg", "image/svg+xml", picture))
 }
 
 // On a phone, or under a long sheet, the easel may be out of sight.

@@ -52,3 +52,25 @@ test "poses can be reordered, removed and cleared" {
   tab.click("Clear")
   expect tab.is_visible("The poses that you draw will line up here.") and tab.is_disabled("Clear")
 }
+
+test "the saved file has the same poses, marks and captions as the sheet" {
+  tab = open_tab("/")
+  tab.click("Save SVG")
+  [file] = tab.downloads() else panic("there should be one file")
+  expect file.name == "reference-sheet.svg"
+  for number in 1..=5 {
+    for shape in ["trunk", "center", "line-of-action"] {
+      expect file.body.contains(path(tab, ".poses li:nth-child({number}) g:not(.echo) > .{shape}"))
+    }
+  }
+
+  expect file.body.contains("4. Bridge · Balanced")
+    and file.body.contains("5. Arabesque · Wobbling")
+}
+
+test "a printout has the sheet, without the easel or the buttons" {
+  tab = open_tab("/")
+  tab.set_printing(true)
+  expect captions_on(tab).size == 5
+  expect not tab.is_visible(css("#easel")) and not tab.is_visible("Save SVG")
+}

@@ -51,7 +51,3 @@ h2, p { margin: 0; }
 
 .strained { color: #85560a; font-size: 0.82rem; }
 .tip { margin-top: auto; color: var(--muted-foreground); font-size: 0.82rem; }
-
-@media print {
-  aside { display: none; }
-}
