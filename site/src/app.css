@@ -1,6 +1,8 @@
 main {
+  --picture-height: clamp(7rem, 19dvh, 13rem);
   display: grid;
-  grid-template: auto 1fr auto / minmax(0, 1fr);
+  grid-template-columns: minmax(0, 1fr);
+  align-content: start;
   gap: 0.75rem;
   max-width: 96rem;
   min-height: 100dvh;
@@ -23,15 +25,18 @@ h1 {
 
 h1 em { color: var(--primary-text); }
 
+/* This leaves room for one row of the sheet. It mustn't follow the panel's height, or the easel
+   would change size under a stroke. */
 .studio {
+  height: max(25rem, 100dvh - var(--picture-height) - 10.25rem);
   display: grid;
   grid-template-columns: minmax(0, 1fr) 20rem;
   gap: 0.75rem;
 }
 
 @media (max-width: 50rem) {
-  main { padding-inline: 0.6rem; }
-  .studio { grid-template-columns: minmax(0, 1fr); }
+  main { --picture-height: 7.5rem; padding-inline: 0.6rem; }
+  .studio { height: auto; grid-template-columns: minmax(0, 1fr); }
 }
 
 /* A printout is just the reference sheet. */

@@ -65,3 +65,21 @@ test "clicking about at random breaks nothing" {
   set_time_limit(3m)
   open_tab("/").run_random_steps(60)
 }
+
+test "the easel keeps its size while a stroke fills the panel" {
+  tab = open_tab("/")
+  tab.resize(1200, 600)
+  tab.click("New pose")
+  before = tab.bounding_box(css("#easel"))
+  begin(tab, [(-180, 0), (-60, 30), (-120, 90), (20, 60)])
+  expect tab.is_visible(css(".strained")) and tab.bounding_box(css("#easel")) == before
+}
+
+test "the page fits a phone, and so does she" {
+  tab = open_tab("/")
+  tab.resize(360, 740)
+  wait(1s)
+  expect not tab.overflows_horizontally(css("html"))
+  (easel, her) = (tab.bounding_box(css("#easel")), tab.bounding_box(css("#easel .gymnast")))
+  expect easel.x < her.x and her.x + her.width < easel.x + easel.width
+}

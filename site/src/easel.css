@@ -1,6 +1,5 @@
 .easel {
   position: relative;
-  min-height: 24rem;
   overflow: hidden;
   border: 1px solid var(--border);
   border-radius: 14px;
@@ -44,12 +43,16 @@
 
 .hint {
   position: absolute;
-  inset: 0.7rem 1rem auto;
+  inset: 0.7rem 0.4rem auto;
   margin: 0;
   color: var(--chalk);
-  font: italic clamp(0.95rem, 1.5vw, 1.2rem) var(--font-heading);
+  font: italic clamp(0.85rem, 1.5vw, 1.2rem) var(--font-heading);
   text-align: center;
   pointer-events: none;
 }
 
 .gripping .hint { color: var(--crayon); }
+
+@media (max-width: 50rem) {
+  .easel { height: min(94vw, 80svh); }
+}

@@ -18,7 +18,9 @@ pub fn sheet_as_svg(sheet: Sheet, shows_bones: Bool) -> Text {
     if at % poses_per_beam == 0 { x = 0.0 }
     frame = frame_of(entry.study)
     picture = captioned(entry.study, at + 1, frame, shows_bones)
-    poses.push("<g transform='translate({x - frame.left} {beam_top(at / poses_per_beam)})'>{picture}</g>")
+    poses.push(
+      "<g transform='translate({x - frame.left} {beam_top(at / poses_per_beam)})'>{picture}</g>"
+    )
     x += frame.width
     width = max(width, x)
   }
@@ -43,9 +45,12 @@ fn beam(row: Int) -> Html {
 fn captioned(study: Study, number: Int, frame: Frame, shows_bones: Bool) -> Html {
   weighing = weigh(study.pose)
   flesh = paths(figure.shapes(study.pose))
-  echo: Html = if weighing.is_balanced() { "" } else {
+  echo: Html = if weighing.is_balanced() {
+    ""
+  } else {
     "<g opacity='{marks.echo_opacity}' transform='{marks.echo_transform(weighing)}'>{flesh}</g>"
   }
+
   bones: List<Shape> = if shows_bones { marks.bones(study.pose) } else { [] }
   caption = "{number}. {captions.title(study.pose)} · {captions.verdict(weighing)}"
   """

@@ -5,6 +5,7 @@ import ./grips { grip_at }
 import ./line { Line, from_support }
 import ./point { Point }
 import ./pose { Stance }
+import ./skeleton { Skeleton }
 import ./study { Study }
 
 const shortest_line = 40.0
@@ -16,10 +17,10 @@ const highest_start = 50.0
 // A study, and how far along the beam her support is.
 pub data Placed { study: Study, x: F64 }
 
-// Once a line is finished, she moves so that it's in the middle of the easel.
+// Once a line is finished, her hips move to the middle, where even a phone shows all that she can
+// reach.
 pub fn centered(study: Study) -> Placed {
-  across = study.line.on_body().points.map(point => point.x)
-  Placed { study, x: -((across.min() else 0.0) + (across.max() else 0.0)) / 2.0 }
+  Placed { study, x: -Skeleton(study.pose).hips.x.round() }
 }
 
 pub fn Placed.grip_at(self, point: Point) -> Grip? { grip_at(@study, point - Point(@x, 0.0)) }

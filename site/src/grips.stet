@@ -32,7 +32,12 @@ pub fn grip_at(study: Study, pen: Point) -> Grip? {
     return Grip { limb: nearest, hold: :middle }
   }
 
-  if distance_to_path(pen, chain) <= limb_reach { return Grip { limb: nearest, hold: :tip } }
+  // A flailing limb is seldom quite where the pose has it.
+  slack = if study.master(nearest) == :balance and not study.is_balanced() { 10.0 } else { 0.0 }
+  if distance_to_path(pen, chain[1..]) <= limb_reach + slack {
+    return Grip { limb: nearest, hold: :tip }
+  }
+
   if from_root <= loose_root_reach { Grip { limb: next, hold: :root } } else { none }
 }
 

@@ -1,5 +1,6 @@
 import ./arcs { arc }
 import ./line { Line }
+import ./motion { flailing }
 
 const shoulders = Point(0.0, 131.0)
 
@@ -27,4 +28,10 @@ test "a leg can be held at the hip, the thigh or the foot" {
 test "her supporting leg can't be taken from under her" {
   study = Study(Line(arc(155.0, 90.0), :foot))
   expect grip_at(study, Point(0.0, each(0.0, 20.0, 45.0))) is none
+}
+
+test "a flailing hand can be caught wherever it has swung to" {
+  study = Study(Line(arc(190.0, 68.0, bow: -25.0), :foot))
+  drawn = flailing(study.pose, study.free_limbs(), F64(each(0..15)) / 20.0)
+  expect grip_at(study, Skeleton(drawn).chain(:near_arm)[3]) == Grip { limb: :near_arm, hold: :tip }
 }

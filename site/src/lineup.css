@@ -1,5 +1,4 @@
 .lineup {
-  --picture-height: clamp(7.5rem, 19dvh, 13rem);
   /* The beam is the last 11 of a picture's 216 centimeters. */
   --beam-strip: linear-gradient(transparent 94.9%, var(--beam) 0);
   padding: 0.55rem 0.85rem 0.35rem;
@@ -62,6 +61,10 @@ h2 { margin: 0; font-size: 1.15rem; }
   margin: 0 0 1.5rem;
   background: var(--beam-strip);
   color: var(--muted-foreground);
+}
+
+@media (max-width: 30rem) {
+  .actions .ghost :global(svg) { display: none; }
 }
 
 @media print {

@@ -33,14 +33,24 @@ pub fn bones(pose: Pose) -> List<Shape> {
   skeleton = Skeleton(pose)
   var runs = limbs.map(limb => skeleton.chain(limb).list())
   runs.push([skeleton.hips].list() + skeleton.chain(:spine).list())
-  var shapes = runs.map(run => Shape { name: "bones", stroke: :ink, width: 1.5, path: polyline(run) })
+  var shapes =
+    runs.map(run => Shape { name: "bones", stroke: :ink, width: 1.5, path: polyline(run) })
   joints = runs.flat_map(run => run[..run.size - 1].map(joint => circle(joint, 1.6)))
-  shapes.push(Shape { name: "joints", fill: :paper, stroke: :ink, width: 1.6, path: joints.join("") })
+  shapes.push(Shape {
+    name: "joints",
+    fill: :paper,
+    stroke: :ink,
+    width: 1.6,
+    path: joints.join(""),
+  })
+
   shapes
 }
 
 // Her flesh fades while her bones show.
-pub fn flesh_opacity(shows_bones: Bool) -> F64 { if shows_bones { 0.3 } else { 1.0 } }
+pub fn flesh_opacity(shows_bones: Bool) -> F64 {
+  if shows_bones { 0.3 } else { 1.0 }
+}
 
 // Her support, her center of weight, and a plumb line from one toward the other.
 pub fn balance(pose: Pose, radius: F64) -> List<Shape> {

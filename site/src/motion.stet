@@ -32,9 +32,11 @@ pub fn flailing(still: Pose, free: [Limb], seconds: F64) -> Pose {
   for limb in free {
     if Skeleton(still).chain(limb).any(point => point.y < 45.0) { continue }
     phase = 2.0 * pi * seconds / 0.75 + 2.0 * F64(Int(limb))
-    swing = if limb.is_arm() { 20.0 } else { 5.0 }
-    pose.turn(limb, 0, swing * phase.sin())
-    pose.turn(limb, 1, swing * (1.0 - phase.cos()) / 2.0)
+    swing = if limb.is_arm() { 13.0 } else { 6.0 }
+
+    // The two joints flap against each other, so the hand or foot stays where it can be caught.
+    pose.turn(limb, 0, swing * (phase.sin() - 0.6 * limb.joints()[1].turn))
+    pose.turn(limb, 1, swing * (1.0 - (phase + 0.6).sin() * limb.joints()[1].turn))
   }
 
   pose

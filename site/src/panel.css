@@ -1,7 +1,8 @@
 aside {
   display: flex;
   flex-direction: column;
-  gap: 0.85rem;
+  gap: 0.7rem;
+  overflow-y: auto;
   padding: 0.85rem;
   border: 1px solid var(--border);
   border-radius: 14px;

@@ -53,7 +53,15 @@ view Controls() {
       <Icon name={icons.arrow_left_right}/>"Turn around"
     </button>
     <button on.click={book.surprise()}><Icon name={icons.dices}/>"Surprise me"</button>
-    <label><input type="checkbox" role="switch" checked={book.shows_bones} on.change={book.show_bones(checked)}/>"Show her bones"</label>
+    <label>
+      <input
+        type="checkbox"
+        role="switch"
+        checked={book.shows_bones}
+        on.change={book.show_bones(checked)}
+      />
+      "Show her bones"
+    </label>
   </div>
 }
 
