@@ -25,9 +25,9 @@ pub fn arc(
 // A lively line of action. It sets off against its own bend, so that it usually has a chance.
 pub fn improvised(seed: u32) -> Curve {
   var dice = random.new(seed)
-  bow = (50.0 + 90.0 * dice.float()) * (if dice.below(2) == 0 { 1.0 } else { -1.0 })
-  wave = 90.0 * dice.float() - 45.0
-  arc(125.0 + 90.0 * dice.float(), 90.0 - 0.27 * bow - 0.6 * wave, bow: bow, wave: wave)
+  bow = (20.0 + 170.0 * dice.float()) * (if dice.below(2) == 0 { 1.0 } else { -1.0 })
+  wave = 130.0 * dice.float() - 65.0
+  arc(125.0 + 90.0 * dice.float(), 90.0 - 0.27 * bow - 0.55 * wave, bow: bow, wave: wave)
 }
 
 expect arc(157.08, 90.0, bow: -180.0).end().distance_to(Point(100.0, 0.0)) < 0.1

@@ -64,7 +64,10 @@ fn pitch_of(pose: Pose, skeleton: Skeleton) -> F64 {
 }
 
 fn hand_title(pose: Pose, pitch: F64) -> Str {
-  if pitch.abs() < 135.0 { return "Planche" }
+  if pitch.abs() < 135.0 {
+    return if pitch > 0.0 { "Planche" } else { "Hollowback" }
+  }
+
   spread = pose.bend(:near_leg)[0] - pose.bend(:far_leg)[0]
   if spread.abs() > 100.0 { "Split handstand" } else { "Handstand" }
 }

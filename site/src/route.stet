@@ -82,11 +82,8 @@ pub fn follow(edit pose: Pose, route: Route, curve: Curve) -> ignorable F64 {
   var aimed = pose
   for at, hinge in route {
     own = nodes(route, Skeleton(aimed))
-    swing(
-      edit aimed,
-      hinge,
-      (goals[at + 1] - own[at]).heading() - (own[at + 1] - own[at]).heading(),
-    )
+    error = (goals[at + 1] - own[at]).heading() - (own[at + 1] - own[at]).heading()
+    swing(edit aimed, hinge, error)
   }
 
   refine(edit pose, aimed, route, trial => misfit(trial, route, goals))
@@ -154,14 +151,16 @@ fn misfit(pose: Pose, route: Route, goals: [Point]) -> F64 {
   total
 }
 
-// A gymnast is taught to lock her knees and elbows, point her toes, stay off her heels, and arch
-// rather than slouch. So she gives up a little accuracy for those.
+// A gymnast is taught to lock her knees and elbows, point her toes, stay off her heels, fold
+// forward over her standing leg, and arch rather than slouch. So she gives up a little accuracy for
+// those.
 fn strain(pose: Pose, hinge: Hinge) -> F64 {
   angle = pose.bend(hinge.part)[hinge.link]
   match hinge.part.joints()[hinge.link] {
     :knee => 3.0 * min(angle, 30.0)
     :elbow => if hinge.is_outward { 0.0 } else { 3.0 * min(angle, 30.0) }
     :ankle => if hinge.is_outward { angle } else { 0.2 * max(70.0 - angle, 0.0) }
+    :hip => if hinge.is_outward { 0.0 } else { 3.0 * max(-20.0 - angle, 0.0) }
     :waist | :back => max(angle, 0.0)
     else => 0.0
   }

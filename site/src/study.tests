@@ -1,5 +1,6 @@
 import ./aim { Hold }
 import ./arcs { arc }
+import ./captions
 import ./curve { Curve }
 import ./point { Point }
 import ./pose { Stance }
@@ -9,6 +10,15 @@ import ./support { pads }
 test "she faces so as to arch into a gentle curve" {
   expect Study(Line(arc(160.0, 75.0, bow: 50.0), :foot)).pose.facing == :right
   expect Study(Line(arc(160.0, 105.0, bow: -50.0), :foot)).pose.facing == :left
+}
+
+test "she takes a deep bend at the hip forward, as a scale" {
+  side = each(1.0, -1.0)
+  expect captions.title(
+    Study(
+      Line(Curve.through([Point {}, Point(-12.0 * side, 82.0), Point(100.0 * side, 95.0)]), :foot)
+    ).pose
+  ) == "Scale"
 }
 
 fn scribble(corners: [(i8, u8)]) -> Curve {
