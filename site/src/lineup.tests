@@ -74,3 +74,9 @@ test "a printout has the sheet, without the easel or the buttons" {
   expect captions_on(tab).size == 5
   expect not tab.is_visible(css("#easel")) and not tab.is_visible("Save SVG")
 }
+
+test "a pose can be dragged along the beam" {
+  tab = open_tab("/")
+  tab.drag("Edit pose 1", "Edit pose 3")
+  expect captions_on(tab)[2] == "3. Front balance Balanced"
+}
