@@ -132,3 +132,24 @@ test "with motion turned off she doesn't flail, but her fall still shows" {
   expect path(tab, "#easel .gymnast .arm:last-child") == before
     and tab.is_visible(css("#easel .echo"))
 }
+
+test "when she stands off center, a limb and the ink still go where they were drawn" {
+  tab = open_tab("/")
+
+  // At 30°, her hips are 39.5 cm ahead of her ankle and 74.4 cm up, and her crown is 154 cm along.
+  sweep(tab, [(-180, 0), (-100, 138)])
+  expect tab.attribute(css(".model"), "transform") == "translate(-40.00)"
+  expect corners(tab, "#easel .line-of-action")
+    .any(point => point.distance_to(Point(77.2, 139.2)) < 0.5)
+
+  begin(tab, [(0, 74), (-80, 74)])
+  wait(1s)
+  toes = Point(39.5 - 97.0, 74.4)
+  expect corners(tab, ".halo")[3].distance_to(toes) < 1.0
+  tab.pointer_up()
+  expect corners(tab, "#easel .direction").any(point => point.distance_to(toes) < 1.0)
+
+  begin(tab, [(-95, 74), (-70, 90)])
+  wait(1s)
+  expect corners(tab, ".halo")[3].distance_to(Point(-30.0, 90.0)) < 1.5
+}

@@ -23,10 +23,10 @@ pub fn path(tab: BrowserTab, selector: Str) -> Text {
   tab.attribute(css(selector), "d") else panic("that isn't a path")
 }
 
-// The corners of a path that's made of straight lines.
+// The points that a path of lines or curves is drawn through.
 pub fn corners(tab: BrowserTab, selector: Str) -> List<Point> {
   var found = List<Point>()
-  for pair in path(tab, selector).replace("M", " ").words() {
+  for pair in path(tab, selector).replace("M", " ").replace("Q", " ").replace("Z", "").words() {
     (x, some(y)) = pair.cut(',') else panic("that isn't a point")
     found.push(Point(number(x), -number(y)))
   }
