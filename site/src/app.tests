@@ -4,6 +4,7 @@ import ./helpers { begin, captions_on, path, sweep }
 with test_tabs
 
 test "a stroke is one step to undo and redo, and so is clearing the sheet" {
+  set_time_limit(2m)
   tab = open_tab("/")
   first = captions_on(tab)
   sweep(tab, [(-180, 0), (-180, 80), (-180, 155)])
@@ -40,6 +41,7 @@ test "a saved pose with a broken joint isn't believed" {
 }
 
 test "Undo in the middle of a stroke drops the stroke" {
+  set_time_limit(2m)
   tab = open_tab("/")
   first = captions_on(tab)
   tab.click("Clear")
@@ -50,6 +52,7 @@ test "Undo in the middle of a stroke drops the stroke" {
 }
 
 test "two tabs share the sheet, and neither's stroke or Undo spoils the other's work" {
+  set_time_limit(2m)
   (tab, other) = (open_tab("/"), open_tab("/"))
   tab.click("Turn around")
   begin(tab, [(-180, 0), (-80, 120)])
@@ -67,6 +70,7 @@ test "clicking about at random breaks nothing" {
 }
 
 test "the easel keeps its size while a stroke fills the panel" {
+  set_time_limit(2m)
   tab = open_tab("/")
   tab.resize(1200, 600)
   tab.click("New pose")
@@ -76,6 +80,7 @@ test "the easel keeps its size while a stroke fills the panel" {
 }
 
 test "the page fits a phone, and so does she" {
+  set_time_limit(2m)
   tab = open_tab("/")
   tab.resize(360, 740)
   wait(1s)

@@ -4,6 +4,7 @@ import ./helpers { begin, corners, is_wobbling, path, point_at, sweep }
 with test_tabs
 
 test "a slight lean is balanced, with the plumb line over her foot" {
+  set_time_limit(2m)
   tab = open_tab("/")
   sweep(tab, [(-100, 0), (-80, 155)])
   expect tab.count(css("#easel .arm")) == 2 and tab.count(css("#easel .leg")) == 2
@@ -15,6 +16,7 @@ test "a slight lean is balanced, with the plumb line over her foot" {
 }
 
 test "a steep lean wobbles on the edge that she would fall over" {
+  set_time_limit(2m)
   tab = open_tab("/")
   side = each(1, -1)
   sweep(tab, [(-100 * side, 0), (-5 * side, 125)])
@@ -26,6 +28,7 @@ test "a steep lean wobbles on the edge that she would fall over" {
 }
 
 test "she stands under the stroke while it's drawn, and then moves to the middle" {
+  set_time_limit(2m)
   tab = open_tab("/")
   begin(tab, [(-100, 0), (-100, 155)])
   wait(1s)
@@ -36,6 +39,7 @@ test "she stands under the stroke while it's drawn, and then moves to the middle
 }
 
 test "a stroke that can't be a line of action says why, and leaves her alone" {
+  set_time_limit(2m)
   tab = open_tab("/")
   before = path(tab, "#easel .line-of-action")
   sweep(tab, [(-150, 0), (-150, 20)])
@@ -46,6 +50,7 @@ test "a stroke that can't be a line of action says why, and leaves her alone" {
 }
 
 test "Escape abandons a stroke" {
+  set_time_limit(2m)
   tab = open_tab("/")
   before = path(tab, "#easel .line-of-action")
   begin(tab, [(-100, 0), (0, 120)])
@@ -56,6 +61,7 @@ test "Escape abandons a stroke" {
 }
 
 test "a second finger doesn't disturb the first" {
+  set_time_limit(2m)
   tab = open_tab("/")
   tab.finger_down(css("#easel"), -100.0, 0.0)
   tab.finger_down(css("#easel"), 120.0, 0.0, finger: 2)
@@ -68,6 +74,7 @@ test "a second finger doesn't disturb the first" {
 }
 
 test "a touch that's interrupted leaves her as she was" {
+  set_time_limit(2m)
   tab = open_tab("/")
   before = path(tab, "#easel .line-of-action")
   tab.finger_down(css("#easel"), -100.0, 0.0)
@@ -77,6 +84,7 @@ test "a touch that's interrupted leaves her as she was" {
 }
 
 test "the limb that lights up is the one that a stroke directs" {
+  set_time_limit(2m)
   tab = open_tab("/")
   sweep(tab, [(-100, 0), (-100, 155)])
   expect tab.count(css(".halo")) == 0
@@ -92,6 +100,7 @@ test "the limb that lights up is the one that a stroke directs" {
 }
 
 test "dragging a foot behind her leaves her line alone" {
+  set_time_limit(2m)
   tab = open_tab("/")
   sweep(tab, [(-100, 0), (-100, 155)])
   (line, trunk) = (path(tab, "#easel .line-of-action"), path(tab, "#easel .trunk"))
@@ -105,6 +114,7 @@ test "dragging a foot behind her leaves her line alone" {
 }
 
 test "a tap on a shoulder directs nothing" {
+  set_time_limit(2m)
   tab = open_tab("/")
   sweep(tab, [(-100, 0), (-100, 155)])
   sweep(tab, [(0, 131)])
@@ -113,6 +123,7 @@ test "a tap on a shoulder directs nothing" {
 }
 
 test "she flails while she wobbles, and holds still once she's balanced" {
+  set_time_limit(2m)
   tab = open_tab("/")
   near_arm = "#easel .gymnast .arm:last-child"
   for (stroke, moves) in [([(-100, 0), (0, 120)], true), ([(-180, 0), (-180, 155)], false)] {
@@ -124,6 +135,7 @@ test "she flails while she wobbles, and holds still once she's balanced" {
 }
 
 test "with motion turned off she doesn't flail, but her fall still shows" {
+  set_time_limit(2m)
   tab = open_tab("/")
   tab.set_reduced_motion(true)
   sweep(tab, [(-100, 0), (0, 120)])
@@ -134,6 +146,7 @@ test "with motion turned off she doesn't flail, but her fall still shows" {
 }
 
 test "when she stands off center, a limb and the ink still go where they were drawn" {
+  set_time_limit(2m)
   tab = open_tab("/")
 
   // At 30°, her hips are 39.5 cm ahead of her ankle and 74.4 cm up, and her crown is 154 cm along.

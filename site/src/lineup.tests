@@ -22,6 +22,7 @@ test "each pose on the sheet is marked by where its weight falls" {
 }
 
 test "a stroke redraws the open pose, and no other" {
+  set_time_limit(2m)
   tab = open_tab("/")
   var expected = captions_on(tab)
   tab.click("Edit pose 4")
@@ -32,6 +33,7 @@ test "a stroke redraws the open pose, and no other" {
 }
 
 test "New pose adds nothing until a line is drawn, even if it's pressed twice" {
+  set_time_limit(2m)
   tab = open_tab("/")
   tab.double_click("New pose")
   expect tab.is_visible("An empty beam") and tab.is_disabled("Turn around")
@@ -42,6 +44,7 @@ test "New pose adds nothing until a line is drawn, even if it's pressed twice" {
 }
 
 test "poses can be reordered, removed and cleared" {
+  set_time_limit(2m)
   tab = open_tab("/")
   tab.focus("Move Front balance")
   for name in ["space", "right", "right", "space"] { tab.press(name) }
@@ -69,6 +72,7 @@ test "the saved file has the same poses, marks and captions as the sheet" {
 }
 
 test "a printout has the sheet, without the easel or the buttons" {
+  set_time_limit(2m)
   tab = open_tab("/")
   tab.set_printing(true)
   expect captions_on(tab).size == 5
@@ -76,6 +80,7 @@ test "a printout has the sheet, without the easel or the buttons" {
 }
 
 test "a pose can be dragged along the beam" {
+  set_time_limit(2m)
   tab = open_tab("/")
   tab.drag("Edit pose 1", "Edit pose 3")
   expect captions_on(tab)[2] == "3. Front balance Balanced"

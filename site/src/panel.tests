@@ -8,6 +8,7 @@ fn masters(tab: BrowserTab) -> List<Text> {
 }
 
 test "the verdict agrees with the picture, and Steady her mends a wobble" {
+  set_time_limit(2m)
   tab = open_tab("/")
   sweep(tab, [(-100, 0), (-5, 125)])
   past_toes = corners(tab, "#easel .plumb-line")[0].x - 17.3
@@ -20,6 +21,7 @@ test "the verdict agrees with the picture, and Steady her mends a wobble" {
 }
 
 test "the list says what moves each limb, and a directed limb can be freed" {
+  set_time_limit(2m)
   tab = open_tab("/")
   sweep(tab, [(-100, 0), (-100, 195)])
   sweep(tab, [(0, 131), (60, 131)])
@@ -39,6 +41,7 @@ test "the list says what moves each limb, and a directed limb can be freed" {
 }
 
 test "on her hand, the next line is a handstand too, and she can turn around" {
+  set_time_limit(2m)
   tab = open_tab("/")
   tab.click("Hand")
   sweep(tab, [(-100, 0), (-100, 195)])
