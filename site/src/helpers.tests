@@ -1,6 +1,25 @@
 // Draws on the easel and reads the picture back, in centimeters with y pointing up.
 import test_tabs { BrowserTab, css, wait }
+import ./anatomy { Part }
 import ./point { Point }
+import ./pose { Facing, Pose, Stance }
+
+// Any pose at all, for a test to generate. A share says how far a joint is through its range.
+pub data AnyPose { stance: Stance, facing: Facing, shares: [[u8; 3]; 5] }
+
+pub fn AnyPose.pose(self) -> Pose {
+  var pose = Pose.upright(@stance, @facing)
+  for part in Part.all {
+    var bend = [0.0; 3]
+    for link, joint in part.joints() {
+      bend[link] = joint.low + (joint.high - joint.low) * F64(@shares[Int(part)][link]) / 255.0
+    }
+
+    pose.set_bend(part, bend)
+  }
+
+  pose
+}
 
 pub fn point_at(tab: BrowserTab, point: Point) { tab.point_at(css("#easel"), point.x, -point.y) }
 
@@ -23,12 +42,28 @@ pub fn path(tab: BrowserTab, selector: Str) -> Text {
   tab.attribute(css(selector), "d") else panic("that isn't a path")
 }
 
+pub fn corners(tab: BrowserTab, selector: Str) -> List<Point> { points_in(path(tab, selector)) }
+
 // The points that a path of lines or curves is drawn through.
-pub fn corners(tab: BrowserTab, selector: Str) -> List<Point> {
+pub fn points_in(text: Str) -> List<Point> {
   var found = List<Point>()
-  for pair in path(tab, selector).replace("M", " ").replace("Q", " ").replace("Z", "").words() {
+  for pair in text.replace("M", " ").replace("Q", " ").replace("Z", "").words() {
     (x, some(y)) = pair.cut(',') else panic("that isn't a point")
     found.push(Point(number(x), -number(y)))
+  }
+
+  found
+}
+
+// Points on the very edge of one rounded shape, which passes inside its corners.
+pub fn outline(text: Str) -> List<Point> {
+  points = points_in(text)
+  var found = List<Point>()
+  for at in 1..points.size by 2 {
+    (from, corner, to) = (points[at - 1], points[at], points[at + 1])
+    for share in [0.0, 0.25, 0.5, 0.75] {
+      found.push(from.mix(corner, share).mix(corner.mix(to, share), share))
+    }
   }
 
   found

@@ -1,0 +1,36 @@
+// figure.tests measures her shapes. These check that those are what each picture shows.
+import test_tabs { BrowserTab, css, open_tab, wait }
+import ./helpers { path, sweep }
+import ./samples { sample_sheet }
+
+with test_tabs
+
+fn flesh_in(tab: BrowserTab, picture: Str) -> List<Text> {
+  selector = "{picture} .gymnast path"
+  List.filled_by(tab.count(css(selector)), at => path(tab, "{selector}:nth-child({at + 1})"))
+}
+
+test "the easel, the sheet and the saved file all draw her whole figure" {
+  set_time_limit(2m)
+  tab = open_tab("/")
+  tab.click("Edit pose 2")
+  tab.click("Save SVG")
+  wait(1s)
+  flesh = figure.shapes(sample_sheet().entries[1].study.pose).map(shape => shape.path)
+  expect flesh_in(tab, "#easel") == flesh and flesh_in(tab, ".poses li:nth-child(2)") == flesh
+  [file] = tab.downloads() else panic("there should be one file")
+  expect flesh.all(shape => file.body.contains(shape))
+}
+
+test "on the screen, she stands on the beam and is 160 cm tall" {
+  set_time_limit(2m)
+  tab = open_tab("/")
+  sweep(tab, [(-100, 0), (-100, 155)])
+
+  // The easel shows 225 cm above the beam, and 35 below. Her hair and her outline add a little.
+  easel = tab.bounding_box(css("#easel"))
+  centimeters_a_pixel = 260.0 / easel.height
+  (hair, her) = (tab.bounding_box(css("#easel .hair")), tab.bounding_box(css("#easel .gymnast")))
+  expect (225.0 - (hair.y - easel.y) * centimeters_a_pixel).is_near(161.0, 1.0)
+  expect (225.0 - (her.y + her.height - easel.y) * centimeters_a_pixel).is_near(0.0, 1.0)
+}

@@ -1,0 +1,78 @@
+// These measure her flesh from the paths that are drawn, against figures that are written out here.
+import ./helpers { AnyPose, outline }
+import ./pose { Facing, Stance }
+import ./support { sole }
+
+// The outline of each piece of the shapes that have this name. A far limb's come first.
+fn pieces(pose: Pose, name: Str) -> List<List<Point>> {
+  named = shapes(pose).filter(shape => shape.name == name)
+  named.flat_map(shape => shape.path.split('M').list()[1..].map(outline))
+}
+
+fn extent(values: [F64]) -> (F64, F64) {
+  sorted = values.sorted()
+  (sorted[0], sorted[sorted.size - 1])
+}
+
+// Expects a piece to lie along a bone, starting and ending so many centimeters from its first
+// joint.
+fn expect_along(piece: [Point], from: Point, to: Point, start: F64, end: F64) {
+  along = (to - from) / from.distance_to(to)
+  (least, most) = extent(piece.map(point => (point - from).dot(along)))
+  expect least.is_near(start, 0.1)
+  expect most.is_near(end, 0.1)
+
+  (right, left) = extent(piece.map(point => (point - from).dot(along.rotated(90.0))))
+  expect -12.0 < right < -1.0 and 1.0 < left < 12.0
+}
+
+// Each end is written as the bone's length, plus the flesh that rounds off the joint or the tip.
+test "the flesh of each limb keeps its length, in any pose" (generated: AnyPose) {
+  pose = generated.pose()
+  (legs, arms, hands) = (pieces(pose, "leg"), pieces(pose, "arm"), pieces(pose, "hand"))
+  expect (legs.size, arms.size, hands.size) == (6, 4, 2)
+
+  for side, part in [Part.far_leg, :near_leg] {
+    [hip, knee, ankle, toes] = Skeleton(pose).chain(part)
+    expect_along(legs[3 * side], hip, knee, -7.0, 40.0 + 4.4)
+    expect_along(legs[3 * side + 1], knee, ankle, -4.4, 39.0 + 2.6)
+    (heel, tip) = if part == pose.stance.limb { (-4.1, 0.7) } else { (-2.6, 0.5) }
+    expect_along(legs[3 * side + 2], ankle, toes, heel, 18.0 + tip)
+  }
+
+  for side, part in [Part.far_arm, :near_arm] {
+    [shoulder, elbow, wrist, fingertips] = Skeleton(pose).chain(part)
+    expect_along(arms[2 * side], shoulder, elbow, -5.0, 27.0 + 3.0)
+    expect_along(arms[2 * side + 1], elbow, wrist, -3.0, 23.0 - 0.5)
+    expect_along(hands[side], wrist, fingertips, -2.5, 16.0 + 0.5)
+  }
+}
+
+test "her neck and head keep their size, in any pose" (generated: AnyPose) {
+  pose = generated.pose()
+  [_, _, shoulders, crown] = Skeleton(pose).chain(:spine)
+  expect_along(pieces(pose, "neck")[0], shoulders, crown, -4.0, 16.0)
+  expect_along(pieces(pose, "face")[0], shoulders, crown, 7.9, 29.0 - 1.3)
+  expect_along(pieces(pose, "hair")[0], shoulders, crown, 11.8, 29.0 + 0.8)
+}
+
+// It's one shape over three bones, so it only has a length while they're in line.
+test "her straight trunk keeps its length, however she stands" (generated: AnyPose) {
+  var pose = generated.pose()
+  pose.set_bend(:spine, [0.0, 0.0, 0.0])
+  skeleton = Skeleton(pose)
+  expect_along(pieces(pose, "trunk")[0], skeleton.hips, skeleton.shoulders(), -8.7, 46.0 + 4.4)
+}
+
+test "the sole that she's judged on is the one that's drawn on the beam" {
+  pose = Pose.upright(each(Stance.foot, Stance.hand), each(Facing.right, Facing.left))
+  planted = if pose.stance == :foot { pieces(pose, "leg")[2] } else { pieces(pose, "hand")[0] }
+  (left, right) = extent(planted.filter(point => point.y.abs() < 1.0).map(point => point.x))
+  expect left.is_near(F64(sole(pose).left) / 10.0, 0.7)
+  expect right.is_near(F64(sole(pose).right) / 10.0, 0.7)
+}
+
+test "she looks the way that her toes point" {
+  facing = each(Facing.right, Facing.left)
+  expect pieces(Pose.upright(:foot, facing), "eye")[0].all(point => point.x * facing.sign > 5.0)
+}
