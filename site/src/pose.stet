@@ -71,3 +71,17 @@ pub fn Pose.turn(edit self, part: Part, link: Link, degrees: F64) {
 
 // Whatever the table of limits says, a knee or an elbow mustn't bend backward or fold flat.
 pub proof fn hinges_never_break(pose: Pose, limb: Limb) { claim 0.0 <= pose.bend(limb)[1] < 160.0 }
+
+// These are the limits that README.md promises. They're written out again so that a slip in the
+// table of limits, or in which joints a part has, can't pass for a rule.
+pub proof fn stays_human(pose: Pose, limb: Limb) {
+  spec spine = pose.bend(:spine)
+  claim -40.0 <= spine[0] <= 50.0 and -35.0 <= spine[1] <= 35.0 and -55.0 <= spine[2] <= 45.0
+
+  spec bend = pose.bend(limb)
+  claim if limb is :near_arm | :far_arm {
+    -85.0 <= bend[0] <= 220.0 and 0.0 <= bend[1] <= 145.0 and -70.0 <= bend[2] <= 115.0
+  } else {
+    -75.0 <= bend[0] <= 155.0 and 0.0 <= bend[1] <= 145.0 and 0.0 <= bend[2] <= 115.0
+  }
+}

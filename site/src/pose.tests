@@ -11,3 +11,18 @@ test "an angle that isn't a number is still brought into range" {
   pose.set_bend(:spine, [F64.nan(), F64.infinity(), -F64.infinity()])
   expect pose.bend(:spine) == [-40.0, 35.0, -55.0]
 }
+
+test "every joint goes all the way to each of its limits" {
+  (part, lowest, highest) = each(
+    (Part.spine, [-40.0, -35.0, -55.0], [50.0, 35.0, 45.0]),
+    (Part.near_arm, [-85.0, 0.0, -70.0], [220.0, 145.0, 115.0]),
+    (Part.far_arm, [-85.0, 0.0, -70.0], [220.0, 145.0, 115.0]),
+    (Part.near_leg, [-75.0, 0.0, 0.0], [155.0, 145.0, 115.0]),
+    (Part.far_leg, [-75.0, 0.0, 0.0], [155.0, 145.0, 115.0]),
+  )
+  var pose = Pose.upright(:foot, :right)
+  pose.set_bend(part, [-360.0; 3])
+  expect pose.bend(part) == lowest
+  pose.set_bend(part, [360.0; 3])
+  expect pose.bend(part) == highest
+}

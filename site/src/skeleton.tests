@@ -1,3 +1,4 @@
+import ./helpers { AnyPose }
 import ./pose { Stance }
 
 fn is_at(point: Point, x: F64, y: F64) -> Bool { point.distance_to(Point(x, y)) < 0.1 }
@@ -33,5 +34,28 @@ test "her support stays planted however she bends" (stance: Stance, turns: List<
   bent = Skeleton(pose)
   for node in 2..4 {
     expect bent.chain(stance.limb)[node].distance_to(upright.chain(stance.limb)[node]) < 1e-9
+  }
+}
+
+// A limit on an angle is only a limit on her body if the bones really meet at that angle.
+test "each joint's angle is the one between its bones, turned the right way" (generated: AnyPose) {
+  pose = generated.pose()
+  skeleton = Skeleton(pose)
+  [waist, back, shoulders, _] = skeleton.chain(:spine)
+  for part in Part.all {
+    // Facing right, her spine bows clockwise and so does a knee. The rest go counterclockwise.
+    (at_rest, turns) = match part {
+      :spine => (waist - skeleton.hips, [-1.0, -1.0, -1.0])
+      :near_arm | :far_arm => (back - shoulders, [1.0, 1.0, 1.0])
+      :near_leg | :far_leg => (skeleton.hips - waist, [1.0, -1.0, 1.0])
+    }
+
+    var inner = at_rest
+    for link in 0..3 {
+      outer = skeleton.chain(part)[link + 1] - skeleton.chain(part)[link]
+      expected = inner.heading() + pose.bend(part)[link] * turns[link] * pose.facing.sign
+      expect Point.toward(outer.heading()).distance_to(Point.toward(expected)) < 1e-9
+      inner = outer
+    }
   }
 }
