@@ -23,7 +23,7 @@ spec fn keeps_lengths(part: Part, chain: Chain) -> Bool {
 }
 
 // Rounding is only small for points that aren't far away.
-spec fn is_within(point: Point, reach: F64) -> Bool {
+pub spec fn is_within(point: Point, reach: F64) -> Bool {
   point.x.abs() <= reach and point.y.abs() <= reach
 }
 
@@ -35,6 +35,11 @@ pub type Skeleton { pub readonly hips: Point, chains: [Chain; 5] }
   claim every part: Part {
     root = if part.is_arm() { @chains[Int(Part.spine)][2] } else { @hips }
     part == :spine or identical(@chains[Int(part)][0], root)
+  }
+  // Every point is a number, and near enough to be counted in millimeters.
+  claim is_within(@hips, 900.0)
+  claim every part: Part {
+    every node in 0..4 { is_within(@chains[Int(part)][node], 900.0) }
   }
 
 pub fn Skeleton.new(pose: Pose) -> Skeleton {
@@ -120,6 +125,7 @@ fn lay_out(part: Part, root: Point, along: [Point; 3]) -> Chain {
   proved require is_within(root, 500.0)
   proved require is_unit(along[0]) and is_unit(along[1]) and is_unit(along[2])
   claim keeps_lengths(part, result) and identical(result[0], root)
+  claim every node in 0..4 { is_within(result[node], 900.0) }
   claim if is_within(root, 300.0) { is_within(result[2], 500.0) }
 
   bones = part.bones()

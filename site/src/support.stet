@@ -8,6 +8,8 @@ import ./skeleton { Skeleton }
 pub type Millimeters = Int where -10_000 <= it <= 10_000
 
 pub fn millimeters(centimeters: F64) -> Millimeters {
+  claim if centimeters.abs() <= 1000.0 { (F64(result) - centimeters * 10.0).abs() <= 0.501 }
+
   (centimeters * 10.0).round().to_int_clamped(-10_000, 10_000)
 }
 
@@ -16,11 +18,27 @@ pub fn centimeters(length: Int) -> F64 { F64(length) / 10.0 }
 // A joint or a tip, which could rest on the beam. `gap` is the air under its flesh, in centimeters.
 pub data Pad { x: F64, gap: F64 }
 
-pub fn Pad.is_touching(self) -> Bool { @gap.abs() <= 2.0 }
+pub fn Pad.is_touching(self) -> Bool {
+  claim result == (-2.0 <= @gap <= 2.0)
+
+  @gap.abs() <= 2.0
+}
 
 pub fn pad_at(point: Point, bone: Bone) -> Pad { Pad { x: point.x, gap: point.y - bone.padding } }
 
+spec fn is_under(pad: Pad, point: Point, bone: Bone) -> Bool {
+  identical(pad.x, point.x) and identical(pad.gap, point.y - bone.padding)
+}
+
 pub fn pads(skeleton: Skeleton) -> List<Pad> {
+  // There's one under her hips and one under the far end of each bone of each part, and no others.
+  claim result.size == 16 and is_under(result[0], skeleton.hips, :pelvis)
+  claim every part: Part {
+    every link in 0..3 {
+      is_under(result[1 + 3 * Int(part) + link], skeleton.chain(part)[link + 1], part.bones()[link])
+    }
+  }
+
   var found: List<Pad> = [pad_at(skeleton.hips, :pelvis)]
   for part in Part.all {
     for link, bone in part.bones() { found.push(pad_at(skeleton.chain(part)[link + 1], bone)) }

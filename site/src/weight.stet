@@ -2,19 +2,42 @@
 import ./anatomy { Bone, Part }
 import ./point { Point }
 import ./pose { Pose }
-import ./skeleton { Skeleton }
+import ./skeleton { Skeleton, is_within }
 import ./support { Millimeters, Support, centimeters, millimeters, pads }
 
 // One bone's weight, which acts at the middle of the bone.
 pub data Load { bone: Bone, x: Millimeters, y: Millimeters }
 
+// The load is this bone's, and is halfway between its ends, to the nearest millimeter.
+spec fn is_weight_of(each: Load, bone: Bone, from: Point, to: Point) -> Bool {
+  each.bone == bone
+    and (F64(each.x) - 5.0 * (from.x + to.x)).abs() <= 0.51
+    and (F64(each.y) - 5.0 * (from.y + to.y)).abs() <= 0.51
+}
+
 fn load(bone: Bone, from: Point, to: Point) -> Load {
+  proved require is_within(from, 900.0) and is_within(to, 900.0)
+  claim is_weight_of(result, bone, from, to)
+
   middle = from.mix(to, 0.5)
   Load { bone, x: millimeters(middle.x), y: millimeters(middle.y) }
 }
 
 pub fn loads(skeleton: Skeleton) -> List<Load> {
-  claim result.size > 0
+  // Each of her sixteen bones is weighed once, where it is, and nothing else is weighed.
+  claim result.size == 16
+  claim is_weight_of(result[0], :pelvis, skeleton.hips, skeleton.chain(:spine)[0])
+  claim every part: Part {
+    chain = skeleton.chain(part)
+    every link in 0..3 {
+      is_weight_of(
+        result[1 + 3 * Int(part) + link],
+        part.bones()[link],
+        chain[link],
+        chain[link + 1],
+      )
+    }
+  }
 
   var found: List<Load> = [load(:pelvis, skeleton.hips, skeleton.chain(:spine)[0])]
   for part in Part.all {
