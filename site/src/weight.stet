@@ -25,7 +25,7 @@ fn load(bone: Bone, from: Point, to: Point) -> Load {
 
 pub fn loads(skeleton: Skeleton) -> List<Load> {
   // Each of her sixteen bones is weighed once, where it is, and nothing else is weighed.
-  claim result.size == 16
+  claim result.size == 16 and result.sum(each => each.bone.mass) == 1000
   claim is_weight_of(result[0], :pelvis, skeleton.hips, skeleton.chain(:spine)[0])
   claim every part: Part {
     chain = skeleton.chain(part)
@@ -59,20 +59,56 @@ pub spec fn stands(all_loads: [Load], support: Support) -> Bool {
   torque(all_loads, support.left) >= 0 and torque(all_loads, support.right) <= 0
 }
 
+// The point is the average of the loads' places, counting each by its thousandths of her weight.
+pub spec fn is_center_of(all_loads: [Load], point: Point) -> Bool {
+  (point.x - F64(all_loads.sum(each => each.bone.mass * each.x)) / 10_000.0).abs() <= 1e-9
+    and (point.y - F64(all_loads.sum(each => each.bone.mass * each.y)) / 10_000.0).abs() <= 1e-9
+}
+
+// The slack is only for rounding.
+pub spec fn is_over(point: Point, support: Support) -> Bool {
+  F64(support.left) / 10.0 - 1e-9 <= point.x <= F64(support.right) / 10.0 + 1e-9
+}
+
 // A moment is the sum of each load's mass times its position.
 pub type Weighing { pub readonly support: Support, mass: Int, moment_x: Int, moment_y: Int }
+  claim @moment_x.abs() <= 10_000 * @mass and @moment_y.abs() <= 10_000 * @mass
 
 pub fn weigh(pose: Pose) -> Weighing {
   claim result.support == Support.under(pose, pads(Skeleton(pose)))
   claim result.is_balanced() == stands(loads(Skeleton(pose)), result.support)
 
+  // The center that's drawn is where her weights balance out, and it agrees with the verdict.
+  claim is_center_of(loads(Skeleton(pose)), result.center())
+  claim result.is_balanced() == is_over(result.center(), result.support)
+
   skeleton = Skeleton(pose)
-  Weighing(loads(skeleton), Support.under(pose, pads(skeleton)))
+  weighing = Weighing(loads(skeleton), Support.under(pose, pads(skeleton)))
+  proof rounding_keeps_the_verdict(weighing)
+  weighing
+}
+
+// Her center moves in steps of a thousandth of a millimeter, which no rounding can hide.
+proof fn rounding_keeps_the_verdict(weighing: Weighing) {
+  require weighing.mass == 1000
+  claim weighing.is_balanced() == is_over(weighing.center(), weighing.support)
+
+  is_on_the_same_side(weighing.moment_x, weighing.center().x, weighing.support.left)
+  is_on_the_same_side(weighing.moment_x, weighing.center().x, weighing.support.right)
+}
+
+proof fn is_on_the_same_side(moment: Int, x: F64, edge: Millimeters) {
+  require moment.abs() <= 10_000_000 and (x - F64(moment) / 10_000.0).abs() <= 1e-11
+  claim (moment >= 1000 * edge) == (x >= F64(edge) / 10.0 - 1e-9)
+  claim (moment <= 1000 * edge) == (x <= F64(edge) / 10.0 + 1e-9)
 }
 
 pub fn Weighing.new(all_loads: [Load], support: Support) -> Weighing {
   claim result.support == support
   claim result.is_balanced() == stands(all_loads, support)
+  claim result.mass == all_loads.sum(each => each.bone.mass)
+  claim result.moment_x == all_loads.sum(each => each.bone.mass * each.x)
+  claim result.moment_y == all_loads.sum(each => each.bone.mass * each.y)
 
   var mass = 0, moment_x = 0, moment_y = 0
   for at, each in all_loads {
@@ -88,6 +124,11 @@ pub fn Weighing.new(all_loads: [Load], support: Support) -> Weighing {
 }
 
 pub fn Weighing.center(self) -> Point {
+  claim if @mass == 1000 {
+    (result.x - F64(@moment_x) / 10_000.0).abs() <= 1e-11
+      and (result.y - F64(@moment_y) / 10_000.0).abs() <= 1e-11
+  }
+
   Point(centimeters(@moment_x), centimeters(@moment_y)) / F64(@mass)
 }
 
