@@ -7,6 +7,8 @@ import ./support { sole }
 import ./weight { Weighing, weigh }
 
 pub fn verdict(weighing: Weighing) -> Str {
+  claim (result == "Balanced") == weighing.is_balanced()
+
   if weighing.is_balanced() { "Balanced" } else { "Wobbling" }
 }
 

@@ -8,7 +8,7 @@ import ./shape { Paint, Shape }
 import ./skeleton { Skeleton }
 import ./study { Study }
 import ./support { centimeters }
-import ./weight { Weighing, weigh }
+import ./weight { Weighing, is_over, weigh }
 
 // The line of action, and a line down each limb that's directed.
 pub fn strokes(study: Study) -> List<Shape> {
@@ -54,6 +54,12 @@ pub fn flesh_opacity(shows_bones: Bool) -> F64 {
 
 // Her support, her center of weight, and a plumb line from one toward the other.
 pub fn balance(pose: Pose, radius: F64) -> List<Shape> {
+  // The mark is there, and it's green exactly when her center is over her support.
+  spec is_held = is_over(weigh(pose).center(), weigh(pose).support)
+  claim result.last() is some(mark)
+    and mark.name == "center"
+    and mark.fill == if is_held { Paint.steady } else { Paint.unsteady }
+
   weighing = weigh(pose)
   center = weighing.center()
   paint: Paint = if weighing.is_balanced() { :steady } else { :unsteady }
