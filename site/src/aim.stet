@@ -12,6 +12,8 @@ pub type Hold = root | middle | tip
 pub data Grip { limb: Limb, hold: Hold }
 
 pub fn aimed_bend(before: Pose, grip: Grip, stroke: Curve) -> Bend {
+  claim every link in 0..3 { grip.limb.joints()[link].allows(result[link]) }
+
   var pose = copy before
   match grip.hold {
     :root => follow(edit pose, outward(grip.limb), stroke)

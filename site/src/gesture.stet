@@ -6,7 +6,7 @@ import ./line { Line, from_support }
 import ./point { Point }
 import ./pose { Stance }
 import ./skeleton { Skeleton }
-import ./study { Study }
+import ./study { Study, leaves_the_rest }
 
 const shortest_line = 40.0
 const shortest_direction = 6.0
@@ -38,8 +38,15 @@ type Purpose = line(Stance) | direct(Grip, Placed)
 
 pub type Gesture { pub readonly points: List<Point>, purpose: Purpose }
   claim @points.size > 0
+  claim if @purpose is :direct(grip, placed) { grip.limb != placed.study.line.stance.limb }
 
 pub fn Gesture.new(start: Point, stance: Stance, on_easel: Placed?) -> Gesture {
+  claim result.grip() == on_easel?.grip_at(start)
+  claim match result.purpose {
+    :line(chosen) => chosen == stance
+    :direct(_, placed) => identical(on_easel, some(placed))
+  }
+
   if on_easel is some(placed) and placed.grip_at(start) is some(grip) {
     return Gesture { points: [start], purpose: :direct(grip, placed) }
   }
@@ -53,11 +60,33 @@ pub fn Gesture.grip(self) -> Grip? {
 
 // Points that are very close together would only add the hand's tremor to the length.
 pub fn Gesture.extend(edit self, point: Point) {
+  claim identical(@purpose, old @purpose)
+
   if point.distance_to(@points[@points.size - 1]) >= 1.5 { @points.push(point) }
 }
 
 // What would come of the stroke if it ended now.
 pub fn Gesture.outcome(self) -> Outcome {
+  // A stroke that holds a limb controls that limb and no other, and only a tap is refused.
+  claim if @purpose is :direct(grip, before) {
+    is_tap = Curve.through(@points).length() < 6.0
+    @grip() == grip and match result {
+      :posed(after) => not is_tap
+        and after.study.master(grip.limb) == :stroke
+        and leaves_the_rest(grip.limb, before.study, after.study)
+        and identical(after.x, before.x)
+      :refused(why) => is_tap and why == :only_a_tap
+    }
+  }
+
+  // Any other stroke is a new line, which directs no limb.
+  claim if @purpose is :line(stance) {
+    @grip() is none
+      and if result is :posed(after) {
+        after.study.directed.is_empty() and after.study.pose.stance == stance
+      }
+  }
+
   match @purpose {
     :line(stance) => as_line(from_support(Curve.through(@points)), stance)
     :direct(grip, placed) => as_direction(Curve.through(@points), grip, placed)

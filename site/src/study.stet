@@ -34,6 +34,8 @@ const wobble_penalty = 250.0
 
 // She faces whichever way suits the line better, and to the right if there's nothing in it.
 pub fn Study.new(line: Line) -> Study {
+  claim identical(result.line, line) and result.directed.is_empty()
+
   (right, right_cost) = attempt(line, :right)
   (left, left_cost) = attempt(line, :left)
   if left_cost + 1.0 < right_cost { left } else { right }
@@ -49,6 +51,12 @@ fn attempt(line: Line, facing: Facing) -> (Study, F64) {
 pub fn Study.is_balanced(self) -> Bool { weigh(@pose).is_balanced() }
 
 pub fn Study.master(self, limb: Limb) -> Master {
+  claim (result == :stroke) == @directed.has(limb)
+
+  // The page may only move a limb that isn't holding her up, or following a line or a stroke.
+  claim (result == :balance)
+    == not (limb == @line.stance.limb or (@line.has_lead and limb == @line.stance.lead) or @directed.has(limb))
+
   if limb == @line.stance.limb { return :support }
   if @directed.has(limb) { return :stroke }
   if @line.runs_through(limb) { :line } else { :balance }
@@ -57,7 +65,7 @@ pub fn Study.master(self, limb: Limb) -> Master {
 pub fn Study.free_limbs(self) -> List<Limb> { limbs.filter(limb => @master(limb) == :balance) }
 
 // Nothing has changed but this one limb, and the limbs that the page is using to balance her.
-spec fn leaves_the_rest(limb: Limb, before: Study, after: Study) -> Bool {
+pub spec fn leaves_the_rest(limb: Limb, before: Study, after: Study) -> Bool {
   identical(after.line, before.line)
     and after.pose.facing == before.pose.facing
     and holds_still(:spine, before, after)
@@ -77,6 +85,9 @@ pub fn Study.direct(edit self, grip: Grip, stroke: Curve) {
   require grip.limb != @line.stance.limb
   claim @master(grip.limb) == :stroke
   claim leaves_the_rest(grip.limb, old self, self)
+
+  // Balancing doesn't take back any of what the stroke asked for.
+  claim @pose.bend(grip.limb) == aimed_bend(old @pose, grip, stroke)
 
   bend = aimed_bend(@pose, grip, stroke)
   @pose.set_bend(grip.limb, bend)
