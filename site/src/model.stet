@@ -2,10 +2,9 @@
 import ./drawing { Gymnast, Shapes }
 import ./gesture { Placed }
 import ./marks
-import ./motion { approach, eased, flailing }
+import ./motion { approach, eased, flailing, standing }
 import ./paths { circle, polyline }
 import ./pen
-import ./pose { Pose }
 import ./skeleton { Skeleton }
 import ./weight { weigh }
 
@@ -15,7 +14,7 @@ const easing_time = 65.0
 fn wants_stillness() -> Bool { Window.matches_media("(prefers-reduced-motion: reduce)") }
 
 pub view Model(placed: Placed) {
-  var pose = Pose.upright(placed.study.pose.stance, placed.study.pose.facing)
+  var pose = standing(placed.study.pose.stance, placed.study.pose.facing)
   var x = placed.x
   var seconds: F64? = none
 

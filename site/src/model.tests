@@ -1,6 +1,6 @@
 // These measure the picture itself, against figures that are written out again here.
-import test_tabs { BrowserTab, css, open_tab, wait }
-import ./helpers { begin, corners, sweep }
+import test_tabs { BrowserTab, css, open_blank_tab, open_tab, wait }
+import ./helpers { begin, corners, outline, path, sweep }
 import ./point { Point }
 
 with test_tabs
@@ -10,13 +10,15 @@ const arm: List<(F64, F64)> = [(27.0, 25.0), (23.0, 14.0), (16.0, 5.0)]
 const leg: List<(F64, F64)> = [(40.0, 148.0), (39.0, 48.0), (18.0, 13.0)]
 const spine: List<(F64, F64)> = [(14.0, 125.0), (14.0, 147.0), (18.0, 155.0), (29.0, 67.0)]
 
-// Checks the length of each bone that's drawn, and returns their center of weight.
+// Checks that each bone is drawn at its length and above the beam, and returns their center of
+// weight.
 fn measure_bones(tab: BrowserTab) -> Point {
   var center = Point {}
   for number, bones in [arm, arm, leg, leg, spine] {
     joints = corners(tab, "#easel .bones:nth-child({number + 1})")
     for at, (length, mass) in bones {
       expect joints[at].distance_to(joints[at + 1]).is_near(length, 0.02)
+      expect joints[at + 1].y >= -1.0
       center += (joints[at] + joints[at + 1]) * (mass / 2000.0)
     }
   }
@@ -47,4 +49,33 @@ test "her bones keep their lengths on the way into a wild pose, and while she fl
   }
 
   expect tab.texts(css(".verdict h2")) == ["Wobbling"] and tab.is_visible(css(".strained"))
+}
+
+test "both of her feet are on the beam in the page's first frame" {
+  set_time_limit(2m)
+
+  // A hidden tab gets no further frames.
+  tab = open_blank_tab()
+  tab.hide()
+  tab.visit("/")
+
+  // The near foot is drawn pointed, so its toes curl 4 mm lower.
+  for (skin, height) in [("#cf9670", 0.0), ("#e9b48f", -0.4)] {
+    pieces = path(tab, "#easel .gymnast .leg[fill='{skin}']").split('M').list()[1..].map(outline)
+    lowest = pieces.flatten().map(point => point.y).min() else panic("there's no leg")
+    expect lowest.is_near(height, 0.1)
+  }
+}
+
+test "her bones stay above the beam while a leg swings past it" {
+  set_time_limit(2m)
+  tab = open_tab("/")
+  tab.click("Show her bones")
+  for number in [1, 2, 5] {
+    tab.click("Edit pose {number}")
+    for _ in 0..12 {
+      _ = measure_bones(tab)
+      wait(17ms)
+    }
+  }
 }

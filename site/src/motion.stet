@@ -2,16 +2,38 @@
 // while she moves.
 import math { pi }
 import ./anatomy { Limb, Part }
-import ./pose { Pose }
+import ./pose { Facing, Pose, Stance }
 import ./skeleton { Skeleton }
+import ./support { is_out_of_beam }
+
+// The pose that she first appears in. A pointed foot would reach below the one that she stands on.
+pub fn standing(stance: Stance, facing: Facing) -> Pose {
+  var pose = Pose.upright(stance, facing)
+  pose.set_bend(:near_leg, pose.bend(:far_leg))
+  pose
+}
 
 // Goes a share of the way to the goal, and the whole way once it's close.
 pub fn approach(from: F64, goal: F64, share: F64) -> F64 {
   if (goal - from).abs() < 0.05 { goal } else { from + (goal - from) * share }
 }
 
-// There's no halfway between a hand and a foot, or between left and right, so those are instant.
+// Goes a share of the way to the goal, and skips any of the way that would take her through the
+// beam.
 pub fn eased(from: Pose, goal: Pose, share: F64) -> Pose {
+  claim is_out_of_beam(result) or identical(result, goal)
+
+  var pose = between(from, goal, share)
+  for _ in 0..20 {
+    if is_out_of_beam(pose) { return pose }
+    pose = between(pose, goal, 0.15)
+  }
+
+  goal
+}
+
+// There's no halfway between a hand and a foot, or between left and right, so those are instant.
+fn between(from: Pose, goal: Pose, share: F64) -> Pose {
   var pose = goal
   if from.stance != goal.stance or from.facing != goal.facing { return pose }
   for part in Part.all {
@@ -28,6 +50,12 @@ pub fn eased(from: Pose, goal: Pose, share: F64) -> Pose {
 
 // She fights for her balance with her free limbs, unless one is low enough to hit the beam.
 pub fn flailing(still: Pose, free: [Limb], seconds: F64) -> Pose {
+  claim is_out_of_beam(result) or identical(result, still)
+  claim result.stance == still.stance and result.facing == still.facing
+  claim every part: Part {
+    (any limb in free { limb == part }) or identical(result.bend(part), still.bend(part))
+  }
+
   var pose = still
   for limb in free {
     if Skeleton(still).chain(limb).any(point => point.y < 45.0) { continue }
@@ -39,5 +67,5 @@ pub fn flailing(still: Pose, free: [Limb], seconds: F64) -> Pose {
     pose.turn(limb, 1, swing * (1.0 - (phase + 0.6).sin() * limb.joints()[1].turn))
   }
 
-  pose
+  if is_out_of_beam(pose) { pose } else { still }
 }

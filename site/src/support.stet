@@ -47,6 +47,13 @@ pub fn pads(skeleton: Skeleton) -> List<Pad> {
   found
 }
 
+// No joint or tip is further into the beam than one that rests on it may be.
+pub fn is_out_of_beam(pose: Pose) -> Bool {
+  claim result == every pad in pads(Skeleton(pose)) { pad.gap >= -2.0 }
+
+  pads(Skeleton(pose)).all(pad => pad.gap > 0.0 or pad.is_touching())
+}
+
 pub data Support { left: Millimeters, right: Millimeters } where left <= right
 
 // From heel to toe, or from the heel of her hand to her fingertips.
