@@ -5,6 +5,7 @@ import ./paths { brush }
 import ./pen
 import ./point { Point }
 import ./shape { Paint }
+import ./stage
 
 // The picture always shows this many centimeters above and below the top of the beam. It's far
 // wider than any window, and is cut off evenly at both sides.
@@ -34,8 +35,8 @@ pub view Easel() {
       on.pointerleave={pen.leave()}
     >
       <Beam/>
-      if pen.shown is some(placed) {
-        <Model placed={placed}/>
+      if pen.shown is some(placed) and stage.position is some(position) {
+        <Model study={placed.study} position={position}/>
       } else if pen.stroke is none {
         <Guide/>
       }

@@ -4,14 +4,15 @@ import ./anatomy { limbs }
 import ./book
 import ./captions
 import ./pen
-import ./pose { Stance }
+import ./pose { Pose, Stance }
+import ./stage
 import ./study { Study }
 import ./weight { weigh }
 
 pub view Panel() {
   <aside aria-label="This pose" tabindex="-1">
-    if pen.shown is some(placed) {
-      <Verdict study={placed.study}/>
+    if pen.shown is some(placed) and stage.position is some(position) {
+      <Verdict study={placed.study} pose={position.pose}/>
     } else {
       <section class="verdict">
         <h2>"An empty beam"</h2>
@@ -23,16 +24,17 @@ pub view Panel() {
   </aside>
 }
 
-view Verdict(study: Study) {
-  live weighing = weigh(study.pose)
+// It judges the pose that she has reached so far. A screen reader waits until she has arrived.
+view Verdict(study: Study, pose: Pose) {
+  live weighing = weigh(pose)
 
   <section
     class="verdict"
     class.steady={@weighing.is_balanced()}
     class.unsteady={not @weighing.is_balanced()}
   >
-    <h2 aria-live="polite">{captions.verdict(@weighing)}</h2>
-    if not @weighing.is_balanced() {
+    <h2 aria-live="polite" aria-busy={stage.is_moving}>{captions.verdict(@weighing)}</h2>
+    if not @weighing.is_balanced() and not study.is_balanced() {
       <button class="small" on.click={book.steady()}>"Steady her"</button>
     }
     <p>{captions.explanation(@weighing)}</p>

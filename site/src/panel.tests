@@ -62,3 +62,35 @@ test "Surprise me draws a different line each time" {
 
   expect lines.size == 3
 }
+
+// Expects every sign of her balance to agree with where the plumb line falls, and returns that.
+fn is_drawn_balanced(tab: BrowserTab) -> Bool {
+  (bar, center) = (corners(tab, "#easel .support"), corners(tab, "#easel .plumb-line")[0])
+  is_over = bar[0].x <= center.x <= bar[1].x
+  (word, color) = if is_over { ("Balanced", "#1d7a46") } else { ("Wobbling", "#c2183f") }
+  expect tab.texts(css(".verdict h2")) == [word]
+  expect tab.has_text(css(".verdict p"), "is over her support") == is_over
+  expect tab.count(css(if is_over { ".verdict.steady" } else { ".verdict.unsteady" })) == 1
+  expect tab.attribute(css("#easel .center"), "fill") == color
+  expect is_wobbling(tab) != is_over and tab.is_visible(css("#easel .echo")) != is_over
+  is_over
+}
+
+test "the words, the mark and the wobble agree in every frame of a move" {
+  set_time_limit(2m)
+  tab = open_tab("/")
+  sweep(tab, [(-100, 0), (-5, 125)])
+  for (pose, ends_balanced) in [("Edit pose 2", true), ("Edit pose 1", false)] {
+    tab.click(pose)
+    expect is_drawn_balanced(tab) != ends_balanced
+    expect tab.attribute(css(".verdict h2"), "aria-busy") == "true"
+    for _ in 0..15 {
+      wait(16ms)
+      _ = is_drawn_balanced(tab)
+    }
+
+    wait(1s)
+    expect is_drawn_balanced(tab) == ends_balanced
+    expect tab.attribute(css(".verdict h2"), "aria-busy") == "false"
+  }
+}

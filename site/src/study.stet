@@ -55,7 +55,9 @@ pub fn Study.master(self, limb: Limb) -> Master {
 
   // The page may only move a limb that isn't holding her up, or following a line or a stroke.
   claim (result == :balance)
-    == not (limb == @line.stance.limb or (@line.has_lead and limb == @line.stance.lead) or @directed.has(limb))
+    == not (limb == @line.stance.limb
+      or (@line.has_lead and limb == @line.stance.lead)
+      or @directed.has(limb))
 
   if limb == @line.stance.limb { return :support }
   if @directed.has(limb) { return :stroke }

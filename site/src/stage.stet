@@ -1,0 +1,42 @@
+// How far she has got toward the pose on the easel. The picture and the panel both judge her
+// balance from here, so they agree while she moves.
+import ./motion { approach, eased, standing }
+import ./pen
+import ./pose { Pose }
+
+// `x` is how far along the beam her support is.
+pub data Position { pose: Pose, x: F64 }
+
+// In this many milliseconds, she gets about two thirds of the way to a new pose.
+const easing_time = 65.0
+
+var reached: Position? = none
+
+live goal = pen.shown.map(placed => Position { pose: placed.study.pose, x: placed.x })
+
+// It's none while the easel is empty.
+pub live position = @goal.map(it => @reached else entrance(it))
+pub live is_moving = @reached != @goal
+
+fn entrance(to: Position) -> Position {
+  Position { ..to, pose: standing(to.pose.stance, to.pose.facing) }
+}
+
+pub fn wants_stillness() -> Bool { Window.matches_media("(prefers-reduced-motion: reduce)") }
+
+task move_into_pose {
+  run while @is_moving
+
+  var last_frame = await Window.next_frame()
+  loop {
+    now = await Window.next_frame()
+    share = if wants_stillness() { 1.0 } else { 1.0 - ((last_frame - now) / easing_time).exp() }
+    last_frame = now
+    @reached = advanced(share)
+  }
+}
+
+fn advanced(share: F64) -> Position? {
+  (from, to) = (try @position, try @goal)
+  Position { pose: eased(from.pose, to.pose, share), x: approach(from.x, to.x, share) }
+}
