@@ -1,9 +1,9 @@
 .wobbling {
-  --tip: 5deg;
+  --tip: var(--reach);
   animation: wobble 1.5s ease-in-out infinite;
 }
 
-.wobbling.leftward { --tip: -5deg; }
+.wobbling.leftward { --tip: calc(-1 * var(--reach)); }
 
 @keyframes wobble {
   0%, 55%, 100% { rotate: 0deg; }

@@ -1,6 +1,7 @@
 import ./book
 import ./figure
 import ./marks
+import ./motion { rocking_angle }
 import ./pose { Pose }
 import ./weight { Weighing }
 import ./shape { Shape }
@@ -24,6 +25,7 @@ pub view Shapes(shapes: List<Shape>, ...g) {
 // going, which also works on paper and for people who have turned motion off.
 pub view Gymnast(pose: Pose, weighing: Weighing) {
   live shapes = figure.shapes(pose)
+  live reach = if weighing.is_balanced() { 0 } else { rocking_angle(pose, weighing) }
 
   if not weighing.is_balanced() {
     <Shapes
@@ -38,6 +40,7 @@ pub view Gymnast(pose: Pose, weighing: Weighing) {
     class.wobbling={not weighing.is_balanced()}
     class.leftward={weighing.overhang() < 0.0}
     style.transform-origin="{weighing.pivot()}px 0"
+    style.--reach="{@reach}deg"
   >
     <Shapes shapes={@shapes} opacity={marks.flesh_opacity(book.shows_bones)}/>
     if book.shows_bones { <Shapes shapes={marks.bones(pose)}/> }

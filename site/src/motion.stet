@@ -1,10 +1,12 @@
 // The poses that she passes through. They're ordinary poses, so her joints and bones keep the rules
 // while she moves.
 import math { pi }
-import ./anatomy { Limb, Part }
+import ./anatomy { Bone, Limb, Part }
+import ./point { Point }
 import ./pose { Facing, Pose, Stance }
 import ./skeleton { Skeleton }
-import ./support { is_out_of_beam }
+import ./support { is_out_of_beam, pad_at }
+import ./weight { Weighing }
 
 // The pose that she first appears in. A pointed foot would reach below the one that she stands on.
 pub fn standing(stance: Stance, facing: Facing) -> Pose {
@@ -46,6 +48,28 @@ fn between(from: Pose, goal: Pose, share: F64) -> Pose {
   }
 
   pose
+}
+
+// How many degrees she rocks toward her fall. It's less than usual if the beam is in the way.
+pub fn rocking_angle(pose: Pose, weighing: Weighing) -> Int {
+  claim 1 <= result <= 5
+
+  skeleton = Skeleton(pose)
+  for degrees in reverse 2..=5 {
+    if has_room_to_rock(skeleton, weighing, F64(degrees)) { return degrees }
+  }
+
+  1
+}
+
+fn has_room_to_rock(skeleton: Skeleton, weighing: Weighing, degrees: F64) -> Bool {
+  (edge, turn) = (Point(weighing.pivot(), 0.0), -degrees * weighing.overhang().sign())
+  var ends: List<(Point, Bone)> = [(skeleton.hips, :pelvis)]
+  for part in Part.all {
+    for link, bone in part.bones() { ends.push((skeleton.chain(part)[link + 1], bone)) }
+  }
+
+  ends.all(((end, bone)) => pad_at((end - edge).rotated(turn), bone).is_out_of_beam())
 }
 
 // She fights for her balance with her free limbs, unless one is low enough to hit the beam.

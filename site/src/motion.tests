@@ -1,6 +1,9 @@
-import ./helpers { AnyPose }
 import ./anatomy { limbs }
+import ./arcs { arc }
+import ./helpers { AnyPose }
+import ./line { Line }
 import ./samples { sample_sheet }
+import ./study { Study }
 import ./support { pads }
 import ./weight { weigh }
 
@@ -64,4 +67,43 @@ test "flailing moves her center by under 3 cm" (generated: AnyPose, hundredths: 
   pose = generated.pose()
   drawn = flailing(pose, limbs.filter(limb => limb != pose.stance.limb), F64(hundredths) / 100.0)
   expect weigh(drawn).center().distance_to(weigh(pose).center()) < 3.0
+}
+
+// The air under her lowest joint or tip, once she has tipped over the edge that her weight is past.
+fn lowest_gap_when_tipped(pose: Pose, degrees: Int) -> F64 {
+  (skeleton, weighing) = (Skeleton(pose), weigh(pose))
+  (left, right) = (F64(weighing.support.left) / 10.0, F64(weighing.support.right) / 10.0)
+  tilt = Point.toward(F64(degrees))
+  points = [skeleton.hips].list() + Part.all.flat_map(part => skeleton.chain(part)[1..].list())
+  var lowest = F64.infinity()
+  for at, pad in pads(skeleton) {
+    past_edge = if weighing.center().x > right { pad.x - right } else { left - pad.x }
+    lowest = min(lowest, pad.gap - points[at].y * (1.0 - tilt.x) - past_edge * tilt.y)
+  }
+
+  lowest
+}
+
+test "she rocks by 5°, or as far as the beam lets her" (generated: AnyPose) {
+  pose = generated.pose()
+  if weigh(pose).is_balanced() or lowest_gap(pose) < -2.0 { return }
+  degrees = rocking_angle(pose, weigh(pose))
+  expect lowest_gap_when_tipped(pose, degrees) >= -2.0
+  expect degrees == 5 or lowest_gap_when_tipped(pose, degrees + 1) < -2.0
+}
+
+test "the lower that her toes hover ahead of her, the less she rocks" {
+  var pose = Study(Line(arc(155.0, each(50.0, 130.0)), :foot)).pose
+  var angles = List<Int>()
+  for hip in reverse 80..110 {
+    pose.set_bend(:near_leg, [F64(hip), 0.0, 0.0])
+
+    // Once they touch the beam, they hold her up.
+    if weigh(pose).is_balanced() { break }
+    degrees = rocking_angle(pose, weigh(pose))
+    expect lowest_gap_when_tipped(pose, degrees) >= -2.0
+    angles.push_unique(degrees)
+  }
+
+  expect angles == [5, 4, 3, 2]
 }

@@ -24,6 +24,8 @@ pub fn Pad.is_touching(self) -> Bool {
   @gap.abs() <= 2.0
 }
 
+pub fn Pad.is_out_of_beam(self) -> Bool { @gap > 0.0 or @is_touching() }
+
 pub fn pad_at(point: Point, bone: Bone) -> Pad { Pad { x: point.x, gap: point.y - bone.padding } }
 
 spec fn is_under(pad: Pad, point: Point, bone: Bone) -> Bool {
@@ -51,7 +53,7 @@ pub fn pads(skeleton: Skeleton) -> List<Pad> {
 pub fn is_out_of_beam(pose: Pose) -> Bool {
   claim result == every pad in pads(Skeleton(pose)) { pad.gap >= -2.0 }
 
-  pads(Skeleton(pose)).all(pad => pad.gap > 0.0 or pad.is_touching())
+  pads(Skeleton(pose)).all(pad => pad.is_out_of_beam())
 }
 
 pub data Support { left: Millimeters, right: Millimeters } where left <= right
