@@ -26,6 +26,7 @@ pub fn Sheet.deselect(edit self) { @open = none }
 // Replaces the pose that's open, or else adds one at the end and opens that.
 pub fn Sheet.put(edit self, study: Study) {
   claim @open is some(at) and identical(@entries[at].study, study)
+  claim @entries.size == old @entries.size + if old @open is none { 1 } else { 0 }
 
   // Drawing never costs any other pose.
   claim every at, entry in old @entries { old @open == at or identical(@entries[at], entry) }
@@ -49,6 +50,12 @@ fn Sheet.unused_id(self) -> Int {
 
 // If that pose was open, the easel is left empty.
 pub fn Sheet.remove(edit self, id: Int) {
+  // That pose goes, and the others stay in their order.
+  claim match old @position(id) {
+    some(gone) => identical(@entries[..], old @entries[..gone] + old @entries[gone + 1..])
+    none => identical(self, old self)
+  }
+
   at = @position(id) else return
   open_id = @open_id()
   @entries.remove(at)
@@ -57,6 +64,8 @@ pub fn Sheet.remove(edit self, id: Int) {
 
 // Moves a pose to a position. The same pose stays open.
 pub fn Sheet.move(edit self, id: Int, to: Size) {
+  claim is_permutation(@entries, old @entries)
+
   from = @position(id) else return
   open_id = @open_id()
   moved = @entries.remove(from)
