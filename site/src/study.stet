@@ -114,8 +114,17 @@ pub fn Study.release(edit self, limb: Limb) {
 }
 
 // These two fit her afresh, so they forget her directing strokes.
-pub fn Study.turned_around(self) -> Study { attempt(@line, @pose.facing.opposite()).0 }
-pub fn Study.standing_on(self, stance: Stance) -> Study { Study(Line(@line.curve, stance)) }
+pub fn Study.turned_around(self) -> Study {
+  claim identical(result.line, @line) and result.directed.is_empty()
+
+  attempt(@line, @pose.facing.opposite()).0
+}
+
+pub fn Study.standing_on(self, stance: Stance) -> Study {
+  claim result.pose.stance == stance and result.directed.is_empty()
+
+  Study(Line(@line.curve, stance))
+}
 
 // Tilts the line away from her fall until she is safely balanced, if any tilt does that. A directed
 // limb keeps its bend, and goes along with her.

@@ -93,6 +93,27 @@ test "no directing stroke puts a limb through the beam" (
   expect lowest_gap(study) >= -2.0
 }
 
+type Change = direct(Limb, Hold, i8, u8) | release(Limb) | turn_around | stand_on(Stance) | steady
+type Changes = List<Change> where it.size <= 6
+
+test "no run of changes leaves her in the beam" (corners: List<(i8, u8)>, changes: Changes) {
+  set_time_limit(2m)
+  var study = Study(Line(scribble(corners), :foot))
+  for change in changes {
+    match change {
+      :direct(limb, hold, x, y) => if limb != study.line.stance.limb {
+        study.direct(Grip { limb, hold }, scribble([(x, y)]))
+      }
+      :release(limb) => study.release(limb)
+      :turn_around => study = study.turned_around()
+      :stand_on(stance) => study = study.standing_on(stance)
+      :steady => if not study.is_balanced() and study.steadied() is some(steady) { study = steady }
+    }
+
+    expect lowest_gap(study) >= -2.0
+  }
+}
+
 test "steadying tilts her no further than it has to, and keeps a directed limb's bend" {
   side = each(1.0, -1.0)
   var study = Study(Line(arc(155.0, 90.0 - 40.0 * side), each(Stance.foot, Stance.hand)))
