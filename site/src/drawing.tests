@@ -34,3 +34,15 @@ test "on the screen, she stands on the beam and is 160 cm tall" {
   expect (225.0 - (hair.y - easel.y) * centimeters_a_pixel).is_near(161.0, 1.0)
   expect (225.0 - (her.y + her.height - easel.y) * centimeters_a_pixel).is_near(0.0, 1.0)
 }
+
+test "where she can't rock, a faint copy of her still shows the fall" {
+  set_time_limit(2m)
+  tab = open_tab("/")
+  if each(true, false) { tab.set_printing(true) } else { tab.set_reduced_motion(true) }
+  row = ".poses li:nth-child(5)"
+  expect tab.count(css(".poses .echo")) == 1
+  expect tab.attribute(css("{row} .echo"), "opacity") == "0.16"
+  face = tab.bounding_box(css("{row} .gymnast .face"))
+  expect tab.bounding_box(css("{row} .echo .face")).x > face.x + face.width / 2.0
+  expect tab.is_visible(css("{row} .center"))
+}

@@ -16,3 +16,14 @@ test "only the wobbling pose has an echo, and bones are there only if they're as
   expect occurrences(sheet_as_svg(sample_sheet(), false), "joints") == 0
   expect occurrences(sheet_as_svg(sample_sheet(), true), "joints") == 5
 }
+
+test "each pose's mark, caption and echo agree" {
+  file = sheet_as_svg(sample_sheet(), false)
+  pictures = file.split_text("</text>").list()
+  for at, is_balanced in [true, true, true, true, false] {
+    (word, color) = if is_balanced { ("Balanced", "#1d7a46") } else { ("Wobbling", "#c2183f") }
+    expect pictures[at].ends_with(word)
+    expect pictures[at].contains(`class="center" fill="` + color)
+    expect pictures[at].contains("opacity='0.16' transform='rotate(9 17.3 0)'") != is_balanced
+  }
+}
