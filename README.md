@@ -4,8 +4,8 @@ Sweep one curve, a line of action, and a gymnast takes that pose on a balance be
 
 It's a web page of HTML and SVG, written in Stet. Stet's pages are experimental, and this one has only been tried in Chromium.
 
-    stet run --watch    # serves the page, and needs Node 22.15 or later
-    stet test           # the tests that draw need Chromium
+    stet run --watch       # serves the page, and needs Node 22.15 or later
+    stet test --scripts    # needs Chromium, and Python 3.10 or later
     stet prove
 
 ## Using it
@@ -18,16 +18,50 @@ It's a web page of HTML and SVG, written in Stet. Stet's pages are experimental,
 
 ## Its rules
 
-| Rule | Proved | Only tested |
-|-|-|-|
-| Limbs keep their lengths | In every skeleton, each bone has its length, to under a thousandth of a millimeter, and the limbs are joined to the trunk (skeleton.stet). | That the page draws those bones. |
-| Joints stay within their limits | Every pose has every joint within the limits in anatomy.stet. That includes the poses that she moves through, and a saved pose is checked as it's read. No knee or elbow has a backward angle (pose.stet). | That an angle turns its bone the right way. |
-| A pose is marked balanced only when its center of weight is over the support, and otherwise she wobbles | Given her bones' weights, a pose is balanced exactly when they can't tip her over either edge of the support (weight.stet). Given her points of contact, the support covers her sole and all of them, and reaches no further (support.stet). | Listing those weights and points of contact, the size of her sole, where the center is drawn, the words on the page, and the wobble. |
-| Each directing stroke controls exactly one limb | A stroke takes control of its limb and of no other. The line stays as it was, and her spine, her supporting limb, and any other limb that follows a line or a stroke keep their angles (study.stet). A stroke never takes hold of her supporting limb (grips.stet). | Which limb a stroke picks, and that the limb follows it. |
+No proof covers a view or a style sheet, so all that reaches the screen is only tested. The proofs also say nothing of a call that panics.
 
-It's also proved that balancing bends only the limbs that it's given (balance.stet), and that putting a pose on the sheet changes none but the open one (sheet.stet).
+### Limbs keep their lengths
 
-Fitting and balancing are searches, so their quality is only tested. Her joints come within 7 cm of a set of gentle curves, she finds her balance on a straight lean whenever brute force does, and generated scribbles don't put a joint through the beam.
+- **Proved:** in every skeleton, each bone has the length in anatomy.stet, to under a thousandth of a millimeter, and the limbs are joined to the trunk (skeleton.stet).
+- **Checked on every call:** that a sine and a cosine give a direction of length 1, which that proof relies on (point.stet).
+- **Only tested:** the lengths in that table, the length of the flesh on each bone in generated poses, and that the easel, the sheet and the saved file draw that flesh.
+
+### Joints stay within their limits
+
+| Part | Limits, in degrees from standing with her arms down and her toes pointed |
+|-|-|
+| Spine | waist −40 to 50, upper back −35 to 35, neck −55 to 45 |
+| Arm | shoulder −85 to 220, elbow 0 to 145, wrist −70 to 115 |
+| Leg | hip −75 to 155, knee 0 to 145, ankle 0 to 115 |
+
+- **Proved:** every pose has every joint within these figures, including the poses that she moves through (pose.stet).
+- **Checked at run time:** a saved pose, as it's read.
+- **Only tested:** that each joint can reach its limits, and that its bones meet at its angle, turned the right way.
+
+### A pose is marked balanced only when its center of weight is over the support, and otherwise she wobbles
+
+- **Proved:** each of her sixteen bones is weighed once, at its middle to the nearest millimeter, and her center is their weighted average. She's balanced exactly when that center is over the support, which is also when her weight can't tip her over either edge (weight.stet).
+- **Proved:** the support covers her sole, and her hips and each bone's far end wherever those are within 2 cm of the beam, and reaches no further. Her waist is the one joint that never counts (support.stet).
+- **Proved:** a pose's mark gets the steady color, and its verdict is "Balanced", exactly when it's balanced (marks.stet, captions.stet).
+- **Only tested:** each bone's mass and padding, the size of her sole, and where the marks are drawn. That the words, the mark and the wobble agree, frame by frame while she moves. That she rocks toward her fall, on the easel and on the sheet (test/wobble.py). That a faint copy shows her fall on paper, in a saved file and with motion turned off, where she can't rock.
+
+### Each directing stroke controls exactly one limb
+
+- **Proved:** a stroke's limb is settled where the pen comes down, and is never her supporting limb. If the stroke is 6 cm or longer, it takes control of that limb and of no other. The line stays as it was, and her spine, her supporting limb, and any other limb that follows a line or a stroke keep their angles. A stroke that holds no limb directs none (gesture.stet, study.stet, grips.stet).
+- **Only tested:** which limb a stroke picks, that the limb follows it, and passing the pointer's events to the stroke and its outcome to the sheet (pen.stet).
+
+### She keeps out of the beam
+
+No joint or tip that could hold her up goes more than 2 cm into it. The flesh between them, such as her bun, may go further, and so may the faint copy that shows a fall.
+
+- **Checked on every frame:** each pose on her way to another, and each one that she flails through. It's proved that one which fails the check is never used (motion.stet).
+- **Only tested:** the pose that she first appears in, the poses that generated scribbles and changes leave her in, that a move arrives, and that her rocking stops short of the beam.
+
+### The rest
+
+It's also proved that balancing and flailing bend only the limbs that they're given (balance.stet, motion.stet), and that putting a pose on the sheet, removing one or moving one loses and alters no other (sheet.stet).
+
+Fitting and balancing are searches, so their quality is only tested. Her joints come within 7 cm of a set of gentle curves, and she finds her balance on a straight lean whenever brute force does.
 
 ## Choices where the brief is silent
 
@@ -35,6 +69,8 @@ Fitting and balancing are searches, so their quality is only tested. Her joints 
 - Her limits are those of a very supple athlete, and her supporting hand or foot lies flat.
 - Any joint or tip within 2 cm of the beam counts as support. The page avoids putting a free limb down to save her, but you may.
 - When one limb is directed, the free ones move to answer it. That's the page balancing her, and they stay free.
+- While she moves, the panel and the mark judge the pose that she has reached so far, so she may wobble for a moment between two balanced poses. She skips any part of a move that would go through the beam.
+- She rocks by 5°, or by as little as 1° if the beam is in the way. The mark stays with the pose that she's trying to hold, and doesn't follow her rocking or flailing.
 - A line is refused, with advice, if it's under 40 cm long at her scale, or if both of its ends are over 50 cm above the beam.
 
 ## The code
@@ -47,7 +83,7 @@ It's all in site/src. Only the last two rows have vars or views.
 | From strokes to a pose | point, curve, search, route, line, aim, balance, study, grips, gesture |
 | The sheet | sheet, samples, arcs, captions, frame, export |
 | Pictures, as data | shape, paths, contours, figure, marks, motion |
-| State | book, pen |
+| State | book, pen, stage |
 | Views | app, easel, model, panel, lineup, drawing |
 
 It uses Stet's look, icons, toasts, tooltips, shortcuts, extra/sortable and extra/undo. It leaves out extra/zoomable, since a drag on the easel has to draw and not pan, and extra/data_table, since the four lines about her limbs are a legend and not a table.
