@@ -27,20 +27,34 @@ pub var shows_bones = false
 
 pub fn show_bones(is_on: Bool) { @shows_bones = is_on }
 
+// A tab that was frozen may have missed another's work. Then it catches up, and saves nothing.
+fn save(changed: Sheet) {
+  seen = copy @sheet
+  was_behind = @saved.change(newest => {
+    if newest != seen { return true }
+    newest = changed
+    false
+  })
+
+  if was_behind {
+    toasts.show("Another tab had changed the sheet. Look it over, and try again.")
+  }
+}
+
 fn change(make_change: fn(edit Sheet)) {
   var changed = copy @sheet
   @history.change(edit changed, make_change)
-  @saved.set(changed)
+  save(changed)
 }
 
 pub fn step_back() {
   var changed = copy @sheet
-  if @history.undo(edit changed) { @saved.set(changed) }
+  if @history.undo(edit changed) { save(changed) }
 }
 
 pub fn step_forward() {
   var changed = copy @sheet
-  if @history.redo(edit changed) { @saved.set(changed) }
+  if @history.redo(edit changed) { save(changed) }
 }
 
 pub fn put(study: Study) { change(it => it.put(study)) }

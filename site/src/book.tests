@@ -15,10 +15,12 @@ fn add_pose_unheard(tab: BrowserTab) -> List<Text> {
 
 test "a tab that missed another's new pose doesn't save over it" {
   tab = open_tab("/")
-  _ = add_pose_unheard(tab)
+  newest = add_pose_unheard(tab)
+  tab.click("Turn around")
+  expect tab.is_visible("Another tab had changed the sheet. Look it over, and try again.")
   tab.click("Turn around")
   tab.reload()
-  expect captions_on(tab).size == 6
+  expect captions_on(tab).size == 6 and captions_on(tab) != newest
 }
 
 fn use_control(tab: BrowserTab, control: Str) {
@@ -32,27 +34,52 @@ fn use_control(tab: BrowserTab, control: Str) {
   }
 }
 
-test "whatever is done in a tab that's behind, the newest poses stay, and it shows them" {
-  set_time_limit(2m)
+fn expect_to_catch_up(control: Str) {
   tab = open_tab("/")
   for step in ["Edit pose 2", "Remove pose 3", "Remove pose 3", "Undo"] { use_control(tab, step) }
-  control = each(
-    "a stroke",
-    "a move",
-    "Turn around",
-    "Hand",
-    "Surprise me",
-    "Free her near leg",
-    "Remove pose 2",
-    "Clear",
-    "Undo",
-    "Redo",
-    "New pose",
-    "Edit pose 1",
-  )
   newest = add_pose_unheard(tab)
   use_control(tab, control)
   expect captions_on(tab) == newest and tab.is_disabled("Undo") and tab.is_disabled("Redo")
   tab.reload()
   expect captions_on(tab) == newest
+}
+
+test "whatever is pressed in a tab that's behind, the newest poses stay, and it shows them" {
+  set_time_limit(2m)
+  expect_to_catch_up(
+    each(
+      "Turn around",
+      "Hand",
+      "Surprise me",
+      "Free her near leg",
+      "Remove pose 2",
+      "Clear",
+      "Undo",
+      "Redo",
+      "New pose",
+      "Edit pose 1",
+    )
+  )
+}
+
+// These need Chromium, which is slower.
+test "so they do after a stroke or a move" {
+  set_time_limit(2m)
+  expect_to_catch_up(each("a stroke", "a move"))
+}
+
+test "poses that a full browser can't save stay on the sheet, and are saved once there's room" {
+  tab = open_tab("/")
+  tab.click("Turn around")
+  tab.set_storage_full(true)
+  for _ in 0..2 {
+    tab.click("New pose")
+    tab.click("Surprise me")
+  }
+
+  expect captions_on(tab).size == 7
+  tab.set_storage_full(false)
+  tab.click("Turn around")
+  tab.reload()
+  expect captions_on(tab).size == 7
 }
