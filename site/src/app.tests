@@ -88,3 +88,13 @@ test "the page fits a phone, and so does she" {
   (easel, her) = (tab.bounding_box(css("#easel")), tab.bounding_box(css("#easel .gymnast")))
   expect easel.x < her.x and her.x + her.width < easel.x + easel.width
 }
+
+test "an upright tablet shows all of an arabesque" {
+  set_time_limit(2m)
+  tab = open_tab("/")
+  tab.resize(820, 1180)
+  tab.click("Edit pose 5")
+  wait(1s)
+  (easel, her) = (tab.bounding_box(css("#easel")), tab.bounding_box(css("#easel .gymnast")))
+  expect easel.x < her.x and her.x + her.width < easel.x + easel.width
+}
