@@ -98,3 +98,17 @@ test "an upright tablet shows all of an arabesque" {
   (easel, her) = (tab.bounding_box(css("#easel")), tab.bounding_box(css("#easel .gymnast")))
   expect easel.x < her.x and her.x + her.width < easel.x + easel.width
 }
+
+// Her hips are in the middle, and her fingertips can be 113 cm from them.
+test "in a window of any shape, the easel shows all that she can reach" {
+  set_time_limit(2m)
+  tab = open_tab("/")
+  for width in [320, 500, 800, 801, 900, 1024, 1280, 1536, 2560, 3840] {
+    for height in [320, 800, 1180, 1440, 2160] {
+      tab.resize(width, height)
+      easel = tab.bounding_box(css("#easel"))
+      centimeters_across = 260.0 * easel.width / easel.height
+      expect centimeters_across >= 240.0
+    }
+  }
+}
