@@ -26,9 +26,11 @@ h1 {
 h1 em { color: var(--primary-text); }
 
 /* This leaves room for one row of the sheet. It mustn't follow the panel's height, or the easel
-   would change size under a stroke. */
+   would change size under a stroke. The easel's height sets its scale, so it's no taller than it's
+   wide, or she would be cut off at the sides. */
 .studio {
-  height: max(25rem, 100dvh - var(--picture-height) - 10.25rem);
+  --easel-width: calc(min(100vw, 96rem) - 23.25rem);
+  height: clamp(25rem, 100dvh - var(--picture-height) - 10.25rem, var(--easel-width));
   display: grid;
   grid-template-columns: minmax(0, 1fr) 20rem;
   gap: 0.75rem;
