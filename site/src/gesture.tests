@@ -32,3 +32,14 @@ test "a stroke that crosses every limb directs only the one that it began on" {
   :posed(after) = stroke_through(points, on_easel: placed).outcome() else panic("it was refused")
   expect after.study.directed.size == 1 and after.study.directed[0] == limb
 }
+
+fn study_from(points: [Point]) -> Study {
+  :posed(placed) = stroke_through(points).outcome() else panic("it was refused")
+  placed.study
+}
+
+test "a straight stroke that starts on the beam's side gives her a straight leg and hip" {
+  lean = Point.toward(60.0)
+  [hip, knee, _] = study_from([lean * -12.0, lean * 190.0]).pose.bend(:far_leg)
+  expect hip.abs() < 1.0 and knee.abs() < 1.0
+}
