@@ -43,3 +43,47 @@ test "a straight stroke that starts on the beam's side gives her a straight leg 
   [hip, knee, _] = study_from([lean * -12.0, lean * 190.0]).pose.bend(:far_leg)
   expect hip.abs() < 1.0 and knee.abs() < 1.0
 }
+
+// Goes straight on from the last point until it's so far below the top of the beam.
+fn followed_through(points: [Point], depth: Int) -> List<Point> {
+  (before, last) = (points[points.size - 2], points[points.size - 1])
+  points.list() + [before.mix(last, (before.y + F64(depth)) / (before.y - last.y))]
+}
+
+fn expect_same_line(points: [Point], expected: [Point]) {
+  wanted = study_from(expected).line.curve.points
+  for at, point in study_from(points).line.curve.points {
+    expect point.distance_to(wanted[at]) < 1.0
+  }
+}
+
+// The easel shows 35 cm below the top of the beam.
+type Depth = Int where 0 <= it <= 35
+type Slant = Int where 30 <= it <= 150
+type Bow = Int where 0 <= it <= 60
+
+test "following through into the beam doesn't change a line" (
+  slant: Slant,
+  bow: Bow,
+  depth: Depth,
+) {
+  upward = arc(180.0, F64(slant), bow: F64(if slant < 90 { bow } else { -bow })).points
+  downward = followed_through(upward.reversed(), depth)
+  expect_same_line(downward, upward)
+  expect_same_line(downward.reversed(), upward)
+}
+
+test "nor does it change an arch, at either end" (slant: Slant, first: Depth, last: Depth) {
+  rise = F64(min(slant, 180 - slant))
+  arch = arc(180.0, F64(slant), bow: if slant < 90 { -2.0 * rise } else { 2.0 * rise }).points
+  expect_same_line(
+    followed_through(followed_through(arch.reversed(), first).reversed(), last),
+    arch,
+  )
+}
+
+test "a line that runs along the beam's side lies on top of it" {
+  curve = study_from([Point(0.0, -5.0), Point(80.0, -5.0), Point(80.0, 90.0)]).line.curve
+  expect curve.at(70.0).distance_to(Point(70.0, 0.0)) < 0.01
+  expect curve.end().distance_to(Point(80.0, 90.0)) < 0.01
+}
