@@ -72,6 +72,7 @@ Fitting and balancing are searches, so their quality is only tested. Her joints 
 - While she moves, the panel and the mark judge the pose that she has reached so far, so she may wobble for a moment between two balanced poses. She skips any part of a move that would go through the beam.
 - She rocks by 5°, or by as little as 1° if the beam is in the way. The mark stays with the pose that she's trying to hold, and doesn't follow her rocking or flailing.
 - Tabs share the sheet. One that has missed another's change, as a frozen tab can, catches up when it's next used, and asks you to try that step again.
+- If an end of a line dives into the beam at over 20°, it's cut off there. Any other part that's below the top of the beam is laid along it.
 - A line is refused, with advice, if it's under 40 cm long at her scale, or if both of its ends are over 50 cm above the beam.
 
 ## The code

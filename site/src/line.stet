@@ -7,12 +7,33 @@ import ./point { Point }
 import ./pose { Facing, Pose, Stance }
 import ./route { Route, follow, inward, is_landing, outward, resized }
 
-pub fn above_beam(point: Point) -> Point { Point(point.x, max(point.y, 0.0)) }
+fn above_beam(point: Point) -> Point { Point(point.x, max(point.y, 0.0)) }
+
+// An end that dives into the beam is only the hand following through, so it's cut off. Anything
+// else that's below the top of the beam lies along it.
+fn resting_on_beam(stroke: Curve) -> Curve {
+  without_run_up(without_run_up(stroke).reversed()).reversed().map(above_beam)
+}
+
+// Cuts off the start of a stroke, for as long as it's climbing out of the beam at over 20°.
+fn without_run_up(stroke: Curve) -> Curve {
+  points = stroke.points
+  var first = 0
+  while first < points.size - 1 and points[first].y < 0.0 {
+    if not (20.0 < (points[first + 1] - points[first]).heading() < 160.0) { break }
+    first += 1
+  }
+
+  if first == 0 { return stroke }
+  (below, next) = (points[first - 1], points[first])
+  surfacing = below.mix(next, min(below.y / (below.y - next.y), 1.0))
+  Curve.through([surfacing].list() + points[first..])
+}
 
 // The end of a stroke that's nearer the beam is her support, whichever way it was drawn. If both
 // ends are on the beam, she stands on the first.
 pub fn from_support(stroke: Curve) -> Curve {
-  above = stroke.map(above_beam)
+  above = resting_on_beam(stroke)
   if is_landing(above.start()) or above.start().y <= above.end().y {
     above
   } else {
@@ -26,7 +47,7 @@ pub Line is Json
 
 pub fn Line.new(stroke: Curve, stance: Stance) -> Line {
   grounded = from_support(stroke)
-  curve = grounded.map(point => above_beam(point - grounded.start()))
+  curve = resting_on_beam(grounded.map(point => point - grounded.start()))
   (short, long) = (Line { curve, stance, has_lead: false }, Line { curve, stance, has_lead: true })
   is_long = curve.length() > (short.on_body().length() + long.on_body().length()) / 2.0
   if is_long or is_landing(curve.end()) { long } else { short }
