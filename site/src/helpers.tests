@@ -1,6 +1,7 @@
 // Draws on the easel and reads the picture back, in centimeters with y pointing up.
 import test_tabs { BrowserTab, css, wait }
 import ./anatomy { Part }
+import ./figure
 import ./point { Point }
 import ./pose { Facing, Pose, Stance }
 
@@ -56,18 +57,32 @@ pub fn points_in(text: Str) -> List<Point> {
 }
 
 // Points on the very edge of one rounded shape, which passes inside its corners.
-pub fn outline(text: Str) -> List<Point> {
+pub fn outline(text: Str) -> List<Point> { finely(text, 4) }
+
+fn finely(text: Str, steps: Int) -> List<Point> {
   points = points_in(text)
   var found = List<Point>()
   for at in 1..points.size by 2 {
     (from, corner, to) = (points[at - 1], points[at], points[at + 1])
-    for share in [0.0, 0.25, 0.5, 0.75] {
+    for step in 0..steps {
+      share = F64(step) / F64(steps)
       found.push(from.mix(corner, share).mix(corner.mix(to, share), share))
     }
   }
 
   found
 }
+
+// Points all round each piece of her that's drawn with an outline, less than 1 cm apart.
+pub fn drawn_flesh(pose: Pose) -> List<List<Point>> {
+  outlined = figure.shapes(pose).filter(shape => shape.stroke == :ink)
+  outlined.flat_map(shape => shape.path.split('M').list()[1..].map(piece => finely(piece, 24)))
+}
+
+pub fn lowest(points: [Point]) -> F64 { points.map(point => point.y).min() else panic("no points") }
+
+// How far the lowest of her drawn flesh is above the beam.
+pub fn lowest_flesh(pose: Pose) -> F64 { lowest(drawn_flesh(pose).flatten()) }
 
 fn number(text: Str) -> F64 { text.to_float() else panic("that isn't a number") }
 
