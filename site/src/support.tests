@@ -1,6 +1,8 @@
 // These compare what she's judged to rest on with the flesh that's drawn.
+import ./aim { Grip, Hold }
+import ./anatomy { Limb }
 import ./curve { Curve }
-import ./helpers { drawn_flesh, lowest, lowest_flesh }
+import ./helpers { AnyPose, drawn_flesh, lowest, lowest_flesh }
 import ./line { Line }
 import ./pose { Bend, Facing }
 import ./study { Study }
@@ -43,4 +45,48 @@ test "hips that are 3 cm above the beam don't hold her up" {
     [-34.6, 0.0, 4.3],
   ])
   expect air_beneath(pose) > 3.0 and not weigh(pose).is_balanced()
+}
+
+// The slack is for the gaps between the points that are measured, and for their rounding.
+fn expect_to_rest_as_drawn(pose: Pose) {
+  (pieces, support) = (drawn_flesh(pose), weigh(pose).support)
+  (left, right) = (centimeters(support.left), centimeters(support.right))
+
+  // Past her sole, each end of the support has flesh on it.
+  near_beam = pieces.flatten().filter(point => point.y.abs() <= 2.05)
+  expect support.left == sole(pose).left or near_beam.any(point => point.x.is_near(left, 0.6))
+  expect support.right == sole(pose).right or near_beam.any(point => point.x.is_near(right, 0.6))
+
+  // Each piece of her that's on the beam is lowest over the support.
+  for piece in pieces {
+    if lowest(piece).abs() > 1.95 { continue }
+    bottom = piece.filter(point => point.y <= lowest(piece) + 0.05)
+    expect bottom.any(point => left - 0.6 <= point.x <= right + 0.6)
+  }
+}
+
+test "in any pose, her support is where her flesh meets the beam" (generated: AnyPose) {
+  expect_to_rest_as_drawn(generated.pose())
+}
+
+// These lines stay low, so that she sits, kneels or lies down.
+test "after a low line and any stroke, she rests on the beam and isn't in it" (
+  stance: Stance,
+  corners: [(u8, u8); 3],
+  limb: Limb,
+  hold: Hold,
+  pen: (i8, u8),
+) {
+  line = corners.map(((x, y)) => Point(F64(x), F64(y) / 6.0))
+  var study = Study(Line(Curve.through([Point {}].list() + line), stance))
+  if limb != stance.limb {
+    root = Skeleton(study.pose).chain(limb)[0]
+    study.direct(Grip { limb, hold }, Curve.through([
+      root,
+      Point(root.x + F64(pen.0), F64(pen.1) / 6.0),
+    ]))
+  }
+
+  expect lowest_flesh(study.pose) >= -2.0
+  expect_to_rest_as_drawn(study.pose)
 }
