@@ -41,9 +41,9 @@ No proof covers a view or a style sheet, so all that reaches the screen is only 
 ### A pose is marked balanced only when its center of weight is over the support, and otherwise she wobbles
 
 - **Proved:** each of her sixteen bones is weighed once, at its middle to the nearest millimeter, and her center is their weighted average. She's balanced exactly when that center is over the support, which is also when her weight can't tip her over either edge (weight.stet).
-- **Proved:** the support covers her sole, and her hips and each bone's far end wherever those are within 2 cm of the beam, and reaches no further. Her waist is the one joint that never counts (support.stet).
+- **Proved:** the support covers her sole, and every point found on her outline that's within 2 cm of the beam, and reaches no further (support.stet).
 - **Proved:** a pose's mark gets the steady color, and its verdict is "Balanced", exactly when it's balanced (marks.stet, captions.stet).
-- **Only tested:** each bone's mass and padding, the size of her sole, and where the marks are drawn. That the words, the mark and the wobble agree, frame by frame while she moves. That she rocks toward her fall, on the easel and on the sheet (test/wobble.py). That a faint copy shows her fall on paper, in a saved file and with motion turned off, where she can't rock.
+- **Only tested:** finding those points, which is checked against the flesh that's drawn in generated poses. Each bone's mass, the size of her sole, and where the marks are drawn. That the words, the mark and the wobble agree, frame by frame while she moves. That she rocks toward her fall, on the easel and on the sheet (test/wobble.py). That a faint copy shows her fall on paper, in a saved file and with motion turned off, where she can't rock.
 
 ### Each directing stroke controls exactly one limb
 
@@ -52,10 +52,10 @@ No proof covers a view or a style sheet, so all that reaches the screen is only 
 
 ### She keeps out of the beam
 
-No joint or tip that could hold her up goes more than 2 cm into it. The flesh between them, such as her bun, may go further, and so may the faint copy that shows a fall.
+No part of her outline goes more than 2 cm into it. The faint copy that shows a fall may, and a saved pose is shown as it was saved.
 
-- **Checked on every frame:** each pose on her way to another, and each one that she flails through. It's proved that one which fails the check is never used (motion.stet).
-- **Only tested:** the pose that she first appears in, the poses that generated scribbles and changes leave her in, that a move arrives, and that her rocking stops short of the beam.
+- **Checked on every frame:** each pose on her way to another, and each one that she flails through. It's proved that one which fails the check is never used, unless it's the very pose that she's heading for (motion.stet).
+- **Only tested:** that the check sees all of her outline, the pose that she first appears in, the poses that generated scribbles and changes leave her in, that a move arrives, and that her rocking stops short of the beam.
 
 ### The rest
 
@@ -67,7 +67,7 @@ Fitting and balancing are searches, so their quality is only tested. Her joints 
 
 - She's seen from the side, so balance is judged along the beam and not across it. Her limbs may pass in front of and behind each other. Her strength and grip are unlimited.
 - Her limits are those of a very supple athlete, and her supporting hand or foot lies flat.
-- Any joint or tip within 2 cm of the beam counts as support. The page avoids putting a free limb down to save her, but you may.
+- Any part of her outline within 2 cm of the beam counts as support, even her bun. The page avoids putting a free limb down to save her, but you may.
 - When one limb is directed, the free ones move to answer it. That's the page balancing her, and they stay free.
 - While she moves, the panel and the mark judge the pose that she has reached so far, so she may wobble for a moment between two balanced poses. She skips any part of a move that would go through the beam.
 - She rocks by 5°, or by as little as 1° if the beam is in the way. The mark stays with the pose that she's trying to hold, and doesn't follow her rocking or flailing.
@@ -81,10 +81,10 @@ It's all in site/src. Only the last two rows have vars or views.
 
 | Job | Files |
 |-|-|
-| Her body | anatomy, pose, skeleton, support, weight |
+| Her body | anatomy, pose, skeleton, contours, figure, support, weight |
 | From strokes to a pose | point, curve, search, route, line, aim, balance, study, grips, gesture |
 | The sheet | sheet, samples, arcs, captions, frame, export |
-| Pictures, as data | shape, paths, contours, figure, marks, motion |
+| Pictures, as data | shape, paths, marks, motion |
 | State | book, pen, stage |
 | Views | app, easel, model, panel, lineup, drawing |
 

@@ -147,9 +147,9 @@ def check(browser):
     sweep(browser, [(120, 0), (25, 125)])
     expect(browser, "she rocks toward her fall", [leftward] + ALL_STILL[:4] + [leftward])
 
-    # This line leaves her fingertips a little way above the beam.
+    # This line leaves her bun 3 cm above the beam, and 130 cm past her heel.
     sweep(browser, [(-180, 0), (-30, 60), (120, 13)])
-    gentle = "0° to 4° on right edge"
+    gentle = "0° to 2° on right edge"
     expect(browser, "she stops short of the beam", [gentle] + ALL_STILL[:4] + [gentle])
 
     browser.set_media("screen", "reduce")

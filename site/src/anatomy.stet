@@ -2,18 +2,18 @@
 import json { Json }
 
 // Lengths are in centimeters. A mass is in thousandths of her weight, after de Leva's figures for
-// women athletes. `padding` is the flesh around the bone's far end, which is what meets the beam.
-pub table Bone | length: F64 | mass: Int | padding: F64 {
-  pelvis       | 14.0        | 125       | 9.0
-  belly        | 14.0        | 147       | 9.0
-  chest        | 18.0        | 155       | 8.0
-  head         | 29.0        | 67        | 4.0
-  upper_arm    | 27.0        | 25        | 3.0
-  forearm      | 23.0        | 14        | 2.0
-  hand         | 16.0        | 5         | 1.0
-  thigh        | 40.0        | 148       | 5.0
-  shin         | 39.0        | 48        | 4.0
-  foot         | 18.0        | 13        | 1.0
+// women athletes.
+pub table Bone | length: F64 | mass: Int {
+  pelvis       | 14.0        | 125
+  belly        | 14.0        | 147
+  chest        | 18.0        | 155
+  head         | 29.0        | 67
+  upper_arm    | 27.0        | 25
+  forearm      | 23.0        | 14
+  hand         | 16.0        | 5
+  thigh        | 40.0        | 148
+  shin         | 39.0        | 48
+  foot         | 18.0        | 13
 }
 
 // A joint's angle is in degrees, and is 0 when she stands with her arms down and her toes pointed.

@@ -88,7 +88,7 @@ fn cost(pose: Pose, free: [Limb]) -> F64 {
   falling = 1000.0 * max(0.5 - margin, 0.0)
 
   // Putting a foot down would be cheating, so it has to cost more than any fall.
-  touching = 50_000.0 * free.sum(limb => sinking(skeleton, limb, clearance: clearance))
+  touching = 50_000.0 * free.sum(limb => sinking(pose, skeleton, limb, clearance: clearance))
   unease + falling + touching + free.sum(limb => crowding(skeleton, limb))
 }
 

@@ -27,7 +27,8 @@ fn can_balance_by_brute_force(take pose: Pose) -> Bool {
         pose.set_bend(limb, [F64(if limb.is_arm() { shoulder } else { hip }), 0.0, 0.0])
       }
 
-      is_clear = all_free.all(limb => sinking(Skeleton(pose), limb, clearance: clearance) == 0.0)
+      is_clear =
+        all_free.all(limb => sinking(pose, Skeleton(pose), limb, clearance: clearance) == 0.0)
       if is_clear and weigh(pose).is_balanced() { return true }
     }
   }

@@ -19,6 +19,20 @@ pub fn shapes(pose: Pose) -> List<Shape> {
   ].flatten()
 }
 
+// The corners of one piece of her flesh, which is drawn rounded.
+pub type Outline = List<Point>
+
+// The flesh of one part, outward from her hips. It's what is drawn, and also what meets the beam.
+pub fn outlines(pose: Pose, skeleton: Skeleton, part: Part) -> List<Outline> {
+  if part == :spine {
+    [neck, face, bun, hair] = head_outlines(pose, skeleton)
+    return [trunk_outline(pose, skeleton), neck, face, bun, hair]
+  }
+
+  [upper, lower, end] = limb_outlines(pose, skeleton, part)
+  [upper, lower, end]
+}
+
 // One bone's own axes.
 data Frame { origin: Point, along: Point, front: Point }
 
@@ -40,53 +54,84 @@ fn frames(pose: Pose, skeleton: Skeleton, part: Part) -> [Frame; 3] {
   [Frame(first, second, side), Frame(second, third, side), Frame(third, tip, side)]
 }
 
-fn leg(pose: Pose, skeleton: Skeleton, part: Limb) -> List<Shape> {
-  [thigh, shin, foot] = frames(pose, skeleton, part)
-  foot_path =
-    foot.path(if part == pose.stance.limb { contours.flat_foot } else { contours.pointed_foot })
-  path = thigh.path(contours.thigh) + shin.path(contours.shin) + foot_path
-  [outlined("leg", if part == :near_leg { :skin } else { :shaded_skin }, path)]
+fn limb_outlines(pose: Pose, skeleton: Skeleton, part: Limb) -> [Outline; 3] {
+  [upper, lower, end] = frames(pose, skeleton, part)
+  if part.is_arm() {
+    return [
+      upper.place(contours.upper_arm),
+      lower.place(contours.forearm),
+      end.place(contours.hand),
+    ]
+  }
+
+  foot =
+    end.place(if part == pose.stance.limb { contours.flat_foot } else { contours.pointed_foot })
+  [upper.place(contours.thigh), lower.place(contours.shin), foot]
 }
 
-fn arm(pose: Pose, skeleton: Skeleton, part: Limb) -> List<Shape> {
-  [upper_arm, forearm, hand] = frames(pose, skeleton, part)
-  is_near = part == :near_arm
-  sleeve = upper_arm.path(contours.upper_arm) + forearm.path(contours.forearm)
-  [
-    outlined("hand", if is_near { :skin } else { :shaded_skin }, hand.path(contours.hand)),
-    outlined("arm", if is_near { :sleeve } else { :shaded_sleeve }, sleeve),
-  ]
-}
-
-fn trunk(pose: Pose, skeleton: Skeleton) -> List<Shape> {
+fn trunk_outline(pose: Pose, skeleton: Skeleton) -> Outline {
   [belly, chest, _] = frames(pose, skeleton, :spine)
   pelvis = Frame(skeleton.hips, belly.origin, -pose.facing.sign)
-  corners = [
+  [
     pelvis.place(contours.pelvis_front),
     belly.place(contours.belly_front),
     chest.place(contours.chest_around),
     belly.place(contours.belly_back),
     pelvis.place(contours.pelvis_back),
-  ]
+  ].flatten()
+}
+
+fn head_outlines(pose: Pose, skeleton: Skeleton) -> [Outline; 4] {
+  frame = frames(pose, skeleton, :spine)[2]
   [
-    outlined("trunk", :leotard, rounded(corners.flatten())),
+    frame.place(contours.neck),
+    frame.place(contours.face),
+    frame.place(contours.bun),
+    frame.place(contours.hair),
+  ]
+}
+
+fn leg(pose: Pose, skeleton: Skeleton, part: Limb) -> List<Shape> {
+  [
+    outlined(
+      "leg",
+      if part == :near_leg { :skin } else { :shaded_skin },
+      limb_outlines(pose, skeleton, part),
+    ),
+  ]
+}
+
+fn arm(pose: Pose, skeleton: Skeleton, part: Limb) -> List<Shape> {
+  [upper_arm, forearm, hand] = limb_outlines(pose, skeleton, part)
+  is_near = part == :near_arm
+  [
+    outlined("hand", if is_near { :skin } else { :shaded_skin }, [hand]),
+    outlined("arm", if is_near { :sleeve } else { :shaded_sleeve }, [upper_arm, forearm]),
+  ]
+}
+
+fn trunk(pose: Pose, skeleton: Skeleton) -> List<Shape> {
+  belly = frames(pose, skeleton, :spine)[0]
+  [
+    outlined("trunk", :leotard, [trunk_outline(pose, skeleton)]),
     Shape { name: "sash", fill: :gold, path: belly.path(contours.sash) },
   ]
 }
 
 fn head(pose: Pose, skeleton: Skeleton) -> List<Shape> {
   frame = frames(pose, skeleton, :spine)[2]
+  [neck, face, bun, hair] = head_outlines(pose, skeleton)
   [
-    outlined("neck", :skin, frame.path(contours.neck)),
-    outlined("face", :skin, frame.path(contours.face)),
+    outlined("neck", :skin, [neck]),
+    outlined("face", :skin, [face]),
     Shape { name: "cheek", fill: :blush, path: frame.path(contours.cheek) },
     Shape { name: "eye", fill: :hair, path: frame.path(contours.eye) },
-    outlined("bun", :hair, frame.path(contours.bun)),
-    outlined("hair", :hair, frame.path(contours.hair)),
+    outlined("bun", :hair, [bun]),
+    outlined("hair", :hair, [hair]),
     Shape { name: "ribbon", fill: :gold, path: frame.path(contours.ribbon) },
   ]
 }
 
-fn outlined(name: Literal, fill: Paint, take path: Text) -> Shape {
-  Shape { name, path, fill, stroke: :ink }
+fn outlined(name: Literal, fill: Paint, pieces: [Outline]) -> Shape {
+  Shape { name, path: pieces.map(piece => rounded(piece)).join(""), fill, stroke: :ink }
 }

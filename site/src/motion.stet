@@ -1,7 +1,9 @@
 // The poses that she passes through. They're ordinary poses, so her joints and bones keep the rules
 // while she moves.
 import math { pi }
-import ./anatomy { Bone, Limb, Part }
+import ./anatomy { Limb, Part }
+import ./figure { Outline, outlines }
+import ./paths { low_points }
 import ./point { Point }
 import ./pose { Facing, Pose, Stance }
 import ./skeleton { Skeleton }
@@ -55,21 +57,20 @@ pub fn rocking_angle(pose: Pose, weighing: Weighing) -> Int {
   claim 1 <= result <= 5
 
   skeleton = Skeleton(pose)
+  flesh = Part.all.flat_map(part => outlines(pose, skeleton, part))
   for degrees in reverse 2..=5 {
-    if has_room_to_rock(skeleton, weighing, F64(degrees)) { return degrees }
+    if has_room_to_rock(flesh, weighing, F64(degrees)) { return degrees }
   }
 
   1
 }
 
-fn has_room_to_rock(skeleton: Skeleton, weighing: Weighing, degrees: F64) -> Bool {
+fn has_room_to_rock(flesh: [Outline], weighing: Weighing, degrees: F64) -> Bool {
   (edge, turn) = (Point(weighing.pivot(), 0.0), -degrees * weighing.overhang().sign())
-  var ends: List<(Point, Bone)> = [(skeleton.hips, :pelvis)]
-  for part in Part.all {
-    for link, bone in part.bones() { ends.push((skeleton.chain(part)[link + 1], bone)) }
-  }
-
-  ends.all(((end, bone)) => pad_at((end - edge).rotated(turn), bone).is_out_of_beam())
+  flesh.all(outline => {
+    tipped = outline.map(corner => (corner - edge).rotated(turn))
+    low_points(tipped).all(point => pad_at(point).is_out_of_beam())
+  })
 }
 
 // She fights for her balance with her free limbs, unless one is low enough to hit the beam.

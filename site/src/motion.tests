@@ -1,15 +1,10 @@
 import ./anatomy { limbs }
 import ./arcs { arc }
-import ./helpers { AnyPose }
+import ./helpers { AnyPose, drawn_flesh, lowest_flesh }
 import ./line { Line }
 import ./samples { sample_sheet }
 import ./study { Study }
-import ./support { pads }
 import ./weight { weigh }
-
-fn lowest_gap(pose: Pose) -> F64 {
-  pads(Skeleton(pose)).map(pad => pad.gap).min() else panic("she has no body")
-}
 
 // Each pose on the way, at about the share that one frame goes. She has a second to get there.
 fn way(from: Pose, goal: Pose) -> List<Pose> {
@@ -24,7 +19,9 @@ fn way(from: Pose, goal: Pose) -> List<Pose> {
 
 test "she first appears balanced, with nothing in the beam" {
   pose = standing(each(Stance.foot, Stance.hand), each(Facing.right, Facing.left))
-  expect lowest_gap(pose) > -0.1 and weigh(pose).is_balanced()
+
+  // The toes of a foot that's drawn pointed curl 4 mm into it, and so does the edge of her palm.
+  expect lowest_flesh(pose).is_near(-0.4, 0.05) and weigh(pose).is_balanced()
 }
 
 test "with nothing in the way, each joint goes its share" {
@@ -41,7 +38,7 @@ test "a leg that swings from front to back skips the beam, and no more than that
   from.set_bend(:near_leg, [135.0, 0.0, 0.0])
   goal.set_bend(:near_leg, [-72.0, 0.0, 0.0])
   poses = way(from, goal)
-  expect poses.all(pose => lowest_gap(pose) >= -2.0)
+  expect poses.all(pose => lowest_flesh(pose) >= -2.0)
 
   // Her toes would be in the beam within 27° of straight down.
   hips = poses.map(pose => pose.bend(:near_leg)[0])
@@ -52,7 +49,7 @@ test "she gets from any sample to any other without going through the beam" {
   poses = sample_sheet().entries.map(entry => entry.study.pose)
   for goal in poses {
     for from in poses + [standing(goal.stance, goal.facing)] {
-      expect way(from, goal).all(pose => lowest_gap(pose) >= -2.0)
+      expect way(from, goal).all(pose => lowest_flesh(pose) >= -2.0)
     }
   }
 }
@@ -69,16 +66,15 @@ test "flailing moves her center by under 3 cm" (generated: AnyPose, hundredths: 
   expect weigh(drawn).center().distance_to(weigh(pose).center()) < 3.0
 }
 
-// The air under her lowest joint or tip, once she has tipped over the edge that her weight is past.
+// The air under her lowest flesh, once she has tipped over the edge that her weight is past.
 fn lowest_gap_when_tipped(pose: Pose, degrees: Int) -> F64 {
-  (skeleton, weighing) = (Skeleton(pose), weigh(pose))
+  weighing = weigh(pose)
   (left, right) = (F64(weighing.support.left) / 10.0, F64(weighing.support.right) / 10.0)
   tilt = Point.toward(F64(degrees))
-  points = [skeleton.hips].list() + Part.all.flat_map(part => skeleton.chain(part)[1..].list())
   var lowest = F64.infinity()
-  for at, pad in pads(skeleton) {
-    past_edge = if weighing.center().x > right { pad.x - right } else { left - pad.x }
-    lowest = min(lowest, pad.gap - points[at].y * (1.0 - tilt.x) - past_edge * tilt.y)
+  for point in drawn_flesh(pose).flatten() {
+    past_edge = if weighing.center().x > right { point.x - right } else { left - point.x }
+    lowest = min(lowest, point.y * tilt.x - past_edge * tilt.y)
   }
 
   lowest
@@ -86,10 +82,12 @@ fn lowest_gap_when_tipped(pose: Pose, degrees: Int) -> F64 {
 
 test "she rocks by 5°, or as far as the beam lets her" (generated: AnyPose) {
   pose = generated.pose()
-  if weigh(pose).is_balanced() or lowest_gap(pose) < -2.0 { return }
+  if weigh(pose).is_balanced() or lowest_flesh(pose) < -2.0 { return }
   degrees = rocking_angle(pose, weigh(pose))
-  expect lowest_gap_when_tipped(pose, degrees) >= -2.0
-  expect degrees == 5 or lowest_gap_when_tipped(pose, degrees + 1) < -2.0
+
+  // The drawing that's measured is rounded to a tenth of a millimeter.
+  expect lowest_gap_when_tipped(pose, degrees) >= -2.01
+  expect degrees == 5 or lowest_gap_when_tipped(pose, degrees + 1) < -1.99
 }
 
 test "the lower that her toes hover ahead of her, the less she rocks" {

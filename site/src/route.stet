@@ -109,7 +109,7 @@ pub fn refine(edit pose: Pose, take guess: Pose, route: Route, cost: fn(Pose) ->
 
 fn sunk(pose: Pose, parts: [Part]) -> F64 {
   skeleton = Skeleton(pose)
-  parts.sum(part => sinking(skeleton, part))
+  parts.sum(part => sinking(pose, skeleton, part))
 }
 
 // Swings what lies past a hinge counterclockwise, going whichever way around the joint prefers.

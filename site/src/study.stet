@@ -134,7 +134,7 @@ pub fn Study.steadied(self) -> Study? {
   away = weigh(@pose).overhang().sign()
   for degrees in 2..=90 by 2 {
     study = @refitted(@line.tilted(F64(degrees) * away))
-    is_clear = limbs.all(limb => sinking(Skeleton(study.pose), limb) < 1.0)
+    is_clear = limbs.all(limb => sinking(study.pose, Skeleton(study.pose), limb) < 1.0)
     if is_clear and study.is_balanced() and weigh(study.pose).margin() >= 3.0 { return study }
   }
 

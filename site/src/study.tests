@@ -35,6 +35,14 @@ test "scrubbing to and fro on the beam doesn't bury her in it" {
   expect lowest_gap(Study(Line(scribble([(0, 22), (0, 0), (0, 22), (0, 0)]), :foot))) >= -2.0
 }
 
+// On the way, the search tries a piece whose two lowest corners are level but for rounding.
+test "flesh with a flat bottom isn't let into the beam" {
+  corners: List<(i8, u8)> =
+    each([(0, 23), (0, 0), (3, 0), (1, 0)], [(0, 115), (0, 0), (-40, 0), (0, 0), (0, 68), (-7, 32)])
+  study = Study(Line(scribble(corners), :foot))
+  expect lowest_gap(study) >= -2.0 and lowest_gap(study.turned_around()) >= -2.0
+}
+
 fn upright() -> Study { Study(Line(arc(155.0, 90.0), :foot)) }
 fn node(study: Study, limb: Limb, at: Int) -> Point { Skeleton(study.pose).chain(limb)[at] }
 fn to(x: F64, y: F64) -> Curve { Curve.through([Point(0.0, 100.0), Point(x, y)]) }

@@ -1,5 +1,7 @@
 // Finds the stretch of the beam that holds her up.
-import ./anatomy { Bone, Part }
+import ./anatomy { Part }
+import ./figure { Outline, outlines }
+import ./paths { edge_below, low_points }
 import ./point { Point }
 import ./pose { Pose, Stance }
 import ./skeleton { Skeleton }
@@ -15,7 +17,7 @@ pub fn millimeters(centimeters: F64) -> Millimeters {
 
 pub fn centimeters(length: Int) -> F64 { F64(length) / 10.0 }
 
-// A joint or a tip, which could rest on the beam. `gap` is the air under its flesh, in centimeters.
+// A point on her outline, which could rest on the beam. `gap` is the air under it, in centimeters.
 pub data Pad { x: F64, gap: F64 }
 
 pub fn Pad.is_touching(self) -> Bool {
@@ -26,34 +28,35 @@ pub fn Pad.is_touching(self) -> Bool {
 
 pub fn Pad.is_out_of_beam(self) -> Bool { @gap > 0.0 or @is_touching() }
 
-pub fn pad_at(point: Point, bone: Bone) -> Pad { Pad { x: point.x, gap: point.y - bone.padding } }
+pub fn pad_at(point: Point) -> Pad { Pad { x: point.x, gap: point.y } }
 
-spec fn is_under(pad: Pad, point: Point, bone: Bone) -> Bool {
-  identical(pad.x, point.x) and identical(pad.gap, point.y - bone.padding)
+// No flesh hangs further than this below the lowest joint or tip of its part.
+const thickest_flesh = 15.0
+
+// The pieces of a part's flesh, unless they're all too high to matter, which keeps the searches
+// quick. Her planted hand or foot is left out, since it never moves, and `sole` stands for it.
+fn flesh_below(height: F64, pose: Pose, skeleton: Skeleton, part: Part) -> List<Outline> {
+  ceiling = height + thickest_flesh
+  is_low = skeleton.chain(part).any(point => point.y <= ceiling)
+    or (part == :spine and skeleton.hips.y <= ceiling)
+  if not is_low { return [] }
+
+  var pieces = outlines(pose, skeleton, part)
+  if part == pose.stance.limb { pieces.pop() }
+  pieces
 }
 
-pub fn pads(skeleton: Skeleton) -> List<Pad> {
-  // There's one under her hips and one under the far end of each bone of each part, and no others.
-  claim result.size == 16 and is_under(result[0], skeleton.hips, :pelvis)
-  claim every part: Part {
-    every link in 0..3 {
-      is_under(result[1 + 3 * Int(part) + link], skeleton.chain(part)[link + 1], part.bones()[link])
-    }
-  }
-
-  var found: List<Pad> = [pad_at(skeleton.hips, :pelvis)]
-  for part in Part.all {
-    for link, bone in part.bones() { found.push(pad_at(skeleton.chain(part)[link + 1], bone)) }
-  }
-
-  found
+// Points along all of her outline that's on the beam or in it.
+pub fn pads(pose: Pose, skeleton: Skeleton) -> List<Pad> {
+  pieces = Part.all.flat_map(part => flesh_below(2.0, pose, skeleton, part))
+  pieces.flat_map(piece => edge_below(2.0, piece)).map(pad_at)
 }
 
-// No joint or tip is further into the beam than one that rests on it may be.
+// No flesh is further into the beam than flesh that rests on it may be.
 pub fn is_out_of_beam(pose: Pose) -> Bool {
-  claim result == every pad in pads(Skeleton(pose)) { pad.gap >= -2.0 }
+  claim result == every pad in pads(pose, Skeleton(pose)) { pad.gap >= -2.0 }
 
-  pads(Skeleton(pose)).all(pad => pad.is_out_of_beam())
+  pads(pose, Skeleton(pose)).all(pad => pad.is_out_of_beam())
 }
 
 pub data Support { left: Millimeters, right: Millimeters } where left <= right
@@ -93,17 +96,22 @@ pub spec fn touches_at(all_pads: [Pad], x: Int) -> Bool {
   any pad in all_pads { pad.is_touching() and millimeters(pad.x) == x }
 }
 
-// How badly a part dips into the beam, or into the clearance above it. It's 0 if it doesn't.
-pub fn sinking(skeleton: Skeleton, part: Part, clearance: F64 = 0.0) -> F64 {
-  var total = if part == :spine { dip(pad_at(skeleton.hips, :pelvis), clearance) } else { 0.0 }
-  for link, bone in part.bones() {
-    total += dip(pad_at(skeleton.chain(part)[link + 1], bone), clearance)
+// Her hips stay this high, so that there's room for her thighs whichever way they turn.
+const hip_room = 8.0
+
+// How badly a part dips into the beam, or into the clearance above it. It's 0 if it doesn't. A
+// thigh or an upper arm needs no clearance, since it has to start where the trunk puts it.
+pub fn sinking(pose: Pose, skeleton: Skeleton, part: Part, clearance: F64 = 0.0) -> F64 {
+  var total = if part == :spine { dip(skeleton.hips.y, hip_room) } else { 0.0 }
+  for at, outline in flesh_below(clearance, pose, skeleton, part) {
+    bottom = low_points(outline).map(point => point.y).min() else panic("an outline has a bottom")
+    total += dip(bottom, if at == 0 { 0.0 } else { clearance })
   }
 
   total
 }
 
-fn dip(pad: Pad, clearance: F64) -> F64 {
-  depth = max(clearance - pad.gap, 0.0)
+fn dip(height: F64, least: F64) -> F64 {
+  depth = max(least - height, 0.0)
   depth * depth
 }

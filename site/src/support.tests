@@ -57,6 +57,9 @@ fn expect_to_rest_as_drawn(pose: Pose) {
   expect support.left == sole(pose).left or near_beam.any(point => point.x.is_near(left, 0.6))
   expect support.right == sole(pose).right or near_beam.any(point => point.x.is_near(right, 0.6))
 
+  // Wherever she meets the top of the beam is part of the support.
+  expect near_beam.all(point => point.y.abs() > 0.5 or left - 1.5 <= point.x <= right + 1.5)
+
   // Each piece of her that's on the beam is lowest over the support.
   for piece in pieces {
     if lowest(piece).abs() > 1.95 { continue }

@@ -75,7 +75,7 @@ pub type Weighing { pub readonly support: Support, mass: Int, moment_x: Int, mom
   claim @moment_x.abs() <= 10_000 * @mass and @moment_y.abs() <= 10_000 * @mass
 
 pub fn weigh(pose: Pose) -> Weighing {
-  claim result.support == Support.under(pose, pads(Skeleton(pose)))
+  claim result.support == Support.under(pose, pads(pose, Skeleton(pose)))
   claim result.is_balanced() == stands(loads(Skeleton(pose)), result.support)
 
   // The center that's drawn is where her weights balance out, and it agrees with the verdict.
@@ -83,7 +83,7 @@ pub fn weigh(pose: Pose) -> Weighing {
   claim result.is_balanced() == is_over(result.center(), result.support)
 
   skeleton = Skeleton(pose)
-  weighing = Weighing(loads(skeleton), Support.under(pose, pads(skeleton)))
+  weighing = Weighing(loads(skeleton), Support.under(pose, pads(pose, skeleton)))
   proof rounding_keeps_the_verdict(weighing)
   weighing
 }

@@ -36,13 +36,3 @@ test "only what rests on the beam widens the support" {
   support = Support.under(Pose.upright(:foot, :right), [resting, hovering, below])
   expect support == Support { left: -400, right: 173 }
 }
-
-test "the air under each joint is its height, less the flesh around it" {
-  var pose = Pose.upright(:foot, :right)
-  pose.set_bend(:near_leg, pose.bend(:far_leg))
-  trunk: List<Int> = [85 - 9, 113 - 9, 131 - 8, 160 - 4]
-  arm: List<Int> = [104 - 3, 81 - 2, 65 - 1]
-  leg: List<Int> = [45 - 5, 6 - 4, 1 - 1]
-  gaps = pads(Skeleton(pose)).map(pad => pad.gap.round())
-  expect gaps == (trunk + arm + arm + leg + leg).map(gap => F64(gap))
-}
