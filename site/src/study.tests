@@ -130,6 +130,16 @@ test "steadying tilts her no further than it has to, and keeps a directed limb's
   expect steady.pose.bend(:near_arm) == study.pose.bend(:near_arm)
 }
 
+// The first is balanced with 2 cm to spare. The second's toes end up just inside the beam.
+test "she's steadied even if no tilt does it comfortably" {
+  (heading, bow, x, y) = each((60.0, -90.0, -60.0, 40.0), (40.0, 30.0, -40.0, 20.0))
+  var study = Study(Line(arc(150.0, heading, bow: bow), :foot))
+  study.direct(Grip { limb: :near_leg, hold: :tip }, to(x, y))
+  expect not study.is_balanced()
+  steady = study.steadied() else panic("she wasn't steadied")
+  expect steady.is_balanced() and lowest_gap(steady) >= -2.0
+}
+
 test "turning around keeps the line, and so does changing her support" {
   study = Study(Line(arc(190.0, 80.0, bow: 40.0), :foot))
   expect study.turned_around().pose.facing == :left
