@@ -7,7 +7,7 @@ import ./curve { Curve }
 import ./line { Line }
 import ./pose { Facing, Pose, Stance }
 import ./skeleton { Skeleton }
-import ./support { sinking }
+import ./support { is_out_of_beam, sinking }
 import ./weight { weigh }
 
 // What decides where a part goes. Each part has just one master.
@@ -130,16 +130,27 @@ pub fn Study.standing_on(self, stance: Stance) -> Study {
 // limb keeps its bend, and goes along with her.
 pub fn Study.steadied(self) -> Study? {
   claim if result is some(study) { study.is_balanced() and study.directed == @directed }
+  claim if result is some(study) { is_out_of_beam(study.pose) }
 
-  away = weigh(@pose).overhang().sign()
-  for degrees in 2..=90 by 2 {
-    study = @refitted(@line.tilted(F64(degrees) * away))
+  // She's only given up on if no tilt of 2°, 4° and so on up to 90° would do.
+  claim if result is none {
+    every step in 1..=45 { not @leaning_back(2 * step).can_be_held() }
+  }
+
+  for step in 1..=45 {
+    study = @leaning_back(2 * step)
     is_clear = limbs.all(limb => sinking(study.pose, Skeleton(study.pose), limb) < 1.0)
     if is_clear and study.is_balanced() and weigh(study.pose).margin() >= 3.0 { return study }
   }
 
   none
 }
+
+fn Study.leaning_back(self, degrees: Int) -> Study {
+  @refitted(@line.tilted(F64(degrees) * weigh(@pose).overhang().sign()))
+}
+
+fn Study.can_be_held(self) -> Bool { @is_balanced() and is_out_of_beam(@pose) }
 
 fn Study.refitted(self, take line: Line) -> Study {
   proved require line.stance == @line.stance
