@@ -6,8 +6,7 @@ import ./balance { counterpoise }
 import ./curve { Curve }
 import ./line { Line }
 import ./pose { Facing, Pose, Stance }
-import ./skeleton { Skeleton }
-import ./support { is_out_of_beam, sinking }
+import ./support { is_out_of_beam }
 import ./weight { weigh }
 
 // What decides where a part goes. Each part has just one master.
@@ -126,8 +125,8 @@ pub fn Study.standing_on(self, stance: Stance) -> Study {
   Study(Line(@line.curve, stance))
 }
 
-// Tilts the line away from her fall until she is safely balanced, if any tilt does that. A directed
-// limb keeps its bend, and goes along with her.
+// Tilts the line away from her fall until she has 3 cm to spare, or failing that, until she's just
+// balanced. A directed limb keeps its bend, and goes along with her.
 pub fn Study.steadied(self) -> Study? {
   claim if result is some(study) { study.is_balanced() and study.directed == @directed }
   claim if result is some(study) { is_out_of_beam(study.pose) }
@@ -137,16 +136,25 @@ pub fn Study.steadied(self) -> Study? {
     every step in 1..=45 { not @leaning_back(2 * step).can_be_held() }
   }
 
+  var barely: Study? = none
   for step in 1..=45 {
+    invariant match barely {
+      some(held) => held.can_be_held() and held.directed == @directed
+      none => every tried in 1..step { not @leaning_back(2 * tried).can_be_held() }
+    }
+
     study = @leaning_back(2 * step)
-    is_clear = limbs.all(limb => sinking(study.pose, Skeleton(study.pose), limb) < 1.0)
-    if is_clear and study.is_balanced() and weigh(study.pose).margin() >= 3.0 { return study }
+    if not study.can_be_held() { continue }
+    if weigh(study.pose).margin() >= 3.0 { return study }
+    if barely is none { barely = study }
   }
 
-  none
+  barely
 }
 
 fn Study.leaning_back(self, degrees: Int) -> Study {
+  claim result.directed == @directed
+
   @refitted(@line.tilted(F64(degrees) * weigh(@pose).overhang().sign()))
 }
 
