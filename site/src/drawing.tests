@@ -46,3 +46,14 @@ test "where she can't rock, a faint copy of her still shows the fall" {
   expect tab.bounding_box(css("{row} .echo .face")).x > face.x + face.width / 2.0
   expect tab.is_visible(css("{row} .center"))
 }
+
+test "if motion is turned off while she flails, she goes back to her pose" {
+  set_time_limit(2m)
+  tab = open_tab("/")
+  tab.click("Edit pose 5")
+  wait(1s)
+  expect flesh_in(tab, "#easel") != flesh_in(tab, ".poses li:nth-child(5)")
+  tab.set_reduced_motion(true)
+  wait(1s)
+  expect flesh_in(tab, "#easel") == flesh_in(tab, ".poses li:nth-child(5)")
+}
