@@ -57,3 +57,19 @@ test "if motion is turned off while she flails, she goes back to her pose" {
   wait(1s)
   expect flesh_in(tab, "#easel") == flesh_in(tab, ".poses li:nth-child(5)")
 }
+
+test "with motion off, the easel shows each pose as the sheet does, whatever it showed before" {
+  set_time_limit(2m)
+  tab = open_tab("/")
+  for number in each([1, 1], [5, 1], [1, 5]) {
+    tab.click("Edit pose {number}")
+    wait(500ms)
+  }
+
+  tab.set_reduced_motion(true)
+  for number in 1..=5 {
+    tab.click("Edit pose {number}")
+    wait(100ms)
+    expect flesh_in(tab, "#easel") == flesh_in(tab, ".poses li:nth-child({number})")
+  }
+}
