@@ -30,6 +30,7 @@ pub view Model(study: Study, position: Position) {
     run while @is_fighting
 
     while not wants_stillness() { @seconds = (await Window.next_frame()) / 1000.0 }
+    @seconds = none
   }
 
   <g class="model" transform="translate({position.x.to_fixed(2)})">
