@@ -59,9 +59,9 @@ No part of her outline goes more than 2 cm into it. The faint copy that shows a 
 
 ### The rest
 
-It's also proved that balancing and flailing bend only the limbs that they're given (balance.stet, motion.stet), and that putting a pose on the sheet, removing one or moving one loses and alters no other (sheet.stet).
+It's also proved that balancing and flailing bend only the limbs that they're given (balance.stet, motion.stet), and that putting a pose on the sheet, removing one or moving one loses and alters no other. A moved pose goes where it's put, and removing or moving one never opens another (sheet.stet). Saving, Undo and sharing the sheet between tabs are only tested (book.stet).
 
-**Steady her** is proved to give a pose that's balanced and passes the check against the beam, and to give up only if no tilt away from her fall does, in steps of 2° up to 90° (study.stet). That the tilt is the least that leaves 3 cm to spare is only tested.
+**Steady her** is proved to give a pose that's balanced and passes the check against the beam, and to give up only if none of its 45 tilts does (study.stet). They go away from her fall in steps of 2°, and it takes the least that leaves 3 cm to spare, if there is one. That much is only tested.
 
 Fitting and balancing are searches, so their quality is only tested. Her joints come within 7 cm of a set of gentle curves, and she finds her balance on a straight lean whenever brute force does.
 

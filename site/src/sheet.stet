@@ -56,6 +56,9 @@ pub fn Sheet.remove(edit self, id: Int) {
     none => identical(self, old self)
   }
 
+  // The next stroke redraws the open pose, so that mustn't become another.
+  claim @open_id() == if old @open_id() == id { none } else { old @open_id() }
+
   at = @position(id) else return
   open_id = @open_id()
   @entries.remove(at)
@@ -65,6 +68,8 @@ pub fn Sheet.remove(edit self, id: Int) {
 // Moves a pose to a position. The same pose stays open.
 pub fn Sheet.move(edit self, id: Int, to: Size) {
   claim is_permutation(@entries, old @entries)
+  claim @open_id() == old @open_id()
+  claim if old @position(id) is not none { @entries[min(to, @entries.size - 1)].id == id }
 
   from = @position(id) else return
   open_id = @open_id()
