@@ -1,3 +1,4 @@
+import json
 import ./anatomy { Part, limbs }
 import ./arcs { arc }
 
@@ -86,4 +87,12 @@ test "a line that runs along the beam's side lies on top of it" {
   curve = study_from([Point(0.0, -5.0), Point(80.0, -5.0), Point(80.0, 90.0)]).line.curve
   expect curve.at(70.0).distance_to(Point(70.0, 0.0)) < 0.01
   expect curve.end().distance_to(Point(80.0, 90.0)) < 0.01
+}
+
+// One pose that couldn't be read back would cost the whole sheet.
+test "whatever is drawn can be saved and read back" (first: (i8, i8), rest: List<(i8, i8)>) {
+  points = ([first].list() + rest).map(((x, y)) => Point(F64(x), F64(y)))
+  if stroke_through(points).outcome() is :posed(placed) {
+    expect json.try_decode<Study>(json.encode(placed.study)) == placed.study
+  }
 }
