@@ -8,6 +8,16 @@ It's a web page of HTML and SVG, written in Stet. Stet's pages are experimental,
     stet test --scripts    # needs Chromium, and Python 3.10 or later
     stet prove
 
+## Questions for the owner
+
+The brief doesn't settle these.
+
+- **Should a keyboard be able to draw?** Today it can do everything but sweep a line and direct a limb. The arrow keys could move a pen that Space puts down.
+- **Should work be harder to lose?** Clear and Remove don't ask first, and Undo is forgotten on a reload, or as soon as another tab changes the sheet or opens a pose. A browser that's killed can lose its last minute. A saved sheet that can't be read is replaced by the samples without a word, though its text is kept as `sheet.unread`. The page could ask, keep Undo, and say so.
+- **Is 2 cm close enough to count as resting on the beam?** About one balanced pose in forty leans on something that's 1 to 2 cm above it. A smaller gap would make a second hand or foot harder to put down.
+- **May the faint copy that shows a fall go through the beam?** It does in about one wobbling pose in ten, by up to 20 cm. Stopping it at the beam would leave a low pose with little sign of its fall on paper.
+- **Should the mark follow her as she rocks and flails, and may the panel say Wobbling between two balanced poses?** What she does today is under "Choices where the brief is silent".
+
 ## Using it
 
 - **Sweep a curve up from the beam,** or down to it. It redraws the pose that's open, and forgets that pose's other strokes. The curve is resized to fit her. A short one ends at her head, or at her hips if she's on her hand. A long one goes on out along a limb, and an arch that comes back to the beam gives her a second support.
@@ -63,7 +73,7 @@ It's also proved that balancing and flailing bend only the limbs that they're gi
 
 **Steady her** is proved to give a pose that's balanced and passes the check against the beam, and to give up only if none of its 45 tilts does (study.stet). They go away from her fall in steps of 2°, and it takes the least that leaves 3 cm to spare, if there is one. That much is only tested.
 
-Fitting and balancing are searches, so their quality is only tested. Her joints come within 7 cm of a set of gentle curves, and she finds her balance on a straight lean whenever brute force does.
+Fitting and balancing are searches, so their quality is only tested. Her joints come within 7 cm of a set of gentle curves, and she finds her balance on a straight lean whenever brute force does. On a curve she can, very rarely, miss a balance that her free limbs could just reach.
 
 ## Choices where the brief is silent
 
