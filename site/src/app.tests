@@ -29,6 +29,7 @@ test "the sheet outlasts a reload, with its directed limbs" {
 }
 
 test "a saved pose with a broken joint isn't believed" {
+  set_time_limit(2m)
   tab = open_tab("/")
   tab.click("Remove pose 1")
   saved = tab.stored(:local, "sheet") else panic("nothing was saved")

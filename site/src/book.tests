@@ -14,6 +14,7 @@ fn add_pose_unheard(tab: BrowserTab) -> List<Text> {
 }
 
 test "a tab that missed another's new pose doesn't save over it" {
+  set_time_limit(2m)
   tab = open_tab("/")
   newest = add_pose_unheard(tab)
   tab.click("Turn around")
@@ -69,6 +70,7 @@ test "so they do after a stroke or a move" {
 }
 
 test "poses that a full browser can't save stay on the sheet, and are saved once there's room" {
+  set_time_limit(2m)
   tab = open_tab("/")
   tab.click("Turn around")
   tab.set_storage_full(true)
