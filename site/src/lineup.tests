@@ -85,3 +85,18 @@ test "a pose can be dragged along the beam" {
   tab.drag("Edit pose 1", "Edit pose 3")
   expect captions_on(tab)[2] == "3. Front balance Balanced"
 }
+
+test "Clear asks first, and saying no keeps the sheet as it was" {
+  set_time_limit(2m)
+  tab = open_tab("/")
+  tab.click("New pose")
+  tab.click("Surprise me")
+  six = captions_on(tab)
+  tab.click("Clear")
+  expect captions_on(tab) == six
+  expect tab.is_visible("Clear 6 poses from the sheet?") and tab.is_focused("Cancel")
+  if each(true, false) { tab.click("Cancel") } else { tab.press("escape") }
+  expect tab.count(css("dialog")) == 0
+  tab.reload()
+  expect captions_on(tab) == six and tab.attribute("Edit pose 6", "aria-pressed") == "true"
+}
