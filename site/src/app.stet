@@ -1,5 +1,6 @@
 // Sweep a line of action, and a gymnast takes that pose on a balance beam.
 import icons { Icon }
+import widgets/dialog
 import widgets/shortcuts { Command }
 import widgets/toasts
 import widgets/tooltips
@@ -9,13 +10,19 @@ import ./lineup { Lineup }
 import ./panel { Panel }
 import ./pen
 
+// Nothing on the page clears the sheet without a yes.
+claim before book.clear { dialog.confirm returned true }
+
 type Action = undo | redo | drop_stroke
 
-const commands = [
-  Command { id: Action.undo, label: "Undo", keys: "mod+z" },
-  Command { id: Action.redo, label: "Redo", keys: "mod+shift+z" },
-  Command { id: Action.drop_stroke, label: "Abandon the stroke", keys: "escape" },
-]
+// As a constant, this would stop the claim above from being proved.
+fn commands() -> List<Command<Action>> {
+  [
+    Command { id: Action.undo, label: "Undo", keys: "mod+z" },
+    Command { id: Action.redo, label: "Redo", keys: "mod+shift+z" },
+    Command { id: Action.drop_stroke, label: "Abandon the stroke", keys: "escape" },
+  ]
+}
 
 fn run(chosen: Action) {
   match chosen {
@@ -28,7 +35,7 @@ fn run(chosen: Action) {
 view Page() {
   var listener = shortcuts.Listener()
 
-  <main class="light" on.keydown={if @listener.press(event, commands) is some(id) { run(id) }}>
+  <main class="light" on.keydown={if @listener.press(event, commands()) is some(id) { run(id) }}>
     <header>
       <h1>"One Stroke, " <em>"One Gymnast"</em></h1>
       <button

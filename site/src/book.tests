@@ -1,5 +1,5 @@
 // A tab that's frozen, or in the back/forward cache, doesn't hear what other tabs save.
-import test_tabs { BrowserTab, open_tab }
+import test_tabs { BrowserTab, css, open_tab, wait }
 import ./helpers { captions_on, sweep }
 
 with test_tabs
@@ -84,4 +84,40 @@ test "poses that a full browser can't save stay on the sheet, and are saved once
   tab.click("Turn around")
   tab.reload()
   expect captions_on(tab).size == 7
+}
+
+fn is_asking(tab: BrowserTab) -> Bool { tab.count(css("dialog")) == 1 }
+
+test "Clear's question closes when another tab changes the poses, and only then" {
+  set_time_limit(3m)
+  (tab, other) = (open_tab("/"), open_tab("/"))
+  tab.click("Clear")
+  (controls, count, are_changed) = each(
+    (["New pose", "Surprise me"].list(), 6, true),
+    (["Turn around"].list(), 5, true),
+    (["a move"].list(), 5, true),
+    (["Remove pose 1"].list(), 4, true),
+    (["Edit pose 3"].list(), 5, false),
+    (["New pose"].list(), 5, false),
+  )
+  for control in controls { use_control(other, control) }
+  wait(1s)
+  expect captions_on(other).size == count and captions_on(tab) == captions_on(other)
+  expect is_asking(tab) != are_changed
+
+  if are_changed { tab.click("Clear") }
+  expect tab.is_visible("Clear {count} poses from the sheet?")
+  tab.click("Clear the sheet")
+  wait(1s)
+  expect captions_on(other).is_empty()
+}
+
+test "a yes doesn't clear a pose that was added, unheard, while the question was up" {
+  set_time_limit(2m)
+  tab = open_tab("/")
+  tab.click("Clear")
+  newest = add_pose_unheard(tab)
+  tab.click("Clear the sheet")
+  tab.reload()
+  expect captions_on(tab) == newest and newest.size == 6
 }

@@ -100,3 +100,12 @@ test "Clear asks first, and saying no keeps the sheet as it was" {
   tab.reload()
   expect captions_on(tab) == six and tab.attribute("Edit pose 6", "aria-pressed") == "true"
 }
+
+test "none of the sheet's own buttons loses a pose, even if Enter is pressed twice" {
+  set_time_limit(2m)
+  tab = open_tab("/")
+  tab.press_in(css(".actions button:nth-child({each(1..=4)})"), "enter")
+  tab.press("enter")
+  tab.reload()
+  expect captions_on(tab).size == 5
+}
