@@ -24,6 +24,7 @@ The brief doesn't settle these.
 - **Direct a limb** by drawing outward from the dot at her shoulder or hip, or by dragging the limb. With a mouse, the limb lights up before you press. Strokes from one dot take its two limbs in turn. **Free** gives a limb back to the page.
 - **Foot** or **Hand** chooses what she stands on, and **Turn around** the way that she faces. Both forget her directing strokes. **Steady her** tilts the line of a wobbling pose away from her fall, until it balances. **Surprise me** draws a line for you.
 - **New pose** empties the easel, and the next line joins the reference sheet. Click a pose there to open it, or drag it to reorder. The sheet can be printed or saved as SVG, and is kept in your browser.
+- **Clear** asks first, and says how many poses will go. The question closes if the poses change while it's up. A pose's own Remove button doesn't ask.
 - Ctrl+Z and Ctrl+Shift+Z (⌘ on a Mac) undo and redo, and Escape abandons a stroke. Drawing needs a mouse, a pen or a finger.
 
 ## Its rules
@@ -67,6 +68,12 @@ No part of her outline goes more than 2 cm into it. The faint copy that shows a 
 - **Checked on every frame:** each pose on her way to another, and each one that she flails through. It's proved that one which fails the check is never used, unless it's the very pose that she's heading for (motion.stet).
 - **Only tested:** that the check sees all of her outline, the pose that she first appears in, the poses that generated scribbles and changes leave her in, that a move arrives, and that her rocking stops short of the beam.
 
+### A student's work is kept
+
+- **Proved:** nothing on the page calls for the sheet to be cleared until a question has been answered yes (app.stet).
+- **Checked on every call:** that the poses which are cleared are the ones that were asked about (book.stet).
+- **Only tested:** what the question says, that it closes when the poses change, and that no other button empties the sheet.
+
 ### The rest
 
 It's also proved that balancing and flailing bend only the limbs that they're given (balance.stet, motion.stet), and that putting a pose on the sheet, removing one or moving one loses and alters no other. A moved pose goes where it's put, and removing or moving one never opens another (sheet.stet). Saving, Undo and sharing the sheet between tabs are only tested (book.stet).
@@ -100,4 +107,4 @@ It's all in site/src. Only the last two rows have vars or views.
 | State | book, pen, stage |
 | Views | app, easel, model, panel, lineup, drawing |
 
-It uses Stet's look, icons, toasts, tooltips, shortcuts, extra/sortable and extra/undo. It leaves out extra/zoomable, since a drag on the easel has to draw and not pan, and extra/data_table, since the four lines about her limbs are a legend and not a table.
+It uses Stet's look, icons, dialog, toasts, tooltips, shortcuts, extra/sortable and extra/undo. It leaves out extra/zoomable, since a drag on the easel has to draw and not pan, and extra/data_table, since the four lines about her limbs are a legend and not a table.

@@ -59,6 +59,7 @@ view Page() {
     </header>
     <div class="studio"><Easel/><Panel/></div>
     <Lineup/>
+    <dialog.ConfirmDialog/>
     <toasts.ToastList/>
     <tooltips.Tooltips/>
   </main>

@@ -1,5 +1,5 @@
 import test_tabs { css, open_tab, wait }
-import ./helpers { begin, captions_on, path, sweep }
+import ./helpers { begin, captions_on, clear_sheet, path, sweep }
 
 with test_tabs
 
@@ -9,7 +9,7 @@ test "a stroke is one step to undo and redo, and so is clearing the sheet" {
   first = captions_on(tab)
   sweep(tab, [(-180, 0), (-180, 80), (-180, 155)])
   drawn = captions_on(tab)
-  tab.click("Clear")
+  clear_sheet(tab)
   tab.click("Undo")
   expect captions_on(tab) == drawn and drawn != first
   tab.press("ctrl+z")
@@ -45,7 +45,7 @@ test "Undo in the middle of a stroke drops the stroke" {
   set_time_limit(2m)
   tab = open_tab("/")
   first = captions_on(tab)
-  tab.click("Clear")
+  clear_sheet(tab)
   begin(tab, [(-100, 0), (0, 120)])
   tab.press("ctrl+z")
   tab.pointer_up()

@@ -1,13 +1,14 @@
 // The work that has been done so far. It's kept in the browser, and each change can be undone.
 import storage
 import extra/undo { History }
+import widgets/dialog
 import widgets/toasts
 import ./anatomy { Limb }
 import ./arcs { improvised }
 import ./line { Line }
 import ./pose { Stance }
 import ./samples { sample_sheet }
-import ./sheet { Sheet }
+import ./sheet { Entry, Sheet }
 import ./study { Study }
 
 // Undo mustn't erase what another tab has done.
@@ -15,6 +16,7 @@ var history = History<Sheet>.new(max_steps: 200)
 live saved = storage.slot("sheet", sample_sheet(), on.outside_change: @history.clear())
 
 pub live sheet = @saved.value
+live poses = @sheet.entries
 pub live can_undo = @history.can_undo()
 pub live can_redo = @history.can_redo()
 pub live current = @sheet.current()
@@ -60,7 +62,33 @@ pub fn step_forward() {
 pub fn put(study: Study) { change(it => it.put(study)) }
 pub fn remove(id: Int) { change(it => it.remove(id)) }
 pub fn move(id: Int, to: Size) { change(it => it.move(id, to)) }
-pub fn clear() { change(it => it = Sheet()) }
+
+// A yes is only for the poses that it asked about.
+pub fn clear(asked_about: List<Entry>) {
+  if @poses == asked_about { change(it => it = Sheet()) }
+}
+
+pub action ask_to_clear() {
+  skip if running
+
+  asked_about = copy @poses
+  question = "Clear {asked_about.size.with_noun("pose", "poses")} from the sheet?"
+  detail = "You can undo this, but not after a reload."
+  if await dialog.confirm(
+    question,
+    detail: detail,
+    accept: "Clear the sheet",
+    is_destructive: true,
+  ) {
+    clear(asked_about)
+  }
+}
+
+task withdraw_question {
+  restart on @poses
+
+  ask_to_clear.stop()
+}
 
 // Turning to another pose isn't a step to undo.
 pub fn select(id: Int) { @saved.change(it => it.select(id)) }

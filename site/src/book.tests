@@ -1,6 +1,6 @@
 // A tab that's frozen, or in the back/forward cache, doesn't hear what other tabs save.
 import test_tabs { BrowserTab, css, open_tab, wait }
-import ./helpers { captions_on, sweep }
+import ./helpers { captions_on, clear_sheet, sweep }
 
 with test_tabs
 
@@ -27,6 +27,7 @@ test "a tab that missed another's new pose doesn't save over it" {
 fn use_control(tab: BrowserTab, control: Str) {
   match control {
     "a stroke" => sweep(tab, [(-180, 0), (-180, 155)])
+    "a clearing" => clear_sheet(tab)
     "a move" => {
       tab.focus("Move Attitude")
       for name in ["space", "right", "space"] { tab.press(name) }
@@ -54,7 +55,7 @@ test "whatever is pressed in a tab that's behind, the newest poses stay, and it 
       "Surprise me",
       "Free her near leg",
       "Remove pose 2",
-      "Clear",
+      "a clearing",
       "Undo",
       "Redo",
       "New pose",

@@ -39,6 +39,11 @@ pub fn sweep(tab: BrowserTab, points: [(Int, Int)]) {
   wait(1s)
 }
 
+pub fn clear_sheet(tab: BrowserTab) {
+  tab.click("Clear")
+  tab.click("Clear the sheet")
+}
+
 pub fn path(tab: BrowserTab, selector: Str) -> Text {
   tab.attribute(css(selector), "d") else panic("that isn't a path")
 }

@@ -39,7 +39,7 @@ view Actions() {
   live is_empty = book.sheet.entries.is_empty()
 
   <div class="actions">
-    <button class="ghost small" disabled={@is_empty} on.click={book.clear()}>
+    <button class="ghost small" disabled={@is_empty} on.click={book.ask_to_clear()}>
       <Icon name={icons.eraser}/>"Clear"
     </button>
     <button class="ghost small" disabled={@is_empty} on.click={Window.print()}>

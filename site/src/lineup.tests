@@ -1,5 +1,5 @@
 import test_tabs { BrowserTab, css, open_tab, wait }
-import ./helpers { captions_on, corners, path, sweep }
+import ./helpers { captions_on, clear_sheet, corners, path, sweep }
 
 with test_tabs
 
@@ -52,7 +52,7 @@ test "poses can be reordered, removed and cleared" {
     == ["1. Attitude Balanced", "2. Split handstand Balanced", "3. Front balance Balanced"]
   tab.click("Remove pose 3")
   expect captions_on(tab)[2] == "3. Bridge Balanced" and tab.is_visible("4 poses, 3 balanced")
-  tab.click("Clear")
+  clear_sheet(tab)
   expect tab.is_visible("The poses that you draw will line up here.") and tab.is_disabled("Clear")
 }
 
@@ -108,4 +108,18 @@ test "none of the sheet's own buttons loses a pose, even if Enter is pressed twi
   tab.press("enter")
   tab.reload()
   expect captions_on(tab).size == 5
+}
+
+test "a clearing is one step to undo, and to redo without being asked" {
+  set_time_limit(2m)
+  tab = open_tab("/")
+  samples = captions_on(tab)
+  clear_sheet(tab)
+  expect captions_on(tab).is_empty()
+  tab.click("Undo")
+  expect captions_on(tab) == samples and tab.is_disabled("Undo")
+  tab.click("Redo")
+  expect captions_on(tab).is_empty() and tab.count(css("dialog")) == 0
+  tab.reload()
+  expect captions_on(tab).is_empty()
 }
