@@ -122,3 +122,18 @@ test "a yes doesn't clear a pose that was added, unheard, while the question was
   tab.reload()
   expect captions_on(tab) == newest and newest.size == 6
 }
+
+test "looking at a pose in another tab doesn't take away Undo" {
+  set_time_limit(2m)
+  (tab, other) = (open_tab("/"), open_tab("/"))
+  samples = captions_on(tab)
+  use_control(tab, "Remove pose 2")
+  other.click("Edit pose 3")
+  other.click("New pose")
+  wait(1s)
+  expect tab.is_enabled("Undo")
+  tab.click("Undo")
+  wait(1s)
+  expect captions_on(tab) == samples and captions_on(other) == samples
+  expect samples[1] == "2. Attitude Balanced"
+}
