@@ -1,4 +1,5 @@
 // A tab that's frozen, or in the back/forward cache, doesn't hear what other tabs save.
+import random
 import test_tabs { BrowserTab, css, open_tab, wait }
 import ./helpers { captions_on, clear_sheet, sweep }
 
@@ -136,4 +137,88 @@ test "looking at a pose in another tab doesn't take away Undo" {
   wait(1s)
   expect captions_on(tab) == samples and captions_on(other) == samples
   expect samples[1] == "2. Attitude Balanced"
+}
+
+test "a pose that's drawn in another tab turns Undo off" {
+  set_time_limit(2m)
+  (tab, other) = (open_tab("/"), open_tab("/"))
+  use_control(tab, "Remove pose 2")
+  four = captions_on(tab)
+  other.click("New pose")
+  other.click("Surprise me")
+  wait(1s)
+  expect tab.is_disabled("Undo") and captions_on(tab) == captions_on(other)
+  expect captions_on(tab).size == 5 and captions_on(tab)[..4] == four
+}
+
+test "a tab that only missed another's look at a pose can still undo and redo" {
+  set_time_limit(2m)
+  (tab, other) = (open_tab("/"), open_tab("/", browser: "other"))
+  use_control(tab, "Remove pose 2")
+  look = each("Edit pose 3", "New pose")
+  for (control, count) in [("Undo", 5), ("Redo", 4)] {
+    other.store(:local, "sheet", tab.stored(:local, "sheet"))
+    other.click(look)
+    tab.store(:local, "sheet", other.stored(:local, "sheet"), is_heard: false)
+    tab.click(control)
+    expect captions_on(tab).size == count
+  }
+}
+
+// The poses as they're saved, without which one is open.
+fn saved_poses(tab: BrowserTab) -> Text {
+  text = tab.stored(:local, "sheet") else panic("nothing was saved")
+  text.cut_last(']').0
+}
+
+// The poses that one tab's Undo and Redo should bring back, with the next one last.
+data Trail { back: List<Text> = [], ahead: List<Text> = [] }
+
+const repertoire: List<Text> = [
+  "Undo",
+  "Undo",
+  "Redo",
+  "Redo",
+  "Edit pose 1",
+  "Edit pose 2",
+  "New pose",
+  "Surprise me",
+  "Turn around",
+  "Remove pose 3",
+]
+
+test "whatever two tabs do, each can undo and redo just its steps since the other changed a pose" {
+  set_time_limit(5m)
+  var rng = random.new(each(1, 2, 3))
+  tabs = [open_tab("/"), open_tab("/")]
+  for tab in tabs { tab.set_frame_rate(1) }
+  tabs[0].click("New pose")
+  var trails = [Trail {}, Trail {}], who = 0
+  for _ in 0..80 {
+    if rng.below(3) == 0 { who = 1 - who }
+    (tab, control) = (tabs[who], repertoire[rng.below(repertoire.size)])
+    if tab.count(control) == 0 or tab.is_disabled(control) { continue }
+    before = saved_poses(tab)
+    use_control(tab, control)
+    wait(100ms)
+
+    after = saved_poses(tab)
+    edit trail = trails[who]
+    if control == "Undo" {
+      expect trail.back.pop() == after
+      trail.ahead.push(before)
+    } else if control == "Redo" {
+      expect trail.ahead.pop() == after
+      trail.back.push(before)
+    } else if after != before {
+      trail.back.push(before)
+      trail.ahead.clear()
+    }
+
+    if after != before { trails[1 - who] = Trail {} }
+    for at, it in tabs {
+      expect it.is_disabled("Undo") == trails[at].back.is_empty()
+      expect it.is_disabled("Redo") == trails[at].ahead.is_empty()
+    }
+  }
 }
