@@ -72,11 +72,11 @@ No part of her outline goes more than 2 cm into it. The faint copy that shows a 
 
 - **Proved:** nothing on the page calls for the sheet to be cleared until a question has been answered yes (app.stet).
 - **Checked on every call:** that the poses which are cleared are the ones that were asked about (book.stet).
-- **Only tested:** what the question says, that it closes when the poses change, and that no other button empties the sheet.
+- **Only tested:** what the question says, that it closes when the poses change, and that no other button empties the sheet. Saving, and that Undo and Redo never erase a pose that another tab drew or altered, which is checked against a model while two tabs take turns at random.
 
 ### The rest
 
-It's also proved that balancing and flailing bend only the limbs that they're given (balance.stet, motion.stet), and that putting a pose on the sheet, removing one or moving one loses and alters no other. A moved pose goes where it's put, and removing or moving one never opens another (sheet.stet). Saving, Undo and sharing the sheet between tabs are only tested (book.stet).
+It's also proved that balancing and flailing bend only the limbs that they're given (balance.stet, motion.stet), and that putting a pose on the sheet, removing one or moving one loses and alters no other. A moved pose goes where it's put, and removing or moving one never opens another (sheet.stet).
 
 **Steady her** is proved to give a pose that's balanced and passes the check against the beam, and to give up only if none of its 45 tilts does (study.stet). They go away from her fall in steps of 2°, and it takes the least that leaves 3 cm to spare, if there is one. That much is only tested.
 
@@ -90,7 +90,7 @@ Fitting and balancing are searches, so their quality is only tested. Her joints 
 - When one limb is directed, the free ones move to answer it. That's the page balancing her, and they stay free.
 - While she moves, the panel and the mark judge the pose that she has reached so far, so she may wobble for a moment between two balanced poses. She skips any part of a move that would go through the beam.
 - She rocks by 5°, or by as little as 1° if the beam is in the way. The mark stays with the pose that she's trying to hold, and doesn't follow her rocking or flailing.
-- Tabs share the sheet. One that has missed another's change, as a frozen tab can, catches up when it's next used, and asks you to try that step again.
+- Tabs share the sheet, and which pose is open. Undo and Redo are forgotten when another tab adds, alters, moves or removes a pose, but not when it only opens one or presses New pose. A tab that has missed another's change to the poses, as a frozen tab can, catches up when it's next used, and asks you to try that step again.
 - If an end of a line dives into the beam at over 20°, it's cut off there. Any other part that's below the top of the beam is laid along it.
 - A line is refused, with advice, if it's under 40 cm long at her scale, or if both of its ends are over 50 cm above the beam.
 

@@ -11,9 +11,9 @@ import ./samples { sample_sheet }
 import ./sheet { Entry, Sheet }
 import ./study { Study }
 
-// Undo mustn't erase what another tab has done.
 var history = History<Sheet>.new(max_steps: 200)
-live saved = storage.slot("sheet", sample_sheet(), on.outside_change: @history.clear())
+var poses_after_last_step: List<Entry> = []
+live saved = storage.slot("sheet", sample_sheet(), on.outside_change: forget_stale_steps())
 
 pub live sheet = @saved.value
 live poses = @sheet.entries
@@ -29,17 +29,25 @@ pub var shows_bones = false
 
 pub fn show_bones(is_on: Bool) { @shows_bones = is_on }
 
+// Undo mustn't erase another tab's work. Just opening a pose there leaves none to erase.
+fn forget_stale_steps() {
+  if @poses != @poses_after_last_step { @history.clear() }
+}
+
 // A tab that was frozen may have missed another's work. Then it catches up, and saves nothing.
 fn save(changed: Sheet) {
-  seen = copy @sheet
+  seen = copy @poses
   was_behind = @saved.change(newest => {
-    if newest != seen { return true }
+    if newest.entries != seen { return true }
     newest = changed
     false
   })
 
   if was_behind {
+    @history.clear()
     toasts.show("Another tab had changed the sheet. Look it over, and try again.")
+  } else {
+    @poses_after_last_step = changed.entries
   }
 }
 

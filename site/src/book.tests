@@ -222,3 +222,16 @@ test "whatever two tabs do, each can undo and redo just its steps since the othe
     }
   }
 }
+
+test "a step that's refused can't be undone, even if the other tab has put the poses back" {
+  set_time_limit(2m)
+  tab = open_tab("/")
+  tab.click("New pose")
+  five = tab.stored(:local, "sheet")
+  use_control(tab, "Remove pose 2")
+  four = tab.stored(:local, "sheet")
+  tab.store(:local, "sheet", five)
+  tab.store(:local, "sheet", four, is_heard: false)
+  use_control(tab, "Remove pose 1")
+  expect captions_on(tab).size == 4 and tab.is_disabled("Undo")
+}
