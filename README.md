@@ -72,7 +72,7 @@ No part of her outline goes more than 2 cm into it. The faint copy that shows a 
 
 - **Proved:** nothing on the page calls for the sheet to be cleared until a question has been answered yes (app.stet).
 - **Checked on every call:** that the poses which are cleared are the ones that were asked about (book.stet).
-- **Only tested:** what the question says, that it closes when the poses change, and that no other button empties the sheet. Saving, and that Undo and Redo never erase a pose that another tab drew or altered, which is checked against a model while two tabs take turns at random.
+- **Only tested:** what the question says, that it closes when the poses change, and that no other button empties the sheet. Saving, and that Undo and Redo never erase a pose that another tab drew or altered, which is checked against a model while two tabs take turns at random. That a sheet which can't be read gets its notice, and that the file holds its text exactly.
 
 ### The rest
 
@@ -90,6 +90,7 @@ Fitting and balancing are searches, so their quality is only tested. Her joints 
 - When one limb is directed, the free ones move to answer it. That's the page balancing her, and they stay free.
 - While she moves, the panel and the mark judge the pose that she has reached so far, so she may wobble for a moment between two balanced poses. She skips any part of a move that would go through the beam.
 - She rocks by 5°, or by as little as 1° if the beam is in the way. The mark stays with the pose that she's trying to hold, and doesn't follow her rocking or flailing.
+- If the saved sheet can't be read, the samples stand in for it, under a notice that can save the unread text as a file. The notice outlasts drawing and reloading, until it's dismissed, and comes back on a reload if nothing has been saved over that text. It offers only the latest such text.
 - Tabs share the sheet, and which pose is open. Undo and Redo are forgotten when another tab adds, alters, moves or removes a pose, but not when it only opens one or presses New pose. A tab that has missed another's change to the poses, as a frozen tab can, catches up when it's next used, and asks you to try that step again.
 - If an end of a line dives into the beam at over 20°, it's cut off there. Any other part that's below the top of the beam is laid along it.
 - A line is refused, with advice, if it's under 40 cm long at her scale, or if both of its ends are over 50 cm above the beam.
@@ -105,6 +106,6 @@ It's all in site/src. Only the last two rows have vars or views.
 | The sheet | sheet, samples, arcs, captions, frame, export |
 | Pictures, as data | shape, paths, marks, motion |
 | State | book, pen, stage |
-| Views | app, easel, model, panel, lineup, drawing |
+| Views | app, easel, model, panel, lineup, notice, drawing |
 
-It uses Stet's look, icons, dialog, toasts, tooltips, shortcuts, extra/sortable and extra/undo. It leaves out extra/zoomable, since a drag on the easel has to draw and not pan, and extra/data_table, since the four lines about her limbs are a legend and not a table.
+It uses Stet's look, icons, dialog, toasts, tooltips, shortcuts, extra/sortable and extra/undo. It leaves out extra/zoomable, since a drag on the easel has to draw and not pan, and extra/data_table, since the four lines about her limbs are a legend and not a table. The notice of an unread sheet is the look's alert and not a toast, since a toast goes when its button is pressed.

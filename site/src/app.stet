@@ -7,6 +7,7 @@ import widgets/tooltips
 import ./book
 import ./easel { Easel }
 import ./lineup { Lineup }
+import ./notice { Notice }
 import ./panel { Panel }
 import ./pen
 
@@ -57,6 +58,7 @@ view Page() {
         <Icon name={icons.redo_2}/>
       </button>
     </header>
+    <Notice/>
     <div class="studio"><Easel/><Panel/></div>
     <Lineup/>
     <dialog.ConfirmDialog/>

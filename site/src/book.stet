@@ -29,6 +29,34 @@ pub var shows_bones = false
 
 pub fn show_bones(is_on: Bool) { @shows_bones = is_on }
 
+// The text of a sheet that couldn't be read. It's kept until its notice is dismissed.
+live notice = storage.slot<Text?>("notice", none, shows_notice: false)
+pub live unread_text = @notice.value
+
+// What the last look found, so that a dismissed notice doesn't come straight back.
+var last_unread: Text? = none
+
+pub fn dismiss_notice() { @notice.set(none) }
+
+fn look_for_unread() {
+  @saved.read_again()
+  text = if @saved.is_unreadable { Storage.get(:local, "sheet") } else { none }
+  if text is not none and text != @last_unread { @notice.set(text) }
+  @last_unread = text
+}
+
+task watch_for_unread {
+  restart on @saved.is_unreadable
+
+  look_for_unread()
+}
+
+// Every save comes through here, since it would replace text that can't be read.
+fn change_saved<R: Owned>(make_change: pure fn(edit Sheet) -> R) -> R {
+  look_for_unread()
+  @saved.change(make_change)
+}
+
 // Undo mustn't erase another tab's work. Just opening a pose there leaves none to erase.
 fn forget_stale_steps() {
   if @poses != @poses_after_last_step { @history.clear() }
@@ -37,7 +65,7 @@ fn forget_stale_steps() {
 // A tab that was frozen may have missed another's work. Then it catches up, and saves nothing.
 fn save(changed: Sheet) {
   seen = copy @poses
-  was_behind = @saved.change(newest => {
+  was_behind = change_saved(newest => {
     if newest.entries != seen { return true }
     newest = changed
     false
@@ -99,8 +127,8 @@ task withdraw_question {
 }
 
 // Turning to another pose isn't a step to undo.
-pub fn select(id: Int) { @saved.change(it => it.select(id)) }
-pub fn deselect() { @saved.change(it => it.deselect()) }
+pub fn select(id: Int) { change_saved(it => it.select(id)) }
+pub fn deselect() { change_saved(it => it.deselect()) }
 
 pub fn stand_on(chosen: Stance) {
   @stance_for_empty_beam = chosen
