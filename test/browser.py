@@ -1,0 +1,119 @@
+"""Drives the built page in Chromium, for the scripts beside this file."""
+import functools
+import http.server
+import json
+import os
+import shutil
+import signal
+import subprocess
+import sys
+import tempfile
+import threading
+import time
+
+
+class Browser:
+    """One tab of Chromium, driven through its debugging pipe."""
+
+    def __init__(self, profile):
+        named = [os.environ.get("CHROME"), os.environ.get("CHROME_PATH")]
+        usual = ["chrome-headless-shell", "chromium", "chromium-browser", "google-chrome"]
+        program = next(filter(None, named + [shutil.which(name) for name in usual]), None)
+        if program is None:
+            sys.exit("This test needs Chromium.")
+
+        flags = ["--headless", "--remote-debugging-pipe", "--disable-background-networking",
+                 f"--user-data-dir={profile}"]
+        if os.environ.get("STET_NO_BROWSER_SANDBOX") == "1":
+            flags.append("--no-sandbox")
+
+        # Chromium wants the pipe as files 3 and 4.
+        self.process = subprocess.Popen(
+            ["sh", "-c", 'exec "$@" 3<&0 4>&1 </dev/null >/dev/null 2>&1', "sh", program, *flags],
+            stdin=subprocess.PIPE, stdout=subprocess.PIPE)
+        self.last_id = 0
+        self.session = {}
+
+    def open(self, address):
+        target = self.call("Target.createTarget", url="about:blank")
+        self.session = self.call("Target.attachToTarget", flatten=True, **target)
+        self.call("Page.navigate", url=address)
+
+    def close(self):
+        self.process.terminate()
+        self.process.wait()
+
+    def call(self, method, **params):
+        self.last_id += 1
+        request = {"id": self.last_id, "method": method, "params": params, **self.session}
+        self.process.stdin.write(json.dumps(request).encode() + b"\0")
+        self.process.stdin.flush()
+        while (reply := self.receive()).get("id") != self.last_id:
+            pass
+        if "error" in reply or "exceptionDetails" in reply["result"]:
+            sys.exit(f"{method} failed: {reply}")
+        return reply["result"]
+
+    def receive(self):
+        message = bytearray()
+        while (byte := self.process.stdout.read(1)) != b"\0":
+            if not byte:
+                sys.exit("Chromium stopped.")
+            message += byte
+        return json.loads(message)
+
+    def evaluate(self, code):
+        answer = self.call("Runtime.evaluate", expression=code, returnByValue=True)
+        return answer["result"].get("value")
+
+    def wait_until(self, condition):
+        while not self.evaluate(condition):
+            time.sleep(0.05)
+
+    def set_media(self, media, motion):
+        features = [{"name": "prefers-reduced-motion", "value": motion}]
+        self.call("Emulation.setEmulatedMedia", media=media, features=features)
+
+
+def settle(browser):
+    """Waits until the easel shows the same pose as the sheet."""
+    browser.wait_until("""(([easel, sheet]) => sheet && easel.getAttribute('d') == sheet.getAttribute('d'))
+      (document.querySelectorAll('#easel .plumb-line, .pose[aria-pressed=true] .plumb-line'))""")
+
+
+def open_pose(browser, number):
+    browser.evaluate(f"document.querySelector('[aria-label=\"Edit pose {number}\"]').click()")
+    settle(browser)
+
+
+def sweep(browser, points):
+    """Draws a stroke through points that are in centimeters from the middle of the beam."""
+    kinds = ["mousePressed"] + ["mouseMoved"] * (len(points) - 1) + ["mouseReleased"]
+    for kind, (x, y) in zip(kinds, points + points[-1:]):
+        place = browser.evaluate(f"""new DOMPoint({x}, {-y})
+          .matrixTransform(document.querySelector('#easel').getScreenCTM()).toJSON()""")
+        browser.call("Input.dispatchMouseEvent", type=kind, x=place["x"], y=place["y"], button="left")
+    settle(browser)
+
+
+class QuietFiles(http.server.SimpleHTTPRequestHandler):
+    def log_message(self, *_):
+        pass
+
+
+def run(check):
+    """Serves the page, and calls `check` with a tab that has it open."""
+    signal.signal(signal.SIGALRM, lambda *_: sys.exit("The page didn't settle in two minutes."))
+    signal.alarm(120)
+    files = functools.partial(QuietFiles, directory=os.environ["SITE"])
+    server = http.server.ThreadingHTTPServer(("127.0.0.1", 0), files)
+    threading.Thread(target=server.serve_forever, daemon=True).start()
+    with tempfile.TemporaryDirectory(ignore_cleanup_errors=True) as profile:
+        browser = Browser(profile)
+        try:
+            browser.open(f"http://127.0.0.1:{server.server_port}/")
+            browser.call("Emulation.setDeviceMetricsOverride",
+                         width=1280, height=800, deviceScaleFactor=1, mobile=False)
+            check(browser)
+        finally:
+            browser.close()
