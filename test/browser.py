@@ -70,6 +70,10 @@ class Browser:
         while not self.evaluate(condition):
             time.sleep(0.05)
 
+    def resize(self, width, height):
+        self.call("Emulation.setDeviceMetricsOverride",
+                  width=width, height=height, deviceScaleFactor=1, mobile=False)
+
     def set_media(self, media, motion):
         features = [{"name": "prefers-reduced-motion", "value": motion}]
         self.call("Emulation.setEmulatedMedia", media=media, features=features)
@@ -112,8 +116,7 @@ def run(check):
         browser = Browser(profile)
         try:
             browser.open(f"http://127.0.0.1:{server.server_port}/")
-            browser.call("Emulation.setDeviceMetricsOverride",
-                         width=1280, height=800, deviceScaleFactor=1, mobile=False)
+            browser.resize(1280, 800)
             check(browser)
         finally:
             browser.close()
