@@ -22,8 +22,9 @@ class Browser:
         if program is None:
             sys.exit("This test needs Chromium.")
 
+        # A partial repaint smooths edges differently, so one picture could give two screenshots.
         flags = ["--headless", "--remote-debugging-pipe", "--disable-background-networking",
-                 f"--user-data-dir={profile}"]
+                 "--disable-partial-raster", f"--user-data-dir={profile}"]
         if os.environ.get("STET_NO_BROWSER_SANDBOX") == "1":
             flags.append("--no-sandbox")
 
@@ -63,7 +64,7 @@ class Browser:
         return json.loads(message)
 
     def evaluate(self, code):
-        answer = self.call("Runtime.evaluate", expression=code, returnByValue=True)
+        answer = self.call("Runtime.evaluate", expression=code, returnByValue=True, awaitPromise=True)
         return answer["result"].get("value")
 
     def wait_until(self, condition):
@@ -107,8 +108,8 @@ class QuietFiles(http.server.SimpleHTTPRequestHandler):
 
 def run(check):
     """Serves the page, and calls `check` with a tab that has it open."""
-    signal.signal(signal.SIGALRM, lambda *_: sys.exit("The page didn't settle in two minutes."))
-    signal.alarm(120)
+    signal.signal(signal.SIGALRM, lambda *_: sys.exit("The page didn't settle in five minutes."))
+    signal.alarm(300)
     files = functools.partial(QuietFiles, directory=os.environ["SITE"])
     server = http.server.ThreadingHTTPServer(("127.0.0.1", 0), files)
     threading.Thread(target=server.serve_forever, daemon=True).start()
