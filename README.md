@@ -63,10 +63,10 @@ No proof covers a view or a style sheet, so all that reaches the screen is only 
 
 ### She keeps out of the beam
 
-No part of her outline goes more than 2 cm into it. The faint copy that shows a fall may, and a saved pose is shown as it was saved.
+No part of her outline goes more than 2 cm into it. The faint copy that shows a fall is cut off at the top of the beam.
 
 - **Checked on every frame:** each pose on her way to another, and each one that she flails through. It's proved that one which fails the check is never used, unless it's the very pose that she's heading for (motion.stet).
-- **Only tested:** that the check sees all of her outline, the pose that she first appears in, the poses that generated scribbles and changes leave her in, that a move arrives, and that her rocking stops short of the beam.
+- **Only tested:** that the check sees all of her outline, the pose that she first appears in, the poses that generated scribbles and changes leave her in, that a move arrives, and that her rocking stops short of the beam. That the faint copy is whole above the beam and doesn't show below its top, on the easel, on the sheet, in print and in the saved file (test/echo.py).
 
 ### A student's work is kept
 

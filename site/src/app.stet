@@ -5,6 +5,7 @@ import widgets/shortcuts { Command }
 import widgets/toasts
 import widgets/tooltips
 import ./book
+import ./drawing { BeamClip }
 import ./easel { Easel }
 import ./lineup { Lineup }
 import ./notice { Notice }
@@ -61,6 +62,7 @@ view Page() {
     <Notice/>
     <div class="studio"><Easel/><Panel/></div>
     <Lineup/>
+    <BeamClip/>
     <dialog.ConfirmDialog/>
     <toasts.ToastList/>
     <tooltips.Tooltips/>

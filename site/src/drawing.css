@@ -1,3 +1,5 @@
+.beam-clip { position: absolute; }
+
 .wobbling {
   --tip: var(--reach);
   animation: wobble 1.5s ease-in-out infinite;

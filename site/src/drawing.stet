@@ -21,6 +21,13 @@ pub view Shapes(shapes: List<Shape>, ...g) {
   </g>
 }
 
+// Every Gymnast uses this. It's drawn once, and never hidden, since a hidden clip doesn't cut.
+pub view BeamClip() {
+  <svg class="beam-clip" width="0" height="0" aria-hidden="true">
+    <clipPath id="above-beam"><path d={marks.above_beam}/></clipPath>
+  </svg>
+}
+
 // If the pose isn't balanced, she rocks on the edge of her support. A faint copy shows where she's
 // going, which also works on paper and for people who have turned motion off.
 pub view Gymnast(pose: Pose, weighing: Weighing) {
@@ -28,12 +35,14 @@ pub view Gymnast(pose: Pose, weighing: Weighing) {
   live reach = if weighing.is_balanced() { 0 } else { rocking_angle(pose, weighing) }
 
   if not weighing.is_balanced() {
-    <Shapes
-      class="echo"
-      shapes={@shapes}
-      opacity={marks.echo_opacity}
-      transform={marks.echo_transform(weighing)}
-    />
+    <g clip-path="url(#above-beam)">
+      <Shapes
+        class="echo"
+        shapes={@shapes}
+        opacity={marks.echo_opacity}
+        transform={marks.echo_transform(weighing)}
+      />
+    </g>
   }
   <g
     class="gymnast"

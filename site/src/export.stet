@@ -31,6 +31,7 @@ pub fn sheet_as_svg(sheet: Sheet, shows_bones: Bool) -> Text {
     <svg xmlns="http://www.w3.org/2000/svg" viewBox="0 0 {width} {F64(rows) * row_height}"
       paint-order="stroke" stroke-linejoin="round" stroke-linecap="round"
       font-family="Georgia, serif" font-size="8" text-anchor="middle">
+    <clipPath id="above-beam"><path d="{marks.above_beam}"/></clipPath>
     <rect width="100%" height="100%" fill="{Paint.paper.color}"/>{beams}{poses}</svg>
     """
   file.text()
@@ -48,7 +49,10 @@ fn captioned(study: Study, number: Int, frame: Frame, shows_bones: Bool) -> Html
   echo: Html = if weighing.is_balanced() {
     ""
   } else {
-    "<g opacity='{marks.echo_opacity}' transform='{marks.echo_transform(weighing)}'>{flesh}</g>"
+    """
+      <g clip-path="url(#above-beam)">
+      <g opacity='{marks.echo_opacity}' transform='{marks.echo_transform(weighing)}'>{flesh}</g></g>
+      """
   }
 
   bones: List<Shape> = if shows_bones { marks.bones(study.pose) } else { [] }

@@ -85,6 +85,10 @@ pub fn for_sheet(study: Study) -> List<Shape> { strokes(study) + balance(study.p
 
 pub const echo_opacity = 0.16
 
+// The copy only shows inside this, which is all that she could reach above the top of the beam.
+pub const above_beam =
+  polyline([Point(-500.0, 0.0), Point(500.0, 0.0), Point(500.0, 500.0), Point(-500.0, 500.0)])
+
 // Tips a copy of her over the edge of her support, as an SVG transform.
 pub fn echo_transform(weighing: Weighing) -> Text {
   "rotate({9.0 * weighing.overhang().sign()} {weighing.pivot()} 0)"
