@@ -8,16 +8,6 @@ It's a web page of HTML and SVG, written in Stet. Stet's pages are experimental,
     stet test --scripts    # needs Chromium, and Python 3.10 or later
     stet prove
 
-## Questions for the owner
-
-The brief doesn't settle these.
-
-- **Should a keyboard be able to draw?** Today it can do everything but sweep a line and direct a limb. The arrow keys could move a pen that Space puts down.
-- **Should work be harder to lose?** Clear and Remove don't ask first, and Undo is forgotten on a reload, or as soon as another tab changes the sheet or opens a pose. A browser that's killed can lose its last minute. A saved sheet that can't be read is replaced by the samples without a word, though its text is kept as `sheet.unread`. The page could ask, keep Undo, and say so.
-- **Is 2 cm close enough to count as resting on the beam?** About one balanced pose in forty leans on something that's 1 to 2 cm above it. A smaller gap would make a second hand or foot harder to put down.
-- **May the faint copy that shows a fall go through the beam?** It does in about one wobbling pose in ten, by up to 20 cm. Stopping it at the beam would leave a low pose with little sign of its fall on paper.
-- **Should the mark follow her as she rocks and flails, and may the panel say Wobbling between two balanced poses?** What she does today is under "Choices where the brief is silent".
-
 ## Using it
 
 - **Sweep a curve up from the beam,** or down to it. It redraws the pose that's open, and forgets that pose's other strokes. The curve is resized to fit her. A short one ends at her head, or at her hips if she's on her hand. A long one goes on out along a limb, and an arch that comes back to the beam gives her a second support.
@@ -25,7 +15,7 @@ The brief doesn't settle these.
 - **Foot** or **Hand** chooses what she stands on, and **Turn around** the way that she faces. Both forget her directing strokes. **Steady her** tilts the line of a wobbling pose away from her fall, until it balances. **Surprise me** draws a line for you.
 - **New pose** empties the easel, and the next line joins the reference sheet. Click a pose there to open it, or drag it to reorder. The sheet can be printed or saved as SVG, and is kept in your browser.
 - **Clear** asks first, and says how many poses will go. The question closes if the poses change while it's up. A pose's own Remove button doesn't ask.
-- Ctrl+Z and Ctrl+Shift+Z (⌘ on a Mac) undo and redo, and Escape abandons a stroke. Drawing needs a mouse, a pen or a finger.
+- Ctrl+Z and Ctrl+Shift+Z (⌘ on a Mac) undo and redo, and Escape abandons a stroke.
 
 ## Its rules
 
@@ -80,13 +70,13 @@ It's also proved that balancing and flailing bend only the limbs that they're gi
 
 **Steady her** is proved to give a pose that's balanced and passes the check against the beam, and to give up only if none of its 45 tilts does (study.stet). They go away from her fall in steps of 2°, and it takes the least that leaves 3 cm to spare, if there is one. That much is only tested.
 
-Fitting and balancing are searches, so their quality is only tested. Her joints come within 7 cm of a set of gentle curves, and she finds her balance on a straight lean whenever brute force does. On a curve she can, very rarely, miss a balance that her free limbs could just reach.
+Fitting and balancing are searches, so their quality is only tested. Her joints come within 7 cm of a set of gentle curves, and she finds her balance on a straight lean whenever brute force does.
 
 ## Choices where the brief is silent
 
 - She's seen from the side, so balance is judged along the beam and not across it. Her limbs may pass in front of and behind each other. Her strength and grip are unlimited.
 - Her limits are those of a very supple athlete, and her supporting hand or foot lies flat.
-- Any part of her outline within 2 cm of the beam counts as support, even her bun. The page avoids putting a free limb down to save her, but you may.
+- Any part of her outline within 2 cm of the beam counts as resting on it, even her bun. The page avoids putting a free limb down to save her, but you may.
 - When one limb is directed, the free ones move to answer it. That's the page balancing her, and they stay free.
 - While she moves, the panel and the mark judge the pose that she has reached so far, so she may wobble for a moment between two balanced poses. She skips any part of a move that would go through the beam.
 - She rocks by 5°, or by as little as 1° if the beam is in the way. The mark stays with the pose that she's trying to hold, and doesn't follow her rocking or flailing.
@@ -94,6 +84,13 @@ Fitting and balancing are searches, so their quality is only tested. Her joints 
 - Tabs share the sheet, and which pose is open. Undo and Redo are forgotten when another tab adds, alters, moves or removes a pose, but not when it only opens one or presses New pose. A tab that has missed another's change to the poses, as a frozen tab can, catches up when it's next used, and asks you to try that step again.
 - If an end of a line dives into the beam at over 20°, it's cut off there. Any other part that's below the top of the beam is laid along it.
 - A line is refused, with advice, if it's under 40 cm long at her scale, or if both of its ends are over 50 cm above the beam.
+
+## Limits
+
+- Drawing needs a mouse, a pen or a finger. A keyboard can do everything else, and there's to be no arrow-key pen.
+- Undo doesn't outlast a reload, and a browser that's killed may lose its last minute.
+- A saved pose is shown as it was saved, even if its line would be fitted differently today, or it goes into the beam.
+- On a curve the search may, very rarely, miss a balance that her free limbs could just reach.
 
 ## The code
 
