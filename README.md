@@ -60,9 +60,9 @@ No part of her outline goes more than 2 cm into it. The faint copy that shows a 
 
 ### A student's work is kept
 
-- **Proved:** nothing on the page calls for the sheet to be cleared until a question has been answered yes (app.stet).
+- **Proved:** the function that clears the sheet is only ever called after a question has been answered yes (app.stet). Redo repeats a clearing without asking.
 - **Checked on every call:** that the poses which are cleared are the ones that were asked about (book.stet).
-- **Only tested:** what the question says, that it closes when the poses change, and that no other button empties the sheet. Saving, and that Undo and Redo never erase a pose that another tab drew or altered, which is checked against a model while two tabs take turns at random. That a sheet which can't be read gets its notice, and that the file holds its text exactly.
+- **Only tested:** what the question says, that it closes when the poses change, that a yes does clear the sheet, and that Print, Save SVG and New pose lose no pose. Saving, and that Undo and Redo never erase a pose that another tab drew or altered, which is checked against a model while two tabs take turns at random. That a sheet which can't be read gets its notice, and that the file holds its text exactly.
 
 ### The rest
 

@@ -12,7 +12,7 @@ import ./notice { Notice }
 import ./panel { Panel }
 import ./pen
 
-// Nothing on the page clears the sheet without a yes.
+// No handler, action or task clears the sheet without a yes.
 claim before book.clear { dialog.confirm returned true }
 
 type Action = undo | redo | drop_stroke
