@@ -12,7 +12,9 @@ It's a web page of HTML and SVG, written in Stet. Stet's pages are experimental,
 
 - **Sweep a curve up from the beam,** or down to it. It redraws the pose that's open, and forgets that pose's other strokes. The curve is resized to fit her. A short one ends at her head, or at her hips if she's on her hand. A long one goes on out along a limb, and an arch that comes back to the beam gives her a second support.
 - **Direct a limb** by drawing outward from the dot at her shoulder or hip, or by dragging the limb. With a mouse, the limb lights up before you press. Strokes from one dot take its two limbs in turn. **Free** gives a limb back to the page.
-- **Foot** or **Hand** chooses what she stands on, and **Turn around** the way that she faces. Both forget her directing strokes. **Steady her** tilts the line of a wobbling pose away from her fall, until it balances. **Surprise me** draws a line for you.
+- **Foot**, **Both feet**, **Hand** or **Both hands** chooses what she stands on, and **Turn around** the way that she faces. Turning, or going between feet and hands, forgets her directing strokes. Going between one and both keeps her line, her facing and her spine, and forgets only the near limb's stroke. **Steady her** tilts the line of a wobbling pose away from her fall, until it balances. **Surprise me** draws a line for you.
+- **On both,** the line runs from her far foot or hand, the first support, and her near one is the second. It goes beside the first if that balances her. Otherwise it steps toward her fall, until the first bears about a quarter of her weight, or as far as it can. A stroke slides it along the beam, and it stays there until you press Free. Steady her leaves it as near to that place as it can reach.
+- **Her weight's shares** show in the panel and under each support, when she's balanced on exactly two limbs with nothing else touching. The green bar is solid where she touches the beam, and thin across a gap.
 - **New pose** empties the easel, and the next line joins the reference sheet. Click a pose there to open it, or drag it to reorder. The sheet can be printed or saved as SVG, and is kept in your browser.
 - **Clear** asks first, and says how many poses will go. The question closes if the poses change while it's up. A pose's own Remove button doesn't ask.
 - Ctrl+Z and Ctrl+Shift+Z (⌘ on a Mac) undo and redo, and Escape abandons a stroke.
@@ -45,6 +47,14 @@ No proof covers a view or a style sheet, so all that reaches the screen is only 
 - **Proved:** the support covers her sole, and every point found on her outline that's within 2 cm of the beam, and reaches no further (support.stet).
 - **Proved:** a pose's mark gets the steady color, and its verdict is "Balanced", exactly when it's balanced (marks.stet, captions.stet).
 - **Only tested:** finding those points, which is checked against the flesh that's drawn in generated poses. Each bone's mass, the size of her sole, and where the marks are drawn. That the words, the mark and the wobble agree, frame by frame while she moves. That she rocks toward her fall, on the easel and on the sheet (test/wobble.py). That a faint copy shows her fall on paper, in a saved file and with motion turned off, where she can't rock.
+
+### On both feet or both hands, both rest on the beam
+
+That holds in every pose that she settles in, and all through a slide. She may lift the second while she rocks, or moves to another pose. It points the way that she faces and lies flat, but a foot raises its heel to reach where a flat one can't.
+
+### The two shares add up to 100%, and the support nearer her center never has the smaller one
+
+Each limb bears at the middle between its leftmost and rightmost touch, and the shares follow the lever rule, in whole percents. With her center beyond one middle, that limb has 100%. Middles under 5 cm apart get 50% each.
 
 ### Each directing stroke controls exactly one limb
 
