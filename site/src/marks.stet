@@ -1,5 +1,5 @@
 // What a drawing teacher would add over the figure.
-import ./anatomy { limbs }
+import ./anatomy { Part, limbs }
 import ./curve { Curve }
 import ./paths { brush, circle, polyline, quarters }
 import ./point { Point }
@@ -7,7 +7,7 @@ import ./pose { Pose }
 import ./shape { Paint, Shape }
 import ./skeleton { Skeleton }
 import ./study { Study }
-import ./support { centimeters }
+import ./support { Support, centimeters, patches }
 import ./weight { Weighing, is_over, weigh }
 
 // The line of action, and a line down each limb that's directed.
@@ -52,7 +52,8 @@ pub fn flesh_opacity(shows_bones: Bool) -> F64 {
   if shows_bones { 0.3 } else { 1.0 }
 }
 
-// Her support, her center of weight, and a plumb line from one toward the other.
+// Her support, her center of weight, and a plumb line from one toward the other. The support is a
+// thin bar, which is solid where she touches it.
 pub fn balance(pose: Pose, radius: F64) -> List<Shape> {
   // The mark is there, and it's green exactly when her center is over her support.
   spec is_held = is_over(weigh(pose).center(), weigh(pose).support)
@@ -63,11 +64,12 @@ pub fn balance(pose: Pose, radius: F64) -> List<Shape> {
   weighing = weigh(pose)
   center = weighing.center()
   paint: Paint = if weighing.is_balanced() { :steady } else { :unsteady }
-  (left, right) = (centimeters(weighing.support.left), centimeters(weighing.support.right))
-  bar = [Point(left, 0.0), Point(right, 0.0), Point(right, -3.5), Point(left, -3.5)]
+  skeleton = Skeleton(pose)
+  touched = Part.all.flat_map(part => patches(pose, skeleton, part))
   arrow = [Point(center.x, -3.5), Point(center.x - 3.2, -9.5), Point(center.x + 3.2, -9.5)]
   [
-    Shape { name: "support", fill: :steady, path: polyline(bar) },
+    Shape { name: "support", fill: :steady, path: bar(weighing.support, 1.0) },
+    Shape { name: "touch", fill: :steady, path: touched.map(patch => bar(patch, 3.5)).join("") },
     Shape {
       name: "plumb-line",
       stroke: paint,
@@ -78,6 +80,13 @@ pub fn balance(pose: Pose, radius: F64) -> List<Shape> {
     Shape { name: "ring", fill: :paper, stroke: paint, width: 2.0, path: circle(center, radius) },
     Shape { name: "center", fill: paint, path: quarters(center, radius) },
   ]
+}
+
+// A patch that's a single point is drawn a centimeter wide, so that it shows.
+fn bar(stretch: Support, depth: F64) -> Text {
+  spread = max(1.0 - centimeters(stretch.right - stretch.left), 0.0) / 2.0
+  (left, right) = (centimeters(stretch.left) - spread, centimeters(stretch.right) + spread)
+  polyline([Point(left, 0.0), Point(right, 0.0), Point(right, -depth), Point(left, -depth)])
 }
 
 // The sheet's pictures are small, so their center of weight is drawn large.

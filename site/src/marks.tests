@@ -1,4 +1,5 @@
-import ./helpers { AnyPose, points_in }
+import ./helpers { AnyPose, drawn_flesh, points_in }
+import ./samples { sample_sheet }
 
 fn named(shapes: [Shape], name: Str) -> Shape {
   shapes.first_where(shape => shape.name == name) else panic("there's no such shape")
@@ -21,4 +22,34 @@ test "the marks are drawn at her center and her support, in one color" (generate
   bar = points_in(named(shapes, "support").path)
   expect bar[0].x == F64(weighing.support.left) / 10.0
   expect bar[1].x == F64(weighing.support.right) / 10.0
+}
+
+// The two ends of each solid stretch of the bar.
+fn solid_stretches(pose: Pose) -> List<(F64, F64)> {
+  points_in(named(balance(pose, 4.5), "touch").path).chunks(4).map(bar => (bar[0].x, bar[1].x))
+}
+
+test "the bar under the Bridge is solid at her hand and her foot, and thin between them" {
+  pose = sample_sheet().entries[3].study.pose
+  [hand, foot] = solid_stretches(pose) else panic("there should be two")
+  expect foot == (-17.3, 5.0) and hand.0.is_near(92.5, 1.0) and hand.1 == 111.0
+  expect points_in(named(balance(pose, 4.5), "support").path)[2] == Point(111.0, -1.0)
+  expect points_in(named(balance(pose, 4.5), "touch").path)[2] == Point(111.0, -3.5)
+}
+
+// The slack is for the gaps between the points that are measured.
+test "in any pose, the bar is solid just where her flesh meets the beam" (generated: AnyPose) {
+  pose = generated.pose()
+  (solid, flesh) = (solid_stretches(pose), drawn_flesh(pose).flatten())
+  for point in flesh.filter(each => each.y.abs() <= 0.5) {
+    expect solid.any(((left, right)) => left - 1.6 <= point.x <= right + 1.6)
+  }
+
+  near_beam = flesh.filter(point => point.y.abs() <= 2.05)
+  for (left, right) in solid {
+    for tenth in 0..=10 {
+      x = left + (right - left) * F64(tenth) / 10.0
+      expect near_beam.any(point => point.x.is_near(x, 2.0))
+    }
+  }
 }

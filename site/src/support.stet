@@ -48,8 +48,11 @@ fn flesh_below(height: F64, pose: Pose, skeleton: Skeleton, part: Part) -> List<
 
 // Points along all of her outline that's on the beam or in it.
 pub fn pads(pose: Pose, skeleton: Skeleton) -> List<Pad> {
-  pieces = Part.all.flat_map(part => flesh_below(2.0, pose, skeleton, part))
-  pieces.flat_map(piece => edge_below(2.0, piece)).map(pad_at)
+  Part.all.flat_map(part => pads_of(pose, skeleton, part))
+}
+
+fn pads_of(pose: Pose, skeleton: Skeleton, part: Part) -> List<Pad> {
+  flesh_below(2.0, pose, skeleton, part).flat_map(piece => edge_below(2.0, piece)).map(pad_at)
 }
 
 // No flesh is further into the beam than flesh that rests on it may be.
@@ -94,6 +97,32 @@ pub fn Support.under(pose: Pose, all_pads: [Pad]) -> Support {
 
 pub spec fn touches_at(all_pads: [Pad], x: Int) -> Bool {
   any pad in all_pads { pad.is_touching() and millimeters(pad.x) == x }
+}
+
+// Each place where one part rests on the beam. All but her sole are single points.
+fn touches(pose: Pose, skeleton: Skeleton, part: Part) -> List<Support> {
+  var found = pads_of(pose, skeleton, part)
+    .filter(pad => pad.is_touching())
+    .map(pad => Support { left: millimeters(pad.x), right: millimeters(pad.x) })
+  if part == pose.stance.limb { found.push(sole(pose)) }
+  found
+}
+
+// Neighbors along her outline are closer than this many millimeters, so any more is a real gap.
+const pad_spacing = 32
+
+// The unbroken stretches of the beam that one part rests on, from left to right.
+pub fn patches(pose: Pose, skeleton: Skeleton, part: Part) -> List<Support> {
+  var found = List<Support>()
+  for touch in touches(pose, skeleton, part).sorted_by(each => each.left) {
+    if found.last() is some(last) and touch.left - last.right <= pad_spacing {
+      found[found.size - 1] = Support { left: last.left, right: max(last.right, touch.right) }
+    } else {
+      found.push(touch)
+    }
+  }
+
+  found
 }
 
 // Her hips stay this high, so that there's room for her thighs whichever way they turn.
