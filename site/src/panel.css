@@ -44,6 +44,7 @@ h2, p { margin: 0; }
 .limbs li::before { content: ""; width: 1rem; height: 0.3rem; border-radius: 1rem; background: var(--tone); }
 .limbs span { flex: 1; }
 .limbs span::first-letter { text-transform: uppercase; }
+.share { color: var(--steady); font-variant-numeric: tabular-nums; }
 
 .by-support { --tone: var(--steady); }
 .by-line { --tone: var(--chalk); }

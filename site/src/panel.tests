@@ -1,5 +1,5 @@
 import test_tabs { BrowserTab, css, open_tab, wait }
-import ./helpers { corners, is_wobbling, path, sweep }
+import ./helpers { corners, is_wobbling, path, shares_in_panel, sweep }
 
 with test_tabs
 
@@ -92,5 +92,16 @@ test "the words, the mark and the wobble agree in every frame of a move" {
     wait(1s)
     expect is_drawn_balanced(tab) == ends_balanced
     expect tab.attribute(css(".verdict h2"), "aria-busy") == "false"
+  }
+}
+
+test "the panel gives the Bridge's shares beside her hand and her foot, and no other sample's" {
+  set_time_limit(2m)
+  tab = open_tab("/")
+  for number in 1..=5 {
+    tab.click("Edit pose {number}")
+    wait(1s)
+    expect shares_in_panel(tab)
+      == if number == 4 { ["", "67%", "", "33%"] } else { ["", "", "", ""] }
   }
 }

@@ -64,6 +64,9 @@ pub fn is_out_of_beam(pose: Pose) -> Bool {
 
 pub data Support { left: Millimeters, right: Millimeters } where left <= right
 
+// In centimeters.
+pub fn Support.middle(self) -> F64 { F64(@left + @right) / 20.0 }
+
 // From heel to toe, or from the heel of her hand to her fingertips.
 pub fn sole(pose: Pose) -> Support {
   (heel, tip) = if pose.stance == :foot { (50, 173) } else { (20, 160) }
@@ -106,6 +109,17 @@ fn touches(pose: Pose, skeleton: Skeleton, part: Part) -> List<Support> {
     .map(pad => Support { left: millimeters(pad.x), right: millimeters(pad.x) })
   if part == pose.stance.limb { found.push(sole(pose)) }
   found
+}
+
+// From one part's leftmost touch to its rightmost, unless it's off the beam.
+pub fn contact(pose: Pose, skeleton: Skeleton, part: Part) -> Support? {
+  found = touches(pose, skeleton, part)
+  var whole = try found.first()
+  for touch in found {
+    whole = Support { left: min(whole.left, touch.left), right: max(whole.right, touch.right) }
+  }
+
+  whole
 }
 
 // Neighbors along her outline are closer than this many millimeters, so any more is a real gap.

@@ -71,7 +71,7 @@ pub spec fn is_over(point: Point, support: Support) -> Bool {
 }
 
 // A moment is the sum of each load's mass times its position.
-pub type Weighing { pub readonly support: Support, mass: Int, moment_x: Int, moment_y: Int }
+pub type Weighing { pub readonly support: Support, pub readonly mass: Int, moment_x: Int, moment_y: Int }
   claim @moment_x.abs() <= 10_000 * @mass and @moment_y.abs() <= 10_000 * @mass
 
 pub fn weigh(pose: Pose) -> Weighing {
@@ -135,6 +135,12 @@ pub fn Weighing.center(self) -> Point {
 // Whether the center lies over the support. Multiplying out the mass keeps the comparison exact.
 pub fn Weighing.is_balanced(self) -> Bool {
   @mass * @support.left <= @moment_x <= @mass * @support.right
+}
+
+// How hard her weight turns her to the right about the middle of a stretch of the beam. It's twice
+// the usual figure, which keeps it whole.
+pub fn Weighing.torque_about_middle(self, stretch: Support) -> Int {
+  2 * @moment_x - @mass * (stretch.left + stretch.right)
 }
 
 // The point of the support that is closest to the center, along the beam. She would tip over it.

@@ -1,0 +1,90 @@
+import ./aim { Grip }
+import ./curve { Curve }
+import ./helpers { AnyPose, drawn_flesh }
+import ./point { Point }
+import ./samples { sample_sheet }
+import ./study { Study }
+import ./weight { Load }
+
+// The share of a support whose middle is at 0, when the other's is so many millimeters along.
+fn share_at_origin(center: Int, other: Int) -> Int {
+  weighing =
+    Weighing([Load { bone: :chest, x: center, y: 900 }], Support { left: -999, right: 999 })
+  lever(weighing, Support { left: -80, right: 80 }, Support { left: other - 5, right: other + 5 })
+}
+
+test "the shares follow the lever rule, to the nearest percent" {
+  side = each(1, -1)
+  (center, other, expected) = each(
+    (200, 800, 75),
+    (400, 800, 50),
+    (100, 300, 67),
+    (200, 300, 33),
+    (0, 300, 100),
+    (-40, 300, 100),
+    (300, 300, 0),
+    (304, 300, 0),
+  )
+  expect share_at_origin(center * side, other * side) == expected
+}
+
+test "middles that are under 5 cm apart get half each" {
+  side = each(1, -1)
+  expect share_at_origin(-60 * side, 49 * side) == 50 and share_at_origin(-60 * side, 0) == 50
+  expect share_at_origin(-60 * side, 50 * side) == 100
+}
+
+fn percents(pose: Pose) -> List<(Limb, Int)> { shares(pose).map(each => (each.limb, each.percent)) }
+fn bridge() -> Study { sample_sheet().entries[3].study }
+
+// Her foot's middle is at -6.2, her hand's at 101.8, and her center at 65.9.
+test "of the samples, only the Bridge has shares, with two thirds on her hand" {
+  expect percents(bridge().pose) == [(:far_arm, 67), (:far_leg, 33)]
+  expect sample_sheet().entries.count(entry => shares(entry.study.pose).is_empty()) == 4
+}
+
+test "a third limb on the beam takes the shares away" {
+  var study = bridge()
+  study.direct(Grip { limb: :near_arm, hold: :tip }, Curve.through([Point(100.0, 0.0)]))
+  expect contact(study.pose, Skeleton(study.pose), :near_arm) is not none and study.is_balanced()
+  expect shares(study.pose).is_empty()
+}
+
+// Which part each piece of `drawn_flesh` belongs to.
+const owners: List<Limb?> = [
+  :far_arm, :far_arm, :far_arm, :far_leg, :far_leg, :far_leg, none, none, none, none, :near_leg,
+  :near_leg, :near_leg, none, :near_arm, :near_arm, :near_arm,
+]
+
+// Where a limb's drawn flesh, or that of her trunk and head, is this near to the top of the beam.
+fn drawn_touches(pieces: [List<Point>], owner: Limb?, within: F64) -> List<F64> {
+  var found = List<F64>()
+  for at, piece in pieces {
+    if owners[at] != owner { continue }
+    found.append(piece.filter(point => point.y.abs() <= within).map(point => point.x))
+  }
+
+  found.sorted()
+}
+
+test "in any pose, the shares are those of the flesh that's drawn" (generated: AnyPose) {
+  pose = generated.pose()
+  (pieces, weighing) = (drawn_flesh(pose), weigh(pose))
+  everything: List<Limb?> = [none, :near_arm, :far_arm, :near_leg, :far_leg]
+  down = everything.filter(owner => not drawn_touches(pieces, owner, 2.05).is_empty())
+
+  // Flesh that's at the very edge of touching could count either way.
+  if down.any(owner => drawn_touches(pieces, owner, 1.95).is_empty()) { return }
+  has_shares = weighing.is_balanced() and down.size == 2 and not down.has(none)
+  expect shares(pose).map(each => some(each.limb)) == if has_shares { down } else { [] }
+
+  [one, other] = shares(pose) else return
+  for share in [one, other] {
+    touched = drawn_touches(pieces, share.limb, 2.05)
+    expect share.contact.middle().is_near((touched[0] + touched[touched.size - 1]) / 2.0, 2.0)
+  }
+
+  (from, to) = (other.contact.middle(), one.contact.middle())
+  exact = 100.0 * ((weighing.center().x - from) / (to - from)).clamp(0.0, 1.0)
+  expect F64(one.percent).is_near(if (to - from).abs() < 4.99 { 50.0 } else { exact }, 0.501)
+}
