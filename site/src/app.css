@@ -30,7 +30,7 @@ h1 em { color: var(--primary-text); }
    wide, or she would be cut off at the sides. */
 .studio {
   --easel-width: calc(min(100vw, 96rem) - 23.25rem);
-  height: clamp(25rem, 100dvh - var(--picture-height) - 10.25rem, var(--easel-width));
+  height: clamp(25rem, 100dvh - 1.1 * var(--picture-height) - 10.1rem, var(--easel-width));
   display: grid;
   grid-template-columns: minmax(0, 1fr) 20rem;
   gap: 0.75rem;

@@ -1,5 +1,15 @@
 .beam-clip { position: absolute; }
 
+/* The pale edge keeps a share readable in front of a trestle. */
+.shares {
+  font-weight: 600;
+  text-anchor: middle;
+  paint-order: stroke;
+  stroke: var(--paper);
+  stroke-width: 2;
+  stroke-linejoin: round;
+}
+
 .wobbling {
   --tip: var(--reach);
   animation: wobble 1.5s ease-in-out infinite;

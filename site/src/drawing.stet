@@ -1,10 +1,12 @@
 import ./book
 import ./figure
+import ./labels { share_labels }
 import ./marks
 import ./motion { rocking_angle }
 import ./pose { Pose }
 import ./weight { Weighing }
-import ./shape { Shape }
+import ./shape { Paint, Shape }
+import ./shares { Share }
 
 // The fill covers the inner half of the stroke, so the bones of one limb share one outline.
 pub view Shapes(shapes: List<Shape>, ...g) {
@@ -17,6 +19,15 @@ pub view Shapes(shapes: List<Shape>, ...g) {
         stroke={shape.stroke.color}
         stroke-width={shape.width}
       />
+    }
+  </g>
+}
+
+// `depth` is how far the top of the type is below the top of the beam.
+pub view Shares(borne: List<Share>, size: F64, depth: F64) {
+  <g class="shares" font-size={size} fill={Paint.steady.color}>
+    for at, label in share_labels(borne, size) key at {
+      <text class="share" x={label.x} y={depth + 0.9 * size}>{label.text}</text>
     }
   </g>
 }

@@ -73,3 +73,23 @@ test "with motion off, the easel shows each pose as the sheet does, whatever it 
     expect flesh_in(tab, "#easel") == flesh_in(tab, ".poses li:nth-child({number})")
   }
 }
+
+test "the Bridge's shares are by her foot and her hand, on the easel, on the sheet and in print" {
+  set_time_limit(2m)
+  tab = open_tab("/")
+  expect tab.count(css("#easel .share")) == 0
+  tab.click("Edit pose 4")
+  wait(1s)
+  (picture, is_printing) =
+    each(("#easel", false), (".poses li:nth-child(4)", false), (".poses li:nth-child(4)", true))
+  tab.set_printing(is_printing)
+  expect tab.texts(css("{picture} .share")) == ["33%", "67%"]
+    and tab.count(css(".poses .share")) == 2
+
+  bar = tab.bounding_box(css("{picture} .support"))
+  foot = tab.bounding_box(css("{picture} .share", text: "33%"))
+  hand = tab.bounding_box(css("{picture} .share", text: "67%"))
+  expect foot.y > bar.y and hand.y == foot.y
+  expect (foot.x + foot.width / 2.0).is_near(bar.x + 0.087 * bar.width, 1.0)
+  expect (hand.x + hand.width / 2.0).is_near(bar.x + 0.928 * bar.width, 1.0)
+}

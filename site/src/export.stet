@@ -3,14 +3,17 @@ import markup
 import ./captions
 import ./figure
 import ./frame { Frame, beam_depth, frame_of, headroom }
+import ./labels { Label, share_labels }
 import ./marks
 import ./shape { Paint, Shape }
+import ./shares { shares }
 import ./sheet { Sheet }
 import ./study { Study }
 import ./weight { weigh }
 
 const poses_per_beam = 5
-const row_height: F64 = headroom + beam_depth + 34.0
+const type_size = 8.0
+const row_height: F64 = headroom + beam_depth + 42.0
 
 pub fn sheet_as_svg(sheet: Sheet, shows_bones: Bool) -> Text {
   var poses = List<Html>(), x = 0.0, width = 0.0
@@ -30,7 +33,7 @@ pub fn sheet_as_svg(sheet: Sheet, shows_bones: Bool) -> Text {
   file: Html = """
     <svg xmlns="http://www.w3.org/2000/svg" viewBox="0 0 {width} {F64(rows) * row_height}"
       paint-order="stroke" stroke-linejoin="round" stroke-linecap="round"
-      font-family="Georgia, serif" font-size="8" text-anchor="middle">
+      font-family="Georgia, serif" font-size="{type_size}" text-anchor="middle">
     <clipPath id="above-beam"><path d="{marks.above_beam}"/></clipPath>
     <rect width="100%" height="100%" fill="{Paint.paper.color}"/>{beams}{poses}</svg>
     """
@@ -56,11 +59,19 @@ fn captioned(study: Study, number: Int, frame: Frame, shows_bones: Bool) -> Html
   }
 
   bones: List<Shape> = if shows_bones { marks.bones(study.pose) } else { [] }
+  labels = share_labels(shares(study.pose), type_size)
   caption = "{number}. {captions.title(study.pose)} · {captions.verdict(weighing)}"
   """
     {echo}<g opacity="{marks.flesh_opacity(shows_bones)}">{flesh}</g>
-    {paths(bones + marks.for_sheet(study))}
-    <text x="{frame.left + frame.width / 2.0}" y="{beam_depth + 14.0}">{caption}</text>
+    {paths(bones + marks.for_sheet(study))}{labels.map(share)}
+    <text x="{frame.left + frame.width / 2.0}" y="{beam_depth + 22.0}">{caption}</text>
+    """
+}
+
+fn share(label: Label) -> Html {
+  """
+    <text class="share" x="{label.x}" y="{beam_depth + 9.0}" fill="{Paint.steady.color}"
+      font-weight="bold">{label.text}</text>
     """
 }
 

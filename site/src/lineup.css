@@ -41,7 +41,14 @@ h2 { margin: 0; font-size: 1.15rem; }
 .pose[aria-pressed="true"] { background-color: #f7ead3; }
 .pose svg { display: block; height: var(--picture-height); margin: auto; overflow: visible; }
 
-.caption { margin: 0.25rem 0.4rem 0; font-size: 0.82rem; text-align: center; white-space: nowrap; }
+/* Her shares hang below the picture, by up to a tenth of its height. */
+.caption {
+  margin: calc(var(--picture-height) / 10 + 2px) 0.4rem 0;
+  font-size: 0.82rem;
+  text-align: center;
+  white-space: nowrap;
+}
+
 .caption b { margin-left: 0.2em; color: var(--steady); }
 .caption .unsteady { color: var(--unsteady); }
 

@@ -3,10 +3,11 @@ import icons { Icon }
 import extra/sortable { Sortable }
 import ./book
 import ./captions
-import ./drawing { Gymnast, Shapes }
+import ./drawing { Gymnast, Shapes, Shares }
 import ./export { sheet_as_svg }
-import ./frame { beam_depth, frame_of, headroom }
+import ./frame { beam_depth, frame_of, headroom, label_size }
 import ./marks
+import ./shares { shares }
 import ./sheet { Entry }
 import ./weight { weigh }
 
@@ -90,6 +91,7 @@ view Thumbnail(entry: Entry) {
     >
       <Gymnast pose={@study.pose} weighing={@weighing}/>
       <Shapes shapes={marks.for_sheet(@study)}/>
+      <Shares borne={shares(@study.pose)} size={label_size} depth={beam_depth}/>
     </svg>
   </button>
   <p class="caption">

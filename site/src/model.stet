@@ -1,5 +1,5 @@
 // The gymnast on the easel, who flails if she can't hold her pose.
-import ./drawing { Gymnast, Shapes }
+import ./drawing { Gymnast, Shapes, Shares }
 import ./marks
 import ./motion { flailing }
 import ./paths { circle, polyline }
@@ -41,6 +41,7 @@ pub view Model(study: Study, position: Position) {
     // The ink under the pen stands in for these while a stroke is being drawn.
     <Shapes shapes={@strokes} opacity={if pen.stroke is none { 1.0 } else { 0.25 }}/>
     <Shapes shapes={@balance}/>
+    <Shares borne={stage.borne} size={9.5} depth={15.0}/>
     <path class="handles" d={circle(@skeleton.shoulders(), 2.2) + circle(@skeleton.hips, 2.2)}/>
   </g>
 }

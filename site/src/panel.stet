@@ -5,7 +5,6 @@ import ./book
 import ./captions
 import ./pen
 import ./pose { Pose, Stance }
-import ./shares { shares }
 import ./stage
 import ./study { Study }
 import ./weight { weigh }
@@ -21,9 +20,7 @@ pub view Panel() {
       </section>
     }
     <Controls/>
-    if pen.shown is some(placed) and stage.position is some(position) {
-      <Limbs study={placed.study} pose={position.pose}/>
-    }
+    if pen.shown is some(placed) { <Limbs study={placed.study}/> }
   </aside>
 }
 
@@ -70,16 +67,13 @@ view Controls() {
   </div>
 }
 
-// Like the verdict, the shares are those of the pose that she has reached so far.
-view Limbs(study: Study, pose: Pose) {
-  live borne = shares(pose)
-
+view Limbs(study: Study) {
   <ul class="limbs" aria-label="Her limbs">
     for limb in limbs {
       master = study.master(limb)
       <li class="by-{master.name}">
         <span><b>{limb.label}</b>" {master.label}"</span>
-        if @borne.first_where(each => each.limb == limb) is some(share) {
+        if stage.borne.first_where(each => each.limb == limb) is some(share) {
           <b class="share">"{share.percent}%"</b>
         }
         if master == :stroke {

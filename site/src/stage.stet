@@ -3,6 +3,7 @@
 import ./motion { approach, eased, standing }
 import ./pen
 import ./pose { Pose }
+import ./shares { Share, shares }
 
 // `x` is how far along the beam her support is.
 pub data Position { pose: Pose, x: F64 }
@@ -17,6 +18,11 @@ live goal = pen.shown.map(placed => Position { pose: placed.study.pose, x: place
 // It's none while the easel is empty.
 pub live position = @goal.map(it => @reached else entrance(it))
 pub live is_moving = @reached != @goal
+
+// A foot that only brushes the beam, on her way to a pose that has no shares, doesn't get one.
+live goal_has_shares = @goal is some(it) and not shares(it.pose).is_empty()
+pub live borne: List<Share> =
+  if @goal_has_shares and @position is some(it) { shares(it.pose) } else { [] }
 
 fn entrance(to: Position) -> Position {
   Position { ..to, pose: standing(to.pose.stance, to.pose.facing) }
