@@ -63,23 +63,28 @@ pub fn balance(pose: Pose, radius: F64) -> List<Shape> {
 
   weighing = weigh(pose)
   center = weighing.center()
-  paint: Paint = if weighing.is_balanced() { :steady } else { :unsteady }
+  paint = paint_of(weighing)
   skeleton = Skeleton(pose)
   touched = Part.all.flat_map(part => patches(pose, skeleton, part))
   arrow = [Point(center.x, -3.5), Point(center.x - 3.2, -9.5), Point(center.x + 3.2, -9.5)]
   [
     Shape { name: "support", fill: :steady, path: bar(weighing.support, 1.0) },
     Shape { name: "touch", fill: :steady, path: touched.map(patch => bar(patch, 3.5)).join("") },
-    Shape {
-      name: "plumb-line",
-      stroke: paint,
-      width: radius / 6.0,
-      path: polyline([center, arrow[0]]),
-    },
+    Shape { name: "plumb-line", stroke: paint, width: 0.9, path: polyline([center, arrow[0]]) },
     Shape { name: "plumb-arrow", fill: paint, path: polyline(arrow) },
-    Shape { name: "ring", fill: :paper, stroke: paint, width: 2.0, path: circle(center, radius) },
+    Shape {
+      name: "ring",
+      fill: :paper,
+      stroke: paint,
+      width: radius * 0.45,
+      path: circle(center, radius),
+    },
     Shape { name: "center", fill: paint, path: quarters(center, radius) },
   ]
+}
+
+fn paint_of(weighing: Weighing) -> Paint {
+  if weighing.is_balanced() { :steady } else { :unsteady }
 }
 
 // A patch that's a single point is drawn a centimeter wide, so that it shows.
@@ -89,8 +94,19 @@ fn bar(stretch: Support, depth: F64) -> Text {
   polyline([Point(left, 0.0), Point(right, 0.0), Point(right, -depth), Point(left, -depth)])
 }
 
-// The sheet's pictures are small, so their center of weight is drawn large.
-pub fn for_sheet(study: Study) -> List<Shape> { strokes(study) + balance(study.pose, 6.6) }
+// The sheet's pictures are small, and a mark that was large enough would hide her waist. So it's
+// small too, and an open circle round it catches the eye.
+pub fn for_sheet(study: Study) -> List<Shape> {
+  weighing = weigh(study.pose)
+  sight = Shape {
+    name: "sight",
+    stroke: paint_of(weighing),
+    width: 1.5,
+    path: circle(weighing.center(), 14.0),
+  }
+
+  strokes(study) + [sight] + balance(study.pose, 3.2)
+}
 
 pub const echo_opacity = 0.16
 

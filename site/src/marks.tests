@@ -53,3 +53,12 @@ test "in any pose, the bar is solid just where her flesh meets the beam" (genera
     }
   }
 }
+
+// Her waist is 13 cm from front to back.
+test "on the sheet, the mark is half as wide as her waist, in an open circle of its color" {
+  study = sample_sheet().entries[each(0..5)].study
+  (shapes, center) = (for_sheet(study), weigh(study.pose).center())
+  (ring, sight) = (named(shapes, "ring"), named(shapes, "sight"))
+  expect ring.path == circle(center, 3.2) and sight.path == circle(center, 14.0)
+  expect sight.fill == :clear and sight.stroke == named(shapes, "center").fill
+}
