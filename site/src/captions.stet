@@ -54,8 +54,8 @@ pub fn title(pose: Pose) -> Str {
   }
 
   match pose.stance {
-    :hand => hand_title(pose, pitch)
-    :foot => foot_title(pose, pitch)
+    :hand | :both_hands => hand_title(pose, pitch)
+    :foot | :both_feet => foot_title(pose, pitch)
   }
 }
 

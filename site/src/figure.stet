@@ -65,7 +65,7 @@ fn limb_outlines(pose: Pose, skeleton: Skeleton, part: Limb) -> [Outline; 3] {
   }
 
   foot =
-    end.place(if part == pose.stance.limb { contours.flat_foot } else { contours.pointed_foot })
+    end.place(if pose.stance.stands_on(part) { contours.flat_foot } else { contours.pointed_foot })
   [upper.place(contours.thigh), lower.place(contours.shin), foot]
 }
 

@@ -36,7 +36,12 @@ test "the flesh of each limb keeps its length, in any pose" (generated: AnyPose)
     [hip, knee, ankle, toes] = Skeleton(pose).chain(part)
     expect_along(legs[3 * side], hip, knee, -7.0, 40.0 + 4.4)
     expect_along(legs[3 * side + 1], knee, ankle, -4.4, 39.0 + 2.6)
-    (heel, tip) = if part == pose.stance.limb { (-4.1, 0.7) } else { (-2.6, 0.5) }
+    (heel, tip) = if part == pose.stance.limb or part == pose.stance.second {
+      (-4.1, 0.7)
+    } else {
+      (-2.6, 0.5)
+    }
+
     expect_along(legs[3 * side + 2], ankle, toes, heel, 18.0 + tip)
   }
 

@@ -93,6 +93,10 @@ fn number(text: Str) -> F64 { text.to_float() else panic("that isn't a number") 
 
 pub fn is_wobbling(tab: BrowserTab) -> Bool { tab.count(css("#easel .wobbling")) == 1 }
 
+pub fn masters(tab: BrowserTab) -> List<Text> {
+  tab.texts(css(".limbs span")).map(text => text.lower_ascii())
+}
+
 // The shares that the panel shows, in the order near arm, far arm, near leg, far leg.
 pub fn shares_in_panel(tab: BrowserTab) -> List<Text> {
   List.filled_by(4, at => tab.texts(css(".limbs li:nth-child({at + 1}) .share")).join(""))

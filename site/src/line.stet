@@ -63,8 +63,8 @@ pub fn Line.runs_through(self, part: Part) -> Bool {
 
 fn Line.route(self) -> Route {
   spine = match @stance {
-    :foot => outward(:spine, count: if @has_lead { 2 } else { 3 })
-    :hand => inward(:spine, count: 2)
+    :foot | :both_feet => outward(:spine, count: if @has_lead { 2 } else { 3 })
+    :hand | :both_hands => inward(:spine, count: 2)
   }
 
   inward(@stance.limb) + spine + outward(@stance.lead, count: if @has_lead { 3 } else { 0 })
@@ -78,7 +78,7 @@ pub fn Line.fit(self, facing: Facing) -> (Pose, F64) {
   var pose = Pose.upright(@stance, facing)
 
   // Unless the line runs through her head, she lifts her chin, or watches her hand.
-  pose.turn(:spine, 2, if @stance == :foot { -18.0 } else { -40.0 })
+  pose.turn(:spine, 2, if @stance.is_on_feet() { -18.0 } else { -40.0 })
   misfit = follow(edit pose, @route(), @curve)
   (pose, misfit)
 }

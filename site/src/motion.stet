@@ -39,7 +39,7 @@ pub fn eased(from: Pose, goal: Pose, share: F64) -> Pose {
 // There's no halfway between a hand and a foot, or between left and right, so those are instant.
 fn between(from: Pose, goal: Pose, share: F64) -> Pose {
   var pose = goal
-  if from.stance != goal.stance or from.facing != goal.facing { return pose }
+  if from.stance.limb != goal.stance.limb or from.facing != goal.facing { return pose }
   for part in Part.all {
     var bend = from.bend(part)
     for link in 0..3 {

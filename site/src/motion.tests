@@ -24,6 +24,13 @@ test "she first appears balanced, with nothing in the beam" {
   expect lowest_flesh(pose).is_near(-0.4, 0.05) and weigh(pose).is_balanced()
 }
 
+test "on two supports, she first appears with them side by side" {
+  (stance, depth) = each((Stance.both_feet, 0.0), (Stance.both_hands, -0.4))
+  pose = standing(stance, each(Facing.right, Facing.left))
+  expect lowest_flesh(pose).is_near(depth, 0.05) and weigh(pose).is_balanced()
+  expect stance.second is some(second) and pose.bend(second) == pose.bend(stance.limb)
+}
+
 test "with nothing in the way, each joint goes its share" {
   from = standing(:foot, :right)
   var goal = copy from

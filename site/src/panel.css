@@ -35,9 +35,10 @@ h2, p { margin: 0; }
   gap: 0.5rem;
 }
 
-.controls label { grid-column: 1 / -1; }
+.controls label, #stance-label, .segmented { grid-column: 1 / -1; }
+#stance-label { margin-bottom: -0.3rem; }
 .segmented { display: flex; width: 100%; }
-.segmented button { flex: 1; }
+.segmented button { flex: auto; padding-inline: 0.25rem; white-space: nowrap; }
 
 .limbs { margin: 0; padding: 0; list-style: none; }
 .limbs li { display: flex; align-items: center; gap: 0.55rem; height: 1.8rem; margin: 0; }
@@ -46,7 +47,7 @@ h2, p { margin: 0; }
 .limbs span::first-letter { text-transform: uppercase; }
 .share { color: var(--steady); font-variant-numeric: tabular-nums; }
 
-.by-support { --tone: var(--steady); }
+.by-support, .by-second { --tone: var(--steady); }
 .by-line { --tone: var(--chalk); }
 .by-stroke { --tone: var(--crayon); }
 .by-balance { --tone: #bdb2a5; }

@@ -1,11 +1,7 @@
 import test_tabs { BrowserTab, css, open_tab, wait }
-import ./helpers { corners, is_wobbling, path, shares_in_panel, sweep }
+import ./helpers { corners, is_wobbling, masters, path, shares_in_panel, sweep }
 
 with test_tabs
-
-fn masters(tab: BrowserTab) -> List<Text> {
-  tab.texts(css(".limbs span")).map(text => text.lower_ascii())
-}
 
 test "the verdict agrees with the picture, and Steady her mends a wobble" {
   set_time_limit(2m)
@@ -103,5 +99,17 @@ test "the panel gives the Bridge's shares beside her hand and her foot, and no o
     wait(1s)
     expect shares_in_panel(tab)
       == if number == 4 { ["", "67%", "", "33%"] } else { ["", "", "", ""] }
+  }
+}
+
+test "the four stances fit a phone, and the panel of a wide window" {
+  set_time_limit(2m)
+  tab = open_tab("/")
+  tab.resize(each(320, 390, 1280), 740)
+  expect not tab.overflows_horizontally(css("html"))
+    and not tab.overflows_horizontally(css("aside"))
+  expect not tab.overflows_horizontally(css(".segmented"))
+  for label in ["Foot", "Both feet", "Hand", "Both hands"] {
+    expect not tab.overflows_horizontally(label) and tab.bounding_box(label).width >= 44.0
   }
 }

@@ -2,13 +2,19 @@
 import json { Json }
 import ./anatomy { Limb, Link, Part }
 
-// What she stands on. A line of action starts along `limb`, and may run out along `lead`.
-pub table Stance | label: Str | limb: Limb | lead: Limb {
-  foot           | "Foot"     | :far_leg   | :far_arm
-  hand           | "Hand"     | :far_arm   | :far_leg
+// What she stands on. A line of action starts along `limb`, and may run out along `lead`. Any
+// `second` limb holds her up too.
+pub table Stance | label: Str | limb: Limb | lead: Limb | second: Limb? {
+  foot           | "Foot"     | :far_leg   | :far_arm | none
+  both_feet      | "Both feet" | :far_leg   | :far_arm | :near_leg
+  hand           | "Hand"     | :far_arm   | :far_leg | none
+  both_hands     | "Both hands" | :far_arm   | :far_leg | :near_arm
 }
 
 pub Stance is Json
+
+pub fn Stance.is_on_feet(self) -> Bool { @limb == :far_leg }
+pub fn Stance.stands_on(self, part: Part) -> Bool { part == @limb or @second == part }
 
 // The way that her supporting toes or fingers point.
 pub table Facing | sign: F64 {
@@ -33,16 +39,21 @@ pub type Pose { pub readonly stance: Stance, pub readonly facing: Facing, bends:
 
 pub Pose is Json
 
-// She is straight as a post, on her foot or on her hand.
+// She is straight as a post, on her feet or on her hands.
 pub fn Pose.upright(stance: Stance, facing: Facing) -> Pose {
   claim result.stance == stance and result.facing == facing
 
   var pose = Pose { stance, facing, bends: [[0.0; 3]; 5] }
-  pose.set_bend(stance.limb, if stance == :foot { [0.0, 0.0, 74.0] } else { [180.0, 0.0, 86.0] })
+  planted = if stance.is_on_feet() { [0.0, 0.0, 74.0] } else { [180.0, 0.0, 86.0] }
+  pose.set_bend(stance.limb, planted)
+  if stance.second is some(second) { pose.set_bend(second, planted) }
   pose
 }
 
 pub fn Pose.bend(self, part: Part) -> Bend { @bends[Int(part)] }
+
+// Every joint keeps its angle.
+pub fn Pose.standing_on(self, stance: Stance) -> Pose { Pose { ..self, stance } }
 
 pub spec fn differs_only_in(part: Part, before: Pose, after: Pose) -> Bool {
   after.stance == before.stance and after.facing == before.facing and every other: Part {

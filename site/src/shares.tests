@@ -80,8 +80,13 @@ test "in any pose, the shares are those of the flesh that's drawn" (generated: A
 
   [one, other] = shares(pose) else return
   for share in [one, other] {
-    touched = drawn_touches(pieces, share.limb, 2.05)
-    expect share.contact.middle().is_near((touched[0] + touched[touched.size - 1]) / 2.0, 2.0)
+    // Each end is between the flesh that may touch and the flesh that must. The slack is for the
+    // gaps between the points that are measured.
+    (may, must) = (drawn_touches(pieces, share.limb, 2.05), drawn_touches(pieces, share.limb, 1.95))
+    (left, right) = (F64(share.contact.left) / 10.0, F64(share.contact.right) / 10.0)
+    expect may[0] - 1.0 <= left <= must[0] + 3.2
+    expect must[must.size - 1] - 3.2 <= right <= may[may.size - 1] + 1.0
+    expect share.contact.middle().is_near((left + right) / 2.0, 1e-9)
   }
 
   (from, to) = (other.contact.middle(), one.contact.middle())

@@ -1,5 +1,5 @@
-// Works out where a pose puts each bone. The supporting hand or foot always lies flat on the beam,
-// with its wrist or ankle over x = 0, and the rest of her is laid out from there.
+// Works out where a pose puts each bone. Her first support always lies flat on the beam, with its
+// wrist or ankle over x = 0, and the rest of her is laid out from there.
 import ./anatomy { Bone, Part }
 import ./point { Point, is_unit }
 import ./pose { Facing, Pose }
@@ -54,8 +54,8 @@ pub fn Skeleton.new(pose: Pose) -> Skeleton {
   far_leg = directions(pose, :far_leg, below_pelvis)
 
   hips = match pose.stance {
-    :foot => planted_ankle - first_two(:far_leg, far_leg)
-    :hand => planted_wrist
+    :foot | :both_feet => planted_ankle - first_two(:far_leg, far_leg)
+    :hand | :both_hands => planted_wrist
       - first_two(:far_arm, far_arm)
       - first_two(:spine, up_spine)
       - up_pelvis * Bone.pelvis.length
@@ -88,8 +88,8 @@ const planted_hand_heading = -4.0
 fn pelvis_heading(pose: Pose) -> F64 {
   limb_turn = headings(pose, pose.stance.limb, 180.0)[2]
   match pose.stance {
-    :foot => planted_foot_heading - limb_turn
-    :hand => planted_hand_heading - limb_turn - headings(pose, :spine, 0.0)[1]
+    :foot | :both_feet => planted_foot_heading - limb_turn
+    :hand | :both_hands => planted_hand_heading - limb_turn - headings(pose, :spine, 0.0)[1]
   }
 }
 

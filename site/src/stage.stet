@@ -21,8 +21,12 @@ pub live is_moving = @reached != @goal
 
 // A foot that only brushes the beam, on her way to a pose that has no shares, doesn't get one.
 live goal_has_shares = @goal is some(it) and not shares(it.pose).is_empty()
-pub live borne: List<Share> =
-  if @goal_has_shares and @position is some(it) { shares(it.pose) } else { [] }
+
+pub live borne: List<Share> = if @goal_has_shares and @position is some(it) {
+  shares(it.pose)
+} else {
+  []
+}
 
 fn entrance(to: Position) -> Position {
   Position { ..to, pose: standing(to.pose.stance, to.pose.facing) }

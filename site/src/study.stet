@@ -12,6 +12,7 @@ import ./weight { weigh }
 // What decides where a part goes. Each part has just one master.
 pub table Master | label: Str {
   support        | "holds her up"
+  second         | "holds her up too"
   line           | "follows the line"
   stroke         | "follows your stroke"
   balance        | "balances her"
@@ -52,14 +53,19 @@ pub fn Study.is_balanced(self) -> Bool { weigh(@pose).is_balanced() }
 pub fn Study.master(self, limb: Limb) -> Master {
   claim (result == :stroke) == @directed.has(limb)
 
-  // The page may only move a limb that isn't holding her up, or following a line or a stroke.
+  // The page places her second support, until a stroke does.
+  claim (result == :second) == (@line.stance.second == limb and not @directed.has(limb))
+
+  // It may only wave a limb that isn't holding her up, or following a line or a stroke.
   claim (result == :balance)
     == not (limb == @line.stance.limb
+      or @line.stance.second == limb
       or (@line.has_lead and limb == @line.stance.lead)
       or @directed.has(limb))
 
   if limb == @line.stance.limb { return :support }
   if @directed.has(limb) { return :stroke }
+  if @line.stance.second == limb { return :second }
   if @line.runs_through(limb) { :line } else { :balance }
 }
 
@@ -73,7 +79,7 @@ pub spec fn leaves_the_rest(limb: Limb, before: Study, after: Study) -> Bool {
     and every other: Limb {
       other == limb
         or (after.master(other) == before.master(other)
-          and (before.master(other) == :balance or holds_still(other, before, after)))
+          and (before.master(other) is :balance | :second or holds_still(other, before, after)))
     }
 }
 
@@ -112,17 +118,28 @@ pub fn Study.release(edit self, limb: Limb) {
   @rebalance()
 }
 
-// These two fit her afresh, so they forget her directing strokes.
+// This fits her afresh, so it forgets her directing strokes.
 pub fn Study.turned_around(self) -> Study {
   claim identical(result.line, @line) and result.directed.is_empty()
 
   attempt(@line, @pose.facing.opposite()).0
 }
 
+// Going between her feet and her hands fits her afresh too. Going between one and both only takes
+// the near limb from its master.
 pub fn Study.standing_on(self, stance: Stance) -> Study {
-  claim result.pose.stance == stance and result.directed.is_empty()
+  claim result.pose.stance == stance
+  claim if stance.limb != @line.stance.limb { result.directed.is_empty() }
 
-  Study(Line(@line.curve, stance))
+  if stance.limb != @line.stance.limb { return Study(Line(@line.curve, stance)) }
+  var study = Study {
+    line: Line { ..@line, stance },
+    pose: @pose.standing_on(stance),
+    directed: @directed.filter(limb => limb != stance.second and limb != @line.stance.second),
+  }
+
+  study.rebalance()
+  study
 }
 
 // Tilts the line away from her fall until she has 3 cm to spare, or failing that, until she's just
@@ -172,5 +189,9 @@ fn Study.refitted(self, take line: Line) -> Study {
 
 fn Study.rebalance(edit self) {
   free = @free_limbs()
+  if @line.stance.second is some(second) and not @directed.has(second) {
+    @pose.set_bend(second, @pose.bend(@line.stance.limb))
+  }
+
   counterpoise(edit @pose, free)
 }

@@ -147,3 +147,24 @@ test "turning around keeps the line, and so does changing her support" {
   on_hand = study.standing_on(:hand)
   expect on_hand.pose.stance == :hand and on_hand.line.curve == study.line.curve
 }
+
+test "going between one support and two keeps all but the near limb's stroke" {
+  (one, both, second, other) = each(
+    (Stance.foot, Stance.both_feet, Limb(:near_leg), Limb(:near_arm)),
+    (Stance.hand, Stance.both_hands, Limb(:near_arm), Limb(:near_leg)),
+  )
+
+  // She has been turned around, so fitting her afresh would turn her back.
+  var before = Study(Line(arc(190.0, 80.0, bow: 40.0), one)).turned_around()
+  for limb in [other, second] { before.direct(Grip { limb, hold: :tip }, to(60.0, 120.0)) }
+  on_both = before.standing_on(both)
+  for after in [on_both, on_both.standing_on(one)] {
+    expect after.line.curve == before.line.curve and after.pose.facing == before.pose.facing
+    expect after.directed == [other]
+    for part in [Part.spine, one.limb, one.lead, other] {
+      expect after.pose.bend(part) == before.pose.bend(part)
+    }
+  }
+
+  expect on_both.master(second) == :second and on_both.standing_on(one).master(second) == :balance
+}

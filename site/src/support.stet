@@ -69,7 +69,7 @@ pub fn Support.middle(self) -> F64 { F64(@left + @right) / 20.0 }
 
 // From heel to toe, or from the heel of her hand to her fingertips.
 pub fn sole(pose: Pose) -> Support {
-  (heel, tip) = if pose.stance == :foot { (50, 173) } else { (20, 160) }
+  (heel, tip) = if pose.stance.is_on_feet() { (50, 173) } else { (20, 160) }
   if pose.facing == :right {
     Support { left: -heel, right: tip }
   } else {

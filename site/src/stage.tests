@@ -1,0 +1,69 @@
+// These play through standing her on both feet or both hands, and read back what the easel shows.
+import test_tabs { BrowserTab, css, open_tab, wait }
+import ./helpers { captions_on, corners, masters, path, shares_in_panel, sweep }
+import ./point { Point }
+
+with test_tabs
+
+// Adds a sixth pose to the samples, with her bones showing.
+fn draw(stance: Str, line: [(Int, Int)]) -> BrowserTab {
+  tab = open_tab("/")
+  for control in ["Show her bones", "New pose", stance] { tab.click(control) }
+  sweep(tab, line)
+  tab
+}
+
+fn press(tab: BrowserTab, control: Str) {
+  tab.click(control)
+  wait(1s)
+}
+
+table Run  | child: Int {
+  near_arm | 1
+  far_arm  | 2
+  near_leg | 3
+  far_leg  | 4
+  spine    | 5
+}
+
+// A run of her drawn joints, in centimeters from her first support.
+fn joints(tab: BrowserTab, run: Run) -> List<Point> {
+  corners(tab, "#easel .gymnast .bones:nth-child({run.child})")
+}
+
+fn caption(tab: BrowserTab) -> Text { captions_on(tab)[5] }
+
+fn has_no_shares(tab: BrowserTab) -> Bool {
+  tab.count(css("aside .share, #easel .share, .poses li:nth-child(6) .share")) == 0
+}
+
+fn expect_even_stand(tab: BrowserTab) {
+  expect caption(tab) == "6. Stand Balanced" and joints(tab, :near_leg) == joints(tab, :far_leg)
+  expect masters(tab)[2..] == ["near leg holds her up too", "far leg holds her up"]
+  expect shares_in_panel(tab) == ["", "", "50%", "50%"]
+  expect tab.texts(css("#easel .share")) == ["50%", "50%"]
+}
+
+test "an upright line on both feet is a Stand, and on one is a High kick" {
+  set_time_limit(2m)
+  tab = draw("Both feet", [(0, 0), (0, 160)])
+  expect_even_stand(tab)
+  press(tab, "Foot")
+  expect caption(tab) == "6. High kick Balanced" and has_no_shares(tab)
+  press(tab, "Undo")
+  expect_even_stand(tab)
+  tab.reload()
+  press(tab, "Show her bones")
+  expect_even_stand(tab)
+  expect tab.attribute("Both feet", "aria-pressed") == "true"
+}
+
+test "Both feet brings down the Attitude's leg, and forgets its stroke" {
+  set_time_limit(2m)
+  tab = open_tab("/")
+  for control in ["Show her bones", "Edit pose 2"] { press(tab, control) }
+  expect masters(tab)[2] == "near leg follows your stroke"
+  press(tab, "Both feet")
+  expect masters(tab)[2] == "near leg holds her up too" and tab.count(css("#easel .direction")) == 0
+  expect joints(tab, :near_leg)[3].y.is_near(1.04, 0.01)
+}
