@@ -1,6 +1,7 @@
 // Works out how a directing stroke bends its limb.
 import ./anatomy { Limb }
 import ./curve { Curve }
+import ./footing { nearest_bend }
 import ./point { Point }
 import ./pose { Bend, Pose }
 import ./route { fingertips, follow, is_landing, outward, refine, swing }
@@ -13,6 +14,11 @@ pub data Grip { limb: Limb, hold: Hold }
 
 pub fn aimed_bend(before: Pose, grip: Grip, stroke: Curve) -> Bend {
   claim every link in 0..3 { grip.limb.joints()[link].allows(result[link]) }
+
+  // Wherever it's held, her second support slides along the beam to below the pen.
+  if before.stance.second == grip.limb {
+    return nearest_bend(before, grip.limb, stroke.end().x * before.facing.sign)
+  }
 
   var pose = copy before
   match grip.hold {

@@ -18,6 +18,13 @@ pub fn grip_at(study: Study, pen: Point) -> Grip? {
 
   if pen.distance_to(Point {}) <= support_reach { return none }
   skeleton = Skeleton(study.pose)
+
+  // So is one from the toes or fingers of her first support, even if the second lies beside them.
+  if study.line.stance.second is some(second) {
+    from_first = distance_to_path(pen, skeleton.chain(study.line.stance.limb)[2..])
+    if from_first <= min(limb_reach, distance_to_path(pen, skeleton.chain(second))) { return none }
+  }
+
   movable = limbs.filter(limb => study.master(limb) != :support)
 
   next = try movable.min_by(

@@ -1,6 +1,8 @@
 import ./arcs { arc }
+import ./curve { Curve }
 import ./line { Line }
 import ./motion { flailing }
+import ./pose { Stance }
 
 const shoulders = Point(0.0, 131.0)
 
@@ -34,4 +36,18 @@ test "a flailing hand can be caught wherever it has swung to" {
   study = Study(Line(arc(190.0, 68.0, bow: -25.0), :foot))
   drawn = flailing(study.pose, study.free_limbs(), F64(each(0..15)) / 20.0)
   expect grip_at(study, Skeleton(drawn).chain(:near_arm)[3]) == Grip { limb: :near_arm, hold: :tip }
+}
+
+test "a stroke from her first support is a new line, even with the second beside it" {
+  (stance, limb) = each((Stance.both_feet, Limb(:near_leg)), (Stance.both_hands, Limb(:near_arm)))
+  study = Study(Line(arc(155.0, 90.0), stance))
+  expect grip_at(study, Point(each(-5.0, 0.0, 10.0, 17.0), each(0.0, 4.0))) is none
+  expect grip_at(study, Point(0.0, 20.0))?.limb == limb
+}
+
+test "a second foot that's clear of the first can be dragged" {
+  var study = Study(Line(arc(155.0, 90.0), :both_feet))
+  study.direct(Grip { limb: :near_leg, hold: :root }, Curve.through([Point(20.0, 0.0)]))
+  expect grip_at(study, Point(24.0, 4.0)) == Grip { limb: :near_leg, hold: :tip }
+  expect grip_at(study, Point(15.0, 0.0)) is none
 }

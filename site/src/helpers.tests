@@ -4,6 +4,7 @@ import ./anatomy { Part }
 import ./figure
 import ./point { Point }
 import ./pose { Facing, Pose, Stance }
+import ./skeleton { Skeleton }
 
 // Any pose at all, for a test to generate. A share says how far a joint is through its range.
 pub data AnyPose { stance: Stance, facing: Facing, shares: [[u8; 3]; 5] }
@@ -88,6 +89,15 @@ pub fn lowest(points: [Point]) -> F64 { points.map(point => point.y).min() else 
 
 // How far the lowest of her drawn flesh is above the beam.
 pub fn lowest_flesh(pose: Pose) -> F64 { lowest(drawn_flesh(pose).flatten()) }
+
+// Expects her second hand or foot, if she has one, to be drawn on the beam and the right way round.
+pub fn expect_both_down(pose: Pose) {
+  second = pose.stance.second else return
+  [_, _, joint, tip] = Skeleton(pose).chain(second)
+  expect (tip.x - joint.x) * pose.facing.sign > 0.0
+  expect if second.is_arm() { joint.y.is_near(2.1, 0.01) } else { joint.y >= 5.99 }
+  expect lowest(drawn_flesh(pose)[if second.is_arm() { 14 } else { 12 }]).abs() <= 0.5
+}
 
 fn number(text: Str) -> F64 { text.to_float() else panic("that isn't a number") }
 

@@ -37,6 +37,10 @@ fn has_no_shares(tab: BrowserTab) -> Bool {
   tab.count(css("aside .share, #easel .share, .poses li:nth-child(6) .share")) == 0
 }
 
+fn percent(tab: BrowserTab, run: Run) -> Int {
+  shares_in_panel(tab)[run.child - 1].replace("%", "").to_int() else panic("there's no share")
+}
+
 fn expect_even_stand(tab: BrowserTab) {
   expect caption(tab) == "6. Stand Balanced" and joints(tab, :near_leg) == joints(tab, :far_leg)
   expect masters(tab)[2..] == ["near leg holds her up too", "far leg holds her up"]
@@ -66,4 +70,22 @@ test "Both feet brings down the Attitude's leg, and forgets its stroke" {
   press(tab, "Both feet")
   expect masters(tab)[2] == "near leg holds her up too" and tab.count(css("#easel .direction")) == 0
   expect joints(tab, :near_leg)[3].y.is_near(1.04, 0.01)
+}
+
+test "a stroke from her hip slides her near foot out to its toes, and Free puts it back" {
+  set_time_limit(2m)
+  tab = draw("Both feet", [(0, 0), (0, 160)])
+  before = (joints(tab, :spine), joints(tab, :far_leg))
+  sweep(tab, [(0, 85), (100, 60)])
+  [_, _, ankle, toes] = joints(tab, :near_leg) else panic("a leg has four points")
+  expect 44.0 <= toes.x <= 52.0 and toes.y == 1.04 and ankle.y > 12.0
+  expect (joints(tab, :spine), joints(tab, :far_leg)) == before
+  expect caption(tab).ends_with("Balanced") and percent(tab, :far_leg) >= 85
+  expect masters(tab)[2] == "near leg follows your stroke"
+
+  // The bar is solid under each foot, and only there.
+  solid = corners(tab, "#easel .touch").map(corner => corner.x)
+  expect solid.size == 8 and solid[0] > 40.0 and solid[4..6] == [-5.0, 17.3]
+  press(tab, "Free her near leg")
+  expect_even_stand(tab)
 }

@@ -4,6 +4,7 @@ import ./aim { Grip, aimed_bend }
 import ./anatomy { Limb, Part, limbs }
 import ./balance { counterpoise }
 import ./curve { Curve }
+import ./footing { nearest_bend, place_of }
 import ./line { Line }
 import ./pose { Facing, Pose, Stance }
 import ./support { is_out_of_beam }
@@ -143,7 +144,8 @@ pub fn Study.standing_on(self, stance: Stance) -> Study {
 }
 
 // Tilts the line away from her fall until she has 3 cm to spare, or failing that, until she's just
-// balanced. A directed limb keeps its bend, and goes along with her.
+// balanced. A directed limb keeps its bend, and goes along with her, but a second support stays as
+// near to its place as it can.
 pub fn Study.steadied(self) -> Study? {
   claim if result is some(study) { study.is_balanced() and study.directed == @directed }
   claim if result is some(study) { is_out_of_beam(study.pose) }
@@ -181,7 +183,14 @@ fn Study.refitted(self, take line: Line) -> Study {
   proved require line.stance == @line.stance
 
   var pose = line.fit(@pose.facing).0
-  for limb in @directed { pose.set_bend(limb, @pose.bend(limb)) }
+  for limb in @directed {
+    if line.stance.second == limb {
+      pose.set_bend(limb, nearest_bend(pose, limb, place_of(@pose, limb)))
+    } else {
+      pose.set_bend(limb, @pose.bend(limb))
+    }
+  }
+
   var study = Study { line, pose, directed: @directed }
   study.rebalance()
   study

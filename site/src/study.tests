@@ -2,7 +2,7 @@ import ./aim { Hold }
 import ./arcs { arc }
 import ./captions
 import ./curve { Curve }
-import ./helpers { lowest_flesh }
+import ./helpers { expect_both_down, lowest_flesh }
 import ./point { Point }
 import ./pose { Stance }
 import ./skeleton { Skeleton }
@@ -94,16 +94,22 @@ test "no directing stroke puts a limb through the beam" (
   stroke: List<(i8, u8)>,
 ) {
   var study = Study(Line(scribble(corners), stance))
+  expect_both_down(study.pose)
   if limb != stance.limb { study.direct(Grip { limb, hold }, scribble(stroke)) }
   expect lowest_gap(study) >= -2.0
+  expect_both_down(study.pose)
 }
 
 type Change = direct(Limb, Hold, i8, u8) | release(Limb) | turn_around | stand_on(Stance) | steady
 type Changes = List<Change> where it.size <= 6
 
-test "no run of changes leaves her in the beam" (corners: List<(i8, u8)>, changes: Changes) {
+test "no run of changes leaves her in the beam, or a support off it" (
+  first: Stance,
+  corners: List<(i8, u8)>,
+  changes: Changes,
+) {
   set_time_limit(2m)
-  var study = Study(Line(scribble(corners), :foot))
+  var study = Study(Line(scribble(corners), first))
   for change in changes {
     match change {
       :direct(limb, hold, x, y) => if limb != study.line.stance.limb {
@@ -116,6 +122,7 @@ test "no run of changes leaves her in the beam" (corners: List<(i8, u8)>, change
     }
 
     expect lowest_gap(study) >= -2.0
+    expect_both_down(study.pose)
   }
 }
 
@@ -167,4 +174,20 @@ test "going between one support and two keeps all but the near limb's stroke" {
   }
 
   expect on_both.master(second) == :second and on_both.standing_on(one).master(second) == :balance
+}
+
+test "a second support that was slid stays put, whatever else is directed or steadied" {
+  side = each(1.0, -1.0)
+  var study = Study(Line(arc(160.0, 90.0 - 38.0 * side), :both_feet))
+  study.direct(
+    Grip { limb: :near_leg, hold: each(Hold.root, Hold.middle, Hold.tip) },
+    to(12.0 * side, 70.0),
+  )
+  study.direct(Grip { limb: :near_arm, hold: :tip }, to(200.0 * side, 100.0))
+  expect not study.is_balanced()
+  for after in [study, study.steadied() else panic("she wasn't steadied")] {
+    expect node(after, :near_leg, 2).x.is_near(12.0 * side, 1e-9)
+      and after.master(:near_leg) == :stroke
+    expect_both_down(after.pose)
+  }
 }
