@@ -3,9 +3,10 @@
 import math { pi }
 import ./anatomy { Limb, Part }
 import ./figure { Outline, outlines }
+import ./footing { bend_at, nearest_bend, place_of, rests_on_both }
 import ./paths { low_points }
 import ./point { Point }
-import ./pose { Facing, Pose, Stance }
+import ./pose { Bend, Facing, Pose, Stance }
 import ./skeleton { Skeleton }
 import ./support { is_out_of_beam, pad_at }
 import ./weight { Weighing }
@@ -49,7 +50,33 @@ fn between(from: Pose, goal: Pose, share: F64) -> Pose {
     pose.set_bend(part, bend)
   }
 
+  if goal.stance.second is some(second) and keeps_both_down(from, goal) {
+    pose.set_bend(second, sliding(pose, second, place_of(from, second), goal, share))
+  }
+
   pose
+}
+
+pub fn keeps_both_down(from: Pose, goal: Pose) -> Bool {
+  from.stance == goal.stance and rests_on_both(from) and rests_on_both(goal)
+}
+
+// Turning its joints evenly would lift her second support. So it goes its share of the way along
+// the beam, and skips any of the way that it can't reach.
+fn sliding(pose: Pose, second: Limb, start: F64, goal: Pose, share: F64) -> Bend {
+  end = place_of(goal, second)
+  var place = approach(start, end, share)
+  while place != end {
+    if bend_at(pose, second, place) is some(bend) { return bend }
+    place = approach(place, end, 0.15)
+  }
+
+  first = pose.stance.limb
+  if pose.bend(first) == goal.bend(first) {
+    goal.bend(second)
+  } else {
+    nearest_bend(pose, second, end)
+  }
 }
 
 // How many degrees she rocks toward her fall. It's less than usual if the beam is in the way.

@@ -1,6 +1,8 @@
+import ./aim { Grip }
 import ./anatomy { limbs }
 import ./arcs { arc }
-import ./helpers { AnyPose, drawn_flesh, lowest_flesh }
+import ./curve { Curve }
+import ./helpers { AnyPose, drawn_flesh, expect_both_down, lowest_flesh }
 import ./line { Line }
 import ./samples { sample_sheet }
 import ./study { Study }
@@ -64,6 +66,35 @@ test "she gets from any sample to any other without going through the beam" {
 test "she always arrives" (from: AnyPose, goal: AnyPose) {
   start = AnyPose { ..goal, shares: from.shares }
   expect way(start.pose(), goal.pose()).last() == goal.pose()
+}
+
+data AnyLine { is_on_feet: Bool, lean: i8, bow: i8, length: u8 }
+
+fn AnyLine.slid_to(self, x: i8) -> Pose {
+  curve = arc(100.0 + F64(@length) / 2.0, 90.0 + F64(@lean) / 2.0, bow: F64(@bow))
+  var study = Study(Line(curve, if @is_on_feet { :both_feet } else { :both_hands }))
+  limb: Limb = if @is_on_feet { :near_leg } else { :near_arm }
+  study.direct(Grip { limb, hold: :tip }, Curve.through([Point(F64(x), 50.0)]))
+  study.pose
+}
+
+test "both supports stay on the beam all through a slide" (line: AnyLine, from: i8, to: i8) {
+  set_time_limit(2m)
+  for pose in way(line.slid_to(from), line.slid_to(to)) {
+    expect_both_down(pose)
+    expect lowest_flesh(pose) >= -2.0
+  }
+}
+
+test "they stay on it between two lines too" (from: AnyLine, goal: AnyLine, places: (i8, i8)) {
+  set_time_limit(2m)
+  start = AnyLine { ..from, is_on_feet: goal.is_on_feet }
+  for pose in way(start.slid_to(places.0), goal.slid_to(places.1)) { expect_both_down(pose) }
+}
+
+test "a slide goes its share of the way along the beam" {
+  line = AnyLine { is_on_feet: true, lean: -76, bow: 0, length: 120 }
+  expect place_of(eased(line.slid_to(20), line.slid_to(60), 0.25), :near_leg).is_near(30.0, 1e-9)
 }
 
 // The mark stays with the pose that she's trying to hold.

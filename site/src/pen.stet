@@ -27,6 +27,8 @@ pub live shown: Placed? = if @outcome is some(:posed(placed)) { placed } else { 
 // The limb that the pen is directing, or that it would direct if it came down.
 pub live grip: Grip? = if @stroke is some(stroke) { stroke.grip() } else { hovered_grip() }
 
+pub live is_sliding = @stroke?.grip() is some(held) and book.stance.second == held.limb
+
 fn hovered_grip() -> Grip? { (try @at_rest).grip_at(try @hover) }
 
 // A second finger, or the side of a hand, doesn't interrupt the first.

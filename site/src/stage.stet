@@ -1,6 +1,6 @@
 // How far she has got toward the pose on the easel. The picture and the panel both judge her
 // balance from here, so they agree while she moves.
-import ./motion { approach, eased, standing }
+import ./motion { approach, eased, keeps_both_down, standing }
 import ./pen
 import ./pose { Pose }
 import ./shares { Share, shares }
@@ -48,5 +48,8 @@ task move_into_pose {
 
 fn advanced(share: F64) -> Position? {
   (from, to) = (try @position, try @goal)
+
+  // If a slide begins while her second support is still coming down, it lands at once.
+  if pen.is_sliding and not keeps_both_down(from.pose, to.pose) { return to }
   Position { pose: eased(from.pose, to.pose, share), x: approach(from.x, to.x, share) }
 }

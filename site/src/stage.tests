@@ -1,6 +1,6 @@
 // These play through standing her on both feet or both hands, and read back what the easel shows.
 import test_tabs { BrowserTab, css, open_tab, wait }
-import ./helpers { captions_on, corners, masters, path, shares_in_panel, sweep }
+import ./helpers { begin, captions_on, corners, masters, path, shares_in_panel, sweep }
 import ./point { Point }
 
 with test_tabs
@@ -72,11 +72,31 @@ test "Both feet brings down the Attitude's leg, and forgets its stroke" {
   expect joints(tab, :near_leg)[3].y.is_near(1.04, 0.01)
 }
 
+fn expect_toes_to_stay_down(tab: BrowserTab) {
+  for _ in 0..12 {
+    wait(17ms)
+    expect joints(tab, :near_leg)[3].y == 1.04
+  }
+}
+
+test "a slide that begins before her foot has come down keeps it on the beam" {
+  set_time_limit(2m)
+  tab = draw("Foot", [(0, 0), (0, 160)])
+  tab.click("Both feet")
+  wait(50ms)
+  expect joints(tab, :near_leg)[3].y > 10.0
+  begin(tab, [(0, 85), (-100, 60)])
+  expect_toes_to_stay_down(tab)
+}
+
 test "a stroke from her hip slides her near foot out to its toes, and Free puts it back" {
   set_time_limit(2m)
   tab = draw("Both feet", [(0, 0), (0, 160)])
   before = (joints(tab, :spine), joints(tab, :far_leg))
-  sweep(tab, [(0, 85), (100, 60)])
+  begin(tab, [(0, 85), (100, 60)])
+  expect_toes_to_stay_down(tab)
+  tab.pointer_up()
+  wait(1s)
   [_, _, ankle, toes] = joints(tab, :near_leg) else panic("a leg has four points")
   expect 44.0 <= toes.x <= 52.0 and toes.y == 1.04 and ankle.y > 12.0
   expect (joints(tab, :spine), joints(tab, :far_leg)) == before
