@@ -4,11 +4,11 @@ import ./anatomy { Limb, Link, Part }
 
 // What she stands on. A line of action starts along `limb`, and may run out along `lead`. Any
 // `second` limb holds her up too.
-pub table Stance | label: Str | limb: Limb | lead: Limb | second: Limb? {
-  foot           | "Foot"     | :far_leg   | :far_arm | none
-  both_feet      | "Both feet" | :far_leg   | :far_arm | :near_leg
-  hand           | "Hand"     | :far_arm   | :far_leg | none
-  both_hands     | "Both hands" | :far_arm   | :far_leg | :near_arm
+pub table Stance | label: Str   | limb: Limb | lead: Limb | second: Limb? {
+  foot           | "Foot"       | :far_leg   | :far_arm   | none
+  both_feet      | "Both feet"  | :far_leg   | :far_arm   | :near_leg
+  hand           | "Hand"       | :far_arm   | :far_leg   | none
+  both_hands     | "Both hands" | :far_arm   | :far_leg   | :near_arm
 }
 
 pub Stance is Json

@@ -1,6 +1,6 @@
 // These play through standing her on both feet or both hands, and read back what the easel shows.
 import test_tabs { BrowserTab, css, open_tab, wait }
-import ./helpers { begin, captions_on, corners, masters, path, shares_in_panel, sweep }
+import ./helpers { begin, captions_on, corners, is_wobbling, masters, path, shares_in_panel, sweep }
 import ./point { Point }
 
 with test_tabs
@@ -108,4 +108,82 @@ test "a stroke from her hip slides her near foot out to its toes, and Free puts 
   expect solid.size == 8 and solid[0] > 40.0 and solid[4..6] == [-5.0, 17.3]
   press(tab, "Free her near leg")
   expect_even_stand(tab)
+}
+
+// Where a drawn joint is on the easel, to the nearest centimeter.
+fn on_easel(tab: BrowserTab, point: Point) -> (Int, Int) {
+  transform = tab.attribute(css(".model"), "transform") else panic("she isn't there")
+  shift = transform.replace("translate(", "").replace(")", "").to_float() else panic("not a number")
+  ((point.x + shift).round().to_int_clamped(-999, 999), point.y.round().to_int_clamped(-999, 999))
+}
+
+test "a second foot turns a wobbling lean into a Lunge, and an arm keeps its stroke" {
+  set_time_limit(2m)
+  tab = draw("Foot", [(0, 0), (100, 125)])
+  before = (joints(tab, :spine), joints(tab, :far_leg))
+  expect caption(tab).ends_with("Wobbling") and joints(tab, :far_leg)[3].x > 0.0
+  press(tab, "Both feet")
+  expect caption(tab).ends_with("Balanced")
+    and (joints(tab, :spine), joints(tab, :far_leg)) == before
+  [hip, _, ankle, toes] = joints(tab, :near_leg) else panic("a leg has four points")
+  expect 65.0 <= ankle.x <= 85.0
+    and (ankle.y, toes.y) == (6.0, 1.04)
+    and hip.distance_to(ankle) < 72.0
+  expect 70 <= percent(tab, :near_leg) <= 80
+
+  (x, y) = on_easel(tab, joints(tab, :near_arm)[0])
+  sweep(tab, [(x, y), (x + 27, y), (x + 27, y + 39)])
+  arm = joints(tab, :near_arm)
+  for control in ["Foot", "Both feet"] {
+    press(tab, control)
+    expect joints(tab, :near_arm) == arm and masters(tab)[0] == "near arm follows your stroke"
+  }
+}
+
+test "a foot that's slid back stays there while she wobbles, and when she's steadied" {
+  set_time_limit(2m)
+  tab = draw("Foot", [(0, 0), (100, 125)])
+  press(tab, "Both feet")
+  sweep(tab, [on_easel(tab, joints(tab, :near_leg)[2]), on_easel(tab, joints(tab, :far_leg)[2])])
+  expect is_wobbling(tab) and has_no_shares(tab) and joints(tab, :near_leg) == joints(tab, :far_leg)
+  press(tab, "Steady her")
+  expect caption(tab).ends_with("Balanced") and joints(tab, :near_leg) == joints(tab, :far_leg)
+  expect masters(tab)[2] == "near leg follows your stroke"
+}
+
+fn expect_hands_flat(tab: BrowserTab) {
+  for run in [Run.near_arm, :far_arm] {
+    expect joints(tab, run)[2..].map(joint => joint.y) == [2.1, 0.98]
+  }
+}
+
+test "both hands stay down in a handstand, after Turn around, and after Surprise me" {
+  set_time_limit(3m)
+  tab = draw("Both hands", [(0, 0), (0, 195)])
+  expect caption(tab) == "6. Handstand Balanced" and joints(tab, :near_arm) == joints(tab, :far_arm)
+  expect shares_in_panel(tab) == ["50%", "50%", "", ""]
+    and masters(tab)[0] == "near arm holds her up too"
+  expect_hands_flat(tab)
+
+  // With motion off, she's in each pose at once.
+  tab.set_reduced_motion(true)
+  for turn in 0..=20 {
+    tab.click(if turn == 0 { "Turn around" } else { "Surprise me" })
+    wait(100ms)
+    expect path(tab, "#easel .plumb-line") == path(tab, ".poses li:nth-child(6) .plumb-line")
+    expect_hands_flat(tab)
+  }
+}
+
+test "a second hand that can't get under her weight stays down, and doesn't flail" {
+  set_time_limit(2m)
+  tab = draw("Hand", [(0, 0), (0, 50), (140, 60)])
+  press(tab, "Both hands")
+  expect caption(tab) == "6. Planche Wobbling"
+    and has_no_shares(tab)
+    and tab.is_visible(css("#easel .echo"))
+  expect_hands_flat(tab)
+  (arm, leg) = (joints(tab, :near_arm), joints(tab, :near_leg))
+  wait(200ms)
+  expect joints(tab, :near_arm) == arm and joints(tab, :near_leg) != leg
 }

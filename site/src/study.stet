@@ -7,6 +7,7 @@ import ./curve { Curve }
 import ./footing { nearest_bend, place_of }
 import ./line { Line }
 import ./pose { Facing, Pose, Stance }
+import ./stride { stand_on_both }
 import ./support { is_out_of_beam }
 import ./weight { weigh }
 
@@ -199,8 +200,8 @@ fn Study.refitted(self, take line: Line) -> Study {
 fn Study.rebalance(edit self) {
   free = @free_limbs()
   if @line.stance.second is some(second) and not @directed.has(second) {
-    @pose.set_bend(second, @pose.bend(@line.stance.limb))
+    stand_on_both(edit @pose, second, free)
+  } else {
+    counterpoise(edit @pose, free)
   }
-
-  counterpoise(edit @pose, free)
 }

@@ -71,7 +71,12 @@ pub spec fn is_over(point: Point, support: Support) -> Bool {
 }
 
 // A moment is the sum of each load's mass times its position.
-pub type Weighing { pub readonly support: Support, pub readonly mass: Int, moment_x: Int, moment_y: Int }
+pub type Weighing {
+  pub readonly support: Support,
+  pub readonly mass: Int,
+  moment_x: Int,
+  moment_y: Int,
+}
   claim @moment_x.abs() <= 10_000 * @mass and @moment_y.abs() <= 10_000 * @mass
 
 pub fn weigh(pose: Pose) -> Weighing {
