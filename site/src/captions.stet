@@ -3,7 +3,7 @@ import ./anatomy { Part }
 import ./pose { Pose }
 import ./sheet { Sheet }
 import ./skeleton { Skeleton }
-import ./support { sole }
+import ./support { contact, sole }
 import ./weight { Weighing, weigh }
 
 pub fn verdict(weighing: Weighing) -> Str {
@@ -46,17 +46,27 @@ pub fn tally(sheet: Sheet) -> Text {
 // The nearest thing that a coach would call it.
 pub fn title(pose: Pose) -> Str {
   skeleton = Skeleton(pose)
-  (support, own_sole) = (weigh(pose).support, sole(pose))
-  is_propped = support.left < own_sole.left - 200 or support.right > own_sole.right + 200
   pitch = pitch_of(pose, skeleton)
-  if is_propped {
-    return if -160.0 < pitch < -45.0 { "Bridge" } else { "Two-point hold" }
+  if is_propped(pose, skeleton) {
+    if -160.0 < pitch < -45.0 { return "Bridge" }
+    if pose.stance != :both_feet { return "Two-point hold" }
   }
 
   match pose.stance {
     :hand | :both_hands => hand_title(pose, pitch)
-    :foot | :both_feet => foot_title(pose, pitch)
+    :foot => foot_title(pose, pitch)
+    :both_feet => feet_title(pose, skeleton, pitch)
   }
+}
+
+// Something other than her second support rests on the beam, over 20 cm from her first.
+fn is_propped(pose: Pose, skeleton: Skeleton) -> Bool {
+  own = sole(pose)
+  Part.all.any(
+    part => pose.stance.second != part
+      and contact(pose, skeleton, part) is some(under)
+      and (under.left < own.left - 200 or under.right > own.right + 200)
+  )
 }
 
 // How many degrees her trunk leans forward from upright. It's negative if she leans back.
@@ -81,6 +91,7 @@ fn foot_title(pose: Pose, pitch: F64) -> Str {
     return if hip < 20.0 { "Scale" } else { "Forward fold" }
   }
 
+  if is_squatting(pose) { return "Squat" }
   if hip < -25.0 {
     return if knee > 40.0 { "Attitude" } else { "Arabesque" }
   }
@@ -88,3 +99,15 @@ fn foot_title(pose: Pose, pitch: F64) -> Str {
   if hip < 45.0 { return "Stand" }
   if knee > 70.0 { "Passé" } else if hip - pitch > 110.0 { "High kick" } else { "Front balance" }
 }
+
+fn feet_title(pose: Pose, skeleton: Skeleton, pitch: F64) -> Str {
+  // A fold can carry her trunk on past upside down, where it seems to lean back.
+  if pitch > 60.0 or (pitch < -135.0 and pose.bend(:far_leg)[0] > 90.0) { return "Forward fold" }
+  if pitch < -40.0 { return "Layback" }
+
+  apart = (skeleton.chain(:near_leg)[2].x - skeleton.chain(:far_leg)[2].x).abs()
+  if apart > 35.0 and max(pose.bend(:near_leg)[1], pose.bend(:far_leg)[1]) > 25.0 { return "Lunge" }
+  if is_squatting(pose) { "Squat" } else { "Stand" }
+}
+
+fn is_squatting(pose: Pose) -> Bool { pose.bend(:far_leg)[1] > 70.0 }

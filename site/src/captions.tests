@@ -1,5 +1,8 @@
 import ./arcs { arc }
+import ./curve { Curve }
+import ./helpers { AnyPose }
 import ./line { Line }
+import ./point { Point }
 import ./pose { Bend, Facing, Stance }
 import ./study { Study }
 
@@ -23,6 +26,46 @@ test "a pose is named for its free leg, whichever way she faces" {
 test "an arch is a bridge only with her belly up" {
   study = Study(Line(arc(190.0, 90.0, bow: -180.0), :foot))
   expect title(study.pose) == "Bridge" and title(study.turned_around().pose) == "Two-point hold"
+}
+
+fn through(corners: [(Int, Int)], side: Int, stance: Stance) -> Study {
+  points = corners.map(((x, y)) => Point(F64(x * side), F64(y)))
+  Study(Line(Curve.through([Point {}].list() + points), stance))
+}
+
+test "on both feet, a pose is named for her trunk and her legs, whichever way she faces" {
+  side = each(1, -1)
+  expect title(through([(0, 160)], side, :both_feet).pose) == "Stand"
+  expect title(through([(100, 125)], side, :both_feet).pose) == "Lunge"
+  expect title(through([(30, 30), (-15, 45), (25, 110)], side, :both_feet).pose) == "Squat"
+  expect title(through([(-12, 82), (100, 95)], side, :both_feet).pose) == "Forward fold"
+  arch = arc(160.0, 90.0 - 30.0 * F64(side), bow: 110.0 * F64(side))
+  expect title(Study(Line(arch, :both_feet)).pose) == "Layback"
+}
+
+test "an arch on both feet is a Bridge, or with her belly down a Forward fold" {
+  study = Study(Line(arc(190.0, 90.0, bow: -180.0), :foot)).standing_on(:both_feet)
+  expect title(study.pose) == "Bridge" and title(study.turned_around().pose) == "Forward fold"
+}
+
+test "a fold that goes on past upside down is still a fold" {
+  var pose = Pose.upright(:both_feet, :right)
+  for limb in [Part.near_leg, :far_leg] { pose.set_bend(limb, [155.0, 0.0, 74.0]) }
+  pose.set_bend(:spine, [50.0, 35.0, 0.0])
+  expect pitch_of(pose, Skeleton(pose)) < 0.0 and title(pose) == "Forward fold"
+}
+
+test "on both feet, she only ever has one of six names" (generated: AnyPose) {
+  name = title(AnyPose { ..generated, stance: :both_feet }.pose())
+  expect name is "Stand" | "Lunge" | "Squat" | "Forward fold" | "Layback" | "Bridge"
+}
+
+test "a second hand doesn't change a pose's name, however far it steps" {
+  study = Study(Line(arc(190.0, each(40.0, 60.0, 90.0)), :hand))
+  both = study.standing_on(:both_hands).pose
+  var lifted = both.standing_on(:hand)
+  lifted.set_bend(:near_arm, [0.0, 0.0, 0.0])
+  expect title(both) == title(lifted) and title(both) != "Two-point hold"
 }
 
 // weight.tests works out these two distances.

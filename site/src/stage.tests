@@ -100,7 +100,7 @@ test "a stroke from her hip slides her near foot out to its toes, and Free puts 
   [_, _, ankle, toes] = joints(tab, :near_leg) else panic("a leg has four points")
   expect 44.0 <= toes.x <= 52.0 and toes.y == 1.04 and ankle.y > 12.0
   expect (joints(tab, :spine), joints(tab, :far_leg)) == before
-  expect caption(tab).ends_with("Balanced") and percent(tab, :far_leg) >= 85
+  expect caption(tab) == "6. Stand Balanced" and percent(tab, :far_leg) >= 85
   expect masters(tab)[2] == "near leg follows your stroke"
 
   // The bar is solid under each foot, and only there.
@@ -123,7 +123,7 @@ test "a second foot turns a wobbling lean into a Lunge, and an arm keeps its str
   before = (joints(tab, :spine), joints(tab, :far_leg))
   expect caption(tab).ends_with("Wobbling") and joints(tab, :far_leg)[3].x > 0.0
   press(tab, "Both feet")
-  expect caption(tab).ends_with("Balanced")
+  expect caption(tab) == "6. Lunge Balanced"
     and (joints(tab, :spine), joints(tab, :far_leg)) == before
   [hip, _, ankle, toes] = joints(tab, :near_leg) else panic("a leg has four points")
   expect 65.0 <= ankle.x <= 85.0
@@ -186,4 +186,12 @@ test "a second hand that can't get under her weight stays down, and doesn't flai
   (arm, leg) = (joints(tab, :near_arm), joints(tab, :near_leg))
   wait(200ms)
   expect joints(tab, :near_arm) == arm and joints(tab, :near_leg) != leg
+}
+
+test "a squat is called one on either one foot or both" {
+  set_time_limit(2m)
+  tab = draw("Foot", [(0, 0), (30, 30), (-15, 45), (25, 110)])
+  expect caption(tab) == "6. Squat Balanced" and joints(tab, :near_leg)[3].y > 45.0
+  press(tab, "Both feet")
+  expect caption(tab) == "6. Squat Balanced" and joints(tab, :near_leg) == joints(tab, :far_leg)
 }
