@@ -3,6 +3,7 @@ import functools
 import http.server
 import json
 import os
+import pathlib
 import shutil
 import signal
 import subprocess
@@ -99,6 +100,21 @@ def sweep(browser, points):
           .matrixTransform(document.querySelector('#easel').getScreenCTM()).toJSON()""")
         browser.call("Input.dispatchMouseEvent", type=kind, x=place["x"], y=place["y"], button="left")
     settle(browser)
+
+
+def press(browser, label):
+    browser.evaluate(f"""[...document.querySelectorAll('button')]
+      .find(button => button.textContent == '{label}').click()""")
+
+
+def open_saved_file(browser, folder):
+    browser.call("Page.setDownloadBehavior", behavior="allow", downloadPath=folder)
+    press(browser, "Save SVG")
+    file = pathlib.Path(folder, "reference-sheet.svg")
+    while not file.exists():
+        time.sleep(0.05)
+    browser.call("Page.navigate", url=file.as_uri())
+    browser.wait_until("document.documentElement.tagName == 'svg' && document.readyState == 'complete'")
 
 
 class QuietFiles(http.server.SimpleHTTPRequestHandler):

@@ -1,12 +1,10 @@
 #!/usr/bin/env python3
 """Looks at the faint copy's pixels in the built page and the saved file, which page tests can't."""
 import math
-import pathlib
 import sys
 import tempfile
-import time
 
-from browser import open_pose, run, settle, sweep
+from browser import open_pose, open_saved_file, press, run, settle, sweep
 
 # Finds the faint copies that are drawn in these pictures, and the top of the beam under each.
 FIND = """(pictures => {
@@ -90,26 +88,11 @@ def check_copies(browser, place, pictures, count):
     return sunk
 
 
-def press(browser, label):
-    browser.evaluate(f"""[...document.querySelectorAll('button')]
-      .find(button => button.textContent == '{label}').click()""")
-
-
 def draw_wobbling_pose(browser, stance, points):
     press(browser, "New pose")
     press(browser, stance)
     sweep(browser, points)
     return check_copies(browser, f"the easel after {points}", "#easel", 1)
-
-
-def open_saved_file(browser, folder):
-    browser.call("Page.setDownloadBehavior", behavior="allow", downloadPath=folder)
-    press(browser, "Save SVG")
-    file = pathlib.Path(folder, "reference-sheet.svg")
-    while not file.exists():
-        time.sleep(0.05)
-    browser.call("Page.navigate", url=file.as_uri())
-    browser.wait_until("document.documentElement.tagName == 'svg' && document.readyState == 'complete'")
 
 
 def check(browser):
