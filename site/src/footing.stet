@@ -30,6 +30,15 @@ fn is_down(stance: Stance, second: Limb, first_bend: Bend, second_bend: Bend) ->
     and (stance.is_on_feet() or raised <= 0.01)
 }
 
+// Giving the second this bend would rest it on the beam.
+pub fn lands(pose: Pose, second: Limb, bend: Bend) -> Bool {
+  [root, middle, end] = second.joints()
+  root.allows(bend[0])
+    and middle.allows(bend[1])
+    and end.allows(bend[2])
+    and is_down(pose.stance, second, pose.bend(pose.stance.limb), bend)
+}
+
 pub fn place_of(pose: Pose, second: Limb) -> F64 {
   Skeleton(pose).chain(second)[2].x * pose.facing.sign
 }
@@ -40,6 +49,9 @@ pub const longest_stride = 158
 // The bend for the whole centimeter nearest to a place that the second can reach. It can always
 // go beside the first.
 pub fn nearest_bend(pose: Pose, second: Limb, place: F64) -> Bend {
+  proved require pose.stance.second == second
+  claim lands(pose, second, result)
+
   places = List.filled_by(2 * longest_stride + 1, at => F64(at - longest_stride))
   for tried in places.sorted_by(each => (each - place).abs()) {
     if bend_at(pose, second, tried) is some(bend) { return bend }
@@ -54,6 +66,10 @@ const highest_heel = 72
 // The bend that puts the second at a place, with its heel as low as it can be. It's none if a joint
 // would pass its limit, or if a knee or an elbow would be in the beam.
 pub fn bend_at(pose: Pose, second: Limb, place: F64) -> Bend? {
+  proved require pose.stance.second == second
+  claim if result is some(bend) { lands(pose, second, bend) }
+  claim if place == 0.0 { result is not none }
+
   if place == 0.0 { return pose.bend(pose.stance.limb) }
   reach = Reach(pose)
   for degrees in 0..=(if pose.stance.is_on_feet() { highest_heel } else { 0 }) by 2 {
@@ -71,7 +87,7 @@ pub fn bend_at(pose: Pose, second: Limb, place: F64) -> Bend? {
       }
     }
 
-    if is_down(pose.stance, second, pose.bend(pose.stance.limb), bend) { return bend }
+    if lands(pose, second, bend) { return bend }
   }
 
   none
@@ -81,7 +97,7 @@ fn clear_bend(pose: Pose, second: Limb, reach: Reach, place: F64, heel: F64) -> 
   bend = try reach.bend_to(second, place, heel)
   var trial = copy pose
   trial.set_bend(second, bend)
-  if sinking(trial, Skeleton(trial), second) < 1.0 { trial.bend(second) } else { none }
+  if sinking(trial, Skeleton(trial), second) < 1.0 { bend } else { none }
 }
 
 // What the second has in common with the first, as if she faced right. `at_rest` is the heading of

@@ -1,6 +1,7 @@
 // What a stroke on the easel means. Its points are in centimeters from the middle of the beam.
 import ./aim { Grip }
 import ./curve { Curve }
+import ./footing { rests_on_both }
 import ./grips { grip_at }
 import ./line { Line, from_support }
 import ./point { Point }
@@ -85,6 +86,12 @@ pub fn Gesture.outcome(self) -> Outcome {
       and if result is :posed(after) {
         after.study.directed.is_empty() and after.study.pose.stance == stance
       }
+  }
+
+  // No stroke lifts her second support, wherever the pen has got to.
+  claim if result is :posed(after) {
+    rests_on_both(after.study.pose)
+      or (@purpose is :direct(_, before) and not rests_on_both(before.study.pose))
   }
 
   match @purpose {

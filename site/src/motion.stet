@@ -3,7 +3,7 @@
 import math { pi }
 import ./anatomy { Limb, Part }
 import ./figure { Outline, outlines }
-import ./footing { bend_at, nearest_bend, place_of, rests_on_both }
+import ./footing { bend_at, lands, nearest_bend, place_of, rests_on_both }
 import ./paths { low_points }
 import ./point { Point }
 import ./pose { Bend, Facing, Pose, Stance }
@@ -27,6 +27,7 @@ pub fn approach(from: F64, goal: F64, share: F64) -> F64 {
 // beam.
 pub fn eased(from: Pose, goal: Pose, share: F64) -> Pose {
   claim is_out_of_beam(result) or identical(result, goal)
+  claim if keeps_both_down(from, goal) { keeps_both_down(result, goal) }
 
   var pose = between(from, goal, share)
   for _ in 0..20 {
@@ -39,6 +40,8 @@ pub fn eased(from: Pose, goal: Pose, share: F64) -> Pose {
 
 // There's no halfway between a hand and a foot, or between left and right, so those are instant.
 fn between(from: Pose, goal: Pose, share: F64) -> Pose {
+  claim if keeps_both_down(from, goal) { keeps_both_down(result, goal) }
+
   var pose = goal
   if from.stance.limb != goal.stance.limb or from.facing != goal.facing { return pose }
   for part in Part.all {
@@ -64,6 +67,9 @@ pub fn keeps_both_down(from: Pose, goal: Pose) -> Bool {
 // Turning its joints evenly would lift her second support. So it goes its share of the way along
 // the beam, and skips any of the way that it can't reach.
 fn sliding(pose: Pose, second: Limb, start: F64, goal: Pose, share: F64) -> Bend {
+  proved require pose.stance.second == second
+  claim lands(pose, second, result)
+
   end = place_of(goal, second)
   var place = approach(start, end, share)
   while place != end {
@@ -71,12 +77,8 @@ fn sliding(pose: Pose, second: Limb, start: F64, goal: Pose, share: F64) -> Bend
     place = approach(place, end, 0.15)
   }
 
-  first = pose.stance.limb
-  if pose.bend(first) == goal.bend(first) {
-    goal.bend(second)
-  } else {
-    nearest_bend(pose, second, end)
-  }
+  last = goal.bend(second)
+  if lands(pose, second, last) { last } else { nearest_bend(pose, second, end) }
 }
 
 // How many degrees she rocks toward her fall. It's less than usual if the beam is in the way.

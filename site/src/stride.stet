@@ -1,7 +1,7 @@
 // Chooses a place for her second support, when no stroke has.
-import ./anatomy { Limb }
+import ./anatomy { Limb, Part }
 import ./balance { counterpoise }
-import ./footing { bend_at, longest_stride }
+import ./footing { bend_at, lands, longest_stride, rests_on_both }
 import ./pose { Bend, Pose }
 import ./skeleton { Skeleton }
 import ./support { contact }
@@ -9,6 +9,16 @@ import ./weight { Weighing, loads, weigh }
 
 // It goes beside the first if her free limbs can balance her so, and otherwise toward her fall.
 pub fn stand_on_both(edit pose: Pose, second: Limb, free: [Limb]) {
+  proved require pose.stance.second == second
+  proved require every limb in free { not pose.stance.stands_on(limb) }
+  claim rests_on_both(pose)
+  claim pose.stance == old pose.stance and pose.facing == old pose.facing
+  claim every part: Part {
+    part == second
+      or (any limb in free { limb == part })
+      or identical(pose.bend(part), (old pose).bend(part))
+  }
+
   pose.set_bend(second, pose.bend(pose.stance.limb))
   counterpoise(edit pose, free)
   weighing = weigh(pose)
@@ -28,9 +38,14 @@ const share_of_second = 0.75
 // the one that gets furthest under her weight, and then the one that comes nearest to a quarter.
 // `fall` is 1 for the right, and -1 for the left.
 fn step_toward(fall: F64, pose: Pose, second: Limb) -> Bend {
+  proved require pose.stance.second == second
+  claim lands(pose, second, result)
+
   first = contact(pose, Skeleton(pose), pose.stance.limb) else panic("her sole is on the beam")
   var best = pose.bend(pose.stance.limb), least = (F64.infinity(), F64.infinity())
   for length in 0..=longest_stride {
+    invariant lands(pose, second, best)
+
     bend = bend_at(pose, second, F64(length) * fall * pose.facing.sign) else continue
     var trial = copy pose
     trial.set_bend(second, bend)

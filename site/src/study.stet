@@ -4,7 +4,7 @@ import ./aim { Grip, aimed_bend }
 import ./anatomy { Limb, Part, limbs }
 import ./balance { counterpoise }
 import ./curve { Curve }
-import ./footing { nearest_bend, place_of }
+import ./footing { nearest_bend, place_of, rests_on_both }
 import ./line { Line }
 import ./pose { Facing, Pose, Stance }
 import ./stride { stand_on_both }
@@ -37,6 +37,7 @@ const wobble_penalty = 250.0
 // She faces whichever way suits the line better, and to the right if there's nothing in it.
 pub fn Study.new(line: Line) -> Study {
   claim identical(result.line, line) and result.directed.is_empty()
+  claim rests_on_both(result.pose)
 
   (right, right_cost) = attempt(line, :right)
   (left, left_cost) = attempt(line, :left)
@@ -73,7 +74,8 @@ pub fn Study.master(self, limb: Limb) -> Master {
 
 pub fn Study.free_limbs(self) -> List<Limb> { limbs.filter(limb => @master(limb) == :balance) }
 
-// Nothing has changed but this one limb, and the limbs that the page is using to balance her.
+// Nothing has changed but this one limb, and the limbs that the page is using to balance her. Those
+// include a second support that no stroke has placed.
 pub spec fn leaves_the_rest(limb: Limb, before: Study, after: Study) -> Bool {
   identical(after.line, before.line)
     and after.pose.facing == before.pose.facing
@@ -94,6 +96,7 @@ pub fn Study.direct(edit self, grip: Grip, stroke: Curve) {
   require grip.limb != @line.stance.limb
   claim @master(grip.limb) == :stroke
   claim leaves_the_rest(grip.limb, old self, self)
+  claim if rests_on_both(old @pose) { rests_on_both(@pose) }
 
   // Balancing doesn't take back any of what the stroke asked for.
   claim @pose.bend(grip.limb) == aimed_bend(old @pose, grip, stroke)
@@ -109,6 +112,7 @@ pub fn Study.direct(edit self, grip: Grip, stroke: Curve) {
 pub fn Study.release(edit self, limb: Limb) {
   claim @master(limb) != :stroke
   claim leaves_the_rest(limb, old self, self)
+  claim if rests_on_both(old @pose) { rests_on_both(@pose) }
 
   if not @directed.has(limb) { return }
   @directed.retain(other => other != limb)
@@ -123,6 +127,7 @@ pub fn Study.release(edit self, limb: Limb) {
 // This fits her afresh, so it forgets her directing strokes.
 pub fn Study.turned_around(self) -> Study {
   claim identical(result.line, @line) and result.directed.is_empty()
+  claim rests_on_both(result.pose)
 
   attempt(@line, @pose.facing.opposite()).0
 }
@@ -130,8 +135,21 @@ pub fn Study.turned_around(self) -> Study {
 // Going between her feet and her hands fits her afresh too. Going between one and both only takes
 // the near limb from its master.
 pub fn Study.standing_on(self, stance: Stance) -> Study {
-  claim result.pose.stance == stance
+  claim result.pose.stance == stance and rests_on_both(result.pose)
   claim if stance.limb != @line.stance.limb { result.directed.is_empty() }
+  claim if stance.limb == @line.stance.limb {
+    identical(result.line, Line { ..@line, stance })
+      and result.pose.facing == @pose.facing
+      and holds_still(:spine, self, result)
+      and every limb: Limb {
+        if stance.second == limb or @line.stance.second == limb {
+          result.master(limb) != :stroke
+        } else {
+          result.master(limb) == @master(limb)
+            and (@master(limb) == :balance or holds_still(limb, self, result))
+        }
+      }
+  }
 
   if stance.limb != @line.stance.limb { return Study(Line(@line.curve, stance)) }
   var study = Study {
@@ -149,7 +167,7 @@ pub fn Study.standing_on(self, stance: Stance) -> Study {
 // near to its place as it can.
 pub fn Study.steadied(self) -> Study? {
   claim if result is some(study) { study.is_balanced() and study.directed == @directed }
-  claim if result is some(study) { is_out_of_beam(study.pose) }
+  claim if result is some(study) { is_out_of_beam(study.pose) and rests_on_both(study.pose) }
 
   // She's only given up on if no tilt of 2°, 4° and so on up to 90° would do.
   claim if result is none {
@@ -159,7 +177,7 @@ pub fn Study.steadied(self) -> Study? {
   var barely: Study? = none
   for step in 1..=45 {
     invariant match barely {
-      some(held) => held.can_be_held() and held.directed == @directed
+      some(held) => held.can_be_held() and held.directed == @directed and rests_on_both(held.pose)
       none => every tried in 1..step { not @leaning_back(2 * tried).can_be_held() }
     }
 
@@ -173,7 +191,7 @@ pub fn Study.steadied(self) -> Study? {
 }
 
 fn Study.leaning_back(self, degrees: Int) -> Study {
-  claim result.directed == @directed
+  claim result.directed == @directed and rests_on_both(result.pose)
 
   @refitted(@line.tilted(F64(degrees) * weigh(@pose).overhang().sign()))
 }
@@ -182,14 +200,17 @@ fn Study.can_be_held(self) -> Bool { @is_balanced() and is_out_of_beam(@pose) }
 
 fn Study.refitted(self, take line: Line) -> Study {
   proved require line.stance == @line.stance
+  claim result.directed == @directed and rests_on_both(result.pose)
 
   var pose = line.fit(@pose.facing).0
   for limb in @directed {
-    if line.stance.second == limb {
-      pose.set_bend(limb, nearest_bend(pose, limb, place_of(@pose, limb)))
-    } else {
-      pose.set_bend(limb, @pose.bend(limb))
-    }
+    invariant pose.stance == line.stance
+
+    pose.set_bend(limb, @pose.bend(limb))
+  }
+
+  if line.stance.second is some(second) and @directed.has(second) {
+    pose.set_bend(second, nearest_bend(pose, second, place_of(@pose, second)))
   }
 
   var study = Study { line, pose, directed: @directed }
@@ -198,6 +219,16 @@ fn Study.refitted(self, take line: Line) -> Study {
 }
 
 fn Study.rebalance(edit self) {
+  claim identical(@line, old @line) and identical(@directed, old @directed)
+  claim @pose.facing == old @pose.facing and holds_still(:spine, old self, self)
+  claim every limb: Limb {
+    @master(limb) is :balance | :second or holds_still(limb, old self, self)
+  }
+
+  claim if rests_on_both(old @pose) or (any limb: Limb { @master(limb) == :second }) {
+    rests_on_both(@pose)
+  }
+
   free = @free_limbs()
   if @line.stance.second is some(second) and not @directed.has(second) {
     stand_on_both(edit @pose, second, free)

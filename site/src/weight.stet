@@ -82,6 +82,7 @@ pub type Weighing {
 pub fn weigh(pose: Pose) -> Weighing {
   claim result.support == Support.under(pose, pads(pose, Skeleton(pose)))
   claim result.is_balanced() == stands(loads(Skeleton(pose)), result.support)
+  claim result.mass == 1000
 
   // The center that's drawn is where her weights balance out, and it agrees with the verdict.
   claim is_center_of(loads(Skeleton(pose)), result.center())
@@ -145,6 +146,11 @@ pub fn Weighing.is_balanced(self) -> Bool {
 // How hard her weight turns her to the right about the middle of a stretch of the beam. It's twice
 // the usual figure, which keeps it whole.
 pub fn Weighing.torque_about_middle(self, stretch: Support) -> Int {
+  // So it measures how far her center is from that middle.
+  claim if @mass == 1000 {
+    (F64(result) / 20_000.0 - (@center().x - stretch.middle())).abs() <= 1e-9
+  }
+
   2 * @moment_x - @mass * (stretch.left + stretch.right)
 }
 
