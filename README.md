@@ -52,13 +52,21 @@ No proof covers a view or a style sheet, so all that reaches the screen is only 
 
 That holds in every pose that she settles in, and all through a slide. She may lift the second while she rocks, or moves to another pose. It points the way that she faces and lies flat, but a foot raises its heel to reach where a flat one can't.
 
+- **Checked on every call:** that the angles found for the second put its tip as low as the first's, pointing the same way, with a wrist as low too and an ankle no lower. If none pass, it takes the first's own angles (footing.stet).
+- **Proved:** a new line, Turn around, a change of stance and Steady her all give a pose that passes that check. A directing stroke, wherever the pen has got to, and Free keep it so (study.stet, gesture.stet). So does each frame of a move between two such poses in one stance (motion.stet).
+- **Proved:** going between one support and two keeps her line, her facing and her spine, and the master and angles of any other limb that isn't free. It forgets the near limb's stroke (study.stet).
+- **Only tested:** that passing the check puts the drawn hand or foot on the beam. Where the second goes, by itself, under the pen or when she's steadied, and that its heel is as low as it can be. That it lands at once, if a slide begins while it's still coming down.
+
 ### The two shares add up to 100%, and the support nearer her center never has the smaller one
 
 Each limb bears at the middle between its leftmost and rightmost touch, and the shares follow the lever rule, in whole percents. With her center beyond one middle, that limb has 100%. Middles under 5 cm apart get 50% each.
 
+- **Proved:** there are no shares or two, and none while she wobbles. Two add up to 100%, and the one whose middle is nearer her center is never the smaller. Given two stretches of the beam, the share is as described above, to the nearest percent (shares.stet).
+- **Only tested:** finding each limb's stretch, and that there are shares just when two limbs and nothing else are down, which are both checked against the flesh that's drawn in generated poses. Where the bar is solid. That the panel and the pictures show the shares, and that none overlaps another or a caption (test/shares.py).
+
 ### Each directing stroke controls exactly one limb
 
-- **Proved:** a stroke's limb is settled where the pen comes down, and is never her supporting limb. If the stroke is 6 cm or longer, it takes control of that limb and of no other. The line stays as it was, and her spine, her supporting limb, and any other limb that follows a line or a stroke keep their angles. A stroke that holds no limb directs none (gesture.stet, study.stet, grips.stet).
+- **Proved:** a stroke's limb is settled where the pen comes down, and is never her first support. If the stroke is 6 cm or longer, it takes control of that limb and of no other. The line stays as it was, and her spine, her first support, and any other limb that follows a line or a stroke keep their angles. A stroke that holds no limb directs none (gesture.stet, study.stet, grips.stet).
 - **Only tested:** which limb a stroke picks, that the limb follows it, and passing the pointer's events to the stroke and its outcome to the sheet (pen.stet).
 
 ### She keeps out of the beam
@@ -82,13 +90,33 @@ It's also proved that balancing and flailing bend only the limbs that they're gi
 
 Fitting and balancing are searches, so their quality is only tested. Her joints come within 7 cm of a set of gentle curves, and she finds her balance on a straight lean whenever brute force does.
 
+## Her captions
+
+The first row that fits gives the name. Her trunk's lean is from upright, and she's *propped* if anything but her second support rests on the beam over 20 cm from her first.
+
+| When | On both feet | On her foot |
+|-|-|-|
+| Propped, and leaning back by 45° to 160° | Bridge | Bridge |
+| Propped in any other way | as below | Two-point hold |
+| Leaning forward by over 60° | Forward fold | Scale or Forward fold, by her free leg |
+| Leaning back by over 40° | Layback | Layback |
+| Ankles over 35 cm apart, and a knee bent by over 25° | Lunge | as below |
+| Her far knee bent by over 70° | Squat | Squat |
+| Otherwise | Stand | Stand, Arabesque, Attitude, Passé, High kick or Front balance, by her free leg |
+
+On one hand or both, the first two rows are as on her foot. After those, she's a Planche or a Hollowback if her trunk is over 45° from upside down, forward or back. Otherwise she's a Handstand, or a Split handstand if her legs are over 100° apart.
+
 ## Choices where the brief is silent
 
 - She's seen from the side, so balance is judged along the beam and not across it. Her limbs may pass in front of and behind each other. Her strength and grip are unlimited.
-- Her limits are those of a very supple athlete, and her supporting hand or foot lies flat.
+- Her limits are those of a very supple athlete, and her first support lies flat.
 - Any part of her outline within 2 cm of the beam counts as resting on it, even her bun. The page avoids putting a free limb down to save her, but you may.
-- When one limb is directed, the free ones move to answer it. That's the page balancing her, and they stay free.
-- While she moves, the panel and the mark judge the pose that she has reached so far, so she may wobble for a moment between two balanced poses. She skips any part of a move that would go through the beam.
+- When one limb is directed, the free ones move to answer it. That's the page balancing her, and they stay free. A second support answers it too, unless you've placed it.
+- A slide puts the second's ankle or wrist below the pen, to the nearest centimeter. It skips any place where a joint would pass its limit, or a knee or an elbow would be in the beam. Under a straight, upright arm, the second hand can only be beside the first.
+- A stroke from anywhere on her first foot or hand is a new line, even with the second beside it. Take that one by the shin or the forearm, or from its dot.
+- A knee or an elbow on the beam counts as part of its limb, so it moves where that limb bears.
+- On the sheet, the center mark is small, inside an open circle.
+- While she moves, the panel and the mark judge the pose that she has reached so far, so she may wobble for a moment between two balanced poses. So do the shares, but only on her way to a pose that has them. She skips any part of a move that would go through the beam.
 - She rocks by 5°, or by as little as 1° if the beam is in the way. The mark stays with the pose that she's trying to hold, and doesn't follow her rocking or flailing.
 - If the saved sheet can't be read, the samples stand in for it, under a notice that can save the unread text as a file. The notice outlasts drawing and reloading, until it's dismissed, and comes back on a reload if nothing has been saved over that text. It offers only the latest such text.
 - Tabs share the sheet, and which pose is open. Undo and Redo are forgotten when another tab adds, alters, moves or removes a pose, but not when it only opens one or presses New pose. A tab that has missed another's change to the poses, as a frozen tab can, catches up when it's next used, and asks you to try that step again.
@@ -99,7 +127,8 @@ Fitting and balancing are searches, so their quality is only tested. Her joints 
 
 - Drawing needs a mouse, a pen or a finger. A keyboard can do everything else, and there's to be no arrow-key pen.
 - Undo doesn't outlast a reload, and a browser that's killed may lose its last minute.
-- A saved pose is shown as it was saved, even if its line would be fitted differently today, or it goes into the beam.
+- A saved pose is shown as it was saved, even if its line would be fitted differently today, or it goes into the beam or has a support off it.
+- An earlier version of the page can't read a sheet that has a pose on both feet or both hands.
 - On a curve the search may, very rarely, miss a balance that her free limbs could just reach.
 
 ## The code
@@ -108,10 +137,10 @@ It's all in site/src. Only the last two rows have vars or views.
 
 | Job | Files |
 |-|-|
-| Her body | anatomy, pose, skeleton, contours, figure, support, weight |
-| From strokes to a pose | point, curve, search, route, line, aim, balance, study, grips, gesture |
+| Her body | anatomy, pose, skeleton, contours, figure, support, weight, shares |
+| From strokes to a pose | point, curve, search, route, line, footing, aim, balance, stride, study, grips, gesture |
 | The sheet | sheet, samples, arcs, captions, frame, export |
-| Pictures, as data | shape, paths, marks, motion |
+| Pictures, as data | shape, paths, marks, labels, motion |
 | State | book, pen, stage |
 | Views | app, easel, model, panel, lineup, notice, drawing |
 
