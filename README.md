@@ -98,7 +98,7 @@ The first row that fits gives the name. Her trunk's lean is from upright, and sh
 |-|-|-|
 | Propped, and leaning back by 45° to 160° | Bridge | Bridge |
 | Propped in any other way | as below | Two-point hold |
-| Leaning forward by over 60° | Forward fold | Scale or Forward fold, by her free leg |
+| Leaning forward by over 60° | Forward fold, even past upside down | Scale or Forward fold, by her free leg |
 | Leaning back by over 40° | Layback | Layback |
 | Ankles over 35 cm apart, and a knee bent by over 25° | Lunge | as below |
 | Her far knee bent by over 70° | Squat | Squat |

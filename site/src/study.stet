@@ -45,6 +45,9 @@ pub fn Study.new(line: Line) -> Study {
 }
 
 fn attempt(line: Line, facing: Facing) -> (Study, F64) {
+  claim identical(result.0.line, line) and result.0.directed.is_empty()
+  claim rests_on_both(result.0.pose)
+
   (pose, misfit) = line.fit(facing)
   var study = Study { line, pose }
   study.rebalance()
