@@ -62,7 +62,7 @@ fn lever(weighing: Weighing, own: Support, other: Support) -> Percent {
   apart = (own.left + own.right) - (other.left + other.right)
   if apart.abs() < 100 { return 50 }
 
-  whole = 1000 * apart.abs()
+  whole = weighing.mass * apart.abs()
   toward_own = weighing.torque_about_middle(other) * apart.sign()
   if toward_own <= 0 { return 0 }
   if toward_own >= whole { return 100 }

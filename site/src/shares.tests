@@ -4,12 +4,12 @@ import ./helpers { AnyPose, drawn_flesh }
 import ./point { Point }
 import ./samples { sample_sheet }
 import ./study { Study }
-import ./weight { Load }
+import ./weight { Load, loads }
 
 // The share of a support whose middle is at 0, when the other's is so many millimeters along.
 fn share_at_origin(center: Int, other: Int) -> Int {
-  weighing =
-    Weighing([Load { bone: :chest, x: center, y: 900 }], Support { left: -999, right: 999 })
+  all_of_her = loads(Skeleton(Pose.upright(:foot, :right))).map(each => Load { ..each, x: center })
+  weighing = Weighing(all_of_her, Support { left: -999, right: 999 })
   lever(weighing, Support { left: -80, right: 80 }, Support { left: other - 5, right: other + 5 })
 }
 
