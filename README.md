@@ -14,6 +14,7 @@ It's a web page of HTML and SVG, written in Stet. Stet's pages are experimental,
 - **Direct a limb** by drawing outward from the dot at her shoulder or hip, or by dragging the limb. With a mouse, the limb lights up before you press. Strokes from one dot take its two limbs in turn. **Free** gives a limb back to the page.
 - **Foot**, **Both feet**, **Hand** or **Both hands** chooses what she stands on, and **Turn around** the way that she faces. Turning, or going between feet and hands, forgets her directing strokes. Going between one and both keeps her line, her facing and her spine, and forgets only the near limb's stroke. **Steady her** tilts the line of a wobbling pose away from her fall, until it balances. **Surprise me** draws a line for you.
 - **On both,** the line runs from her far foot or hand, the first support, and her near one is the second. It goes beside the first if that balances her. Otherwise it steps toward her fall, until the first bears about a quarter of her weight, or as far as it can. A stroke slides it along the beam, and it stays there until you press Free. Steady her leaves it as near to that place as it can reach.
+- **Arms together,** or **Legs together** if she's on her hands, gives the near limb of that pair the far one's angles. They follow the line, or balance her and flail, as one. The switch is saved with the pose, and stays on through a new line, Turn around, Surprise me, Steady her and going between one support and both. Going between feet and hands turns it off, and so does a stroke on the pair, which takes just the near limb.
 - **Her weight's shares** show in the panel and under each support, when she's balanced on exactly two limbs with nothing else touching. The green bar is solid where she touches the beam, and thin across a gap.
 - **New pose** empties the easel, and the next line joins the reference sheet. Click a pose there to open it, or drag it to reorder. The sheet can be printed or saved as SVG, and is kept in your browser.
 - **Clear** asks first, and says how many poses will go. The question closes if the poses change while it's up. A pose's own Remove button doesn't ask.
@@ -64,6 +65,10 @@ Each limb bears at the middle between its leftmost and rightmost touch, and the 
 - **Proved:** there are no shares or two, and none while she wobbles. Two add up to 100%, and the one whose middle is nearer her center is never the smaller. Given two stretches of the beam, the share is as described above, to the nearest percent (shares.stet).
 - **Only tested:** finding each limb's stretch, and that there are shares just when two limbs and nothing else are down, which are both checked against the flesh that's drawn in generated poses. Where the bar is solid. That the panel and the pictures show the shares, and that none overlaps another or a caption (test/shares.py).
 
+### While the switch is on, the two limbs have the same angles, and it never moves her spine or her first support
+
+That holds in every pose that she settles in. Switching keeps her line and her facing too, and the page balances her afresh with what's still free.
+
 ### Each directing stroke controls exactly one limb
 
 - **Proved:** a stroke's limb is settled where the pen comes down, and is never her first support. If the stroke is 6 cm or longer, it takes control of that limb and of no other. The line stays as it was, and her spine, her first support, and any other limb that follows a line or a stroke keep their angles. A stroke that holds no limb directs none (gesture.stet, study.stet, grips.stet).
@@ -112,6 +117,7 @@ On one hand or both, the first two rows are as on her foot. After those, she's a
 - Her limits are those of a very supple athlete, and her first support lies flat.
 - Any part of her outline within 2 cm of the beam counts as resting on it, even her bun. The page avoids putting a free limb down to save her, but you may.
 - When one limb is directed, the free ones move to answer it. That's the page balancing her, and they stay free. A second support answers it too, unless you've placed it.
+- A stroke never moves two limbs that are together, since it may control only one. It takes the near one, which is in front, and the switch goes off. To put the pair somewhere, direct the far limb and then turn the switch on. That forgets the near limb's stroke, and keeps every other.
 - A slide puts the second's ankle or wrist below the pen, to the nearest centimeter. It skips any place where a joint would pass its limit, or a knee or an elbow would be in the beam. Under a straight, upright arm, the second hand can only be beside the first.
 - A stroke from anywhere on her first foot or hand is a new line, even with the second beside it. Take that one by the shin or the forearm, or from its dot.
 - A knee or an elbow on the beam counts as part of its limb, so it moves where that limb bears.
