@@ -24,18 +24,23 @@ table Shape     | is_for_arm: Bool | bend: Bend          | plainness: F64 {
   trail         | true             | [-52.0, 8.0, -22.0] | 2.0
 }
 
-// Only the free limbs move. If they can't balance her, they get her as close as they can.
-pub fn counterpoise(edit pose: Pose, free: [Limb]) {
+// Only the free limbs move, and a partner that goes with the lead. If they can't balance her, they
+// get her as close as they can.
+pub fn counterpoise(edit pose: Pose, free: [Limb], is_together: Bool = false) {
   claim pose.stance == old pose.stance and pose.facing == old pose.facing
+  claim if is_together { pose.is_joined() }
   claim every part: Part {
-    (any limb in free { limb == part }) or identical(pose.bend(part), (old pose).bend(part))
+    (any limb in free { limb == part })
+      or (is_together and part == pose.stance.partner())
+      or identical(pose.bend(part), (old pose).bend(part))
   }
 
-  proposal = propose(pose, free)
+  proposal = propose(pose, free, is_together)
   for limb in free { pose.set_bend(limb, proposal.bend(limb)) }
+  if is_together { pose.join_pair() }
 }
 
-fn propose(take pose: Pose, free: [Limb]) -> Pose {
+fn propose(take pose: Pose, free: [Limb], is_together: Bool) -> Pose {
   // The answer mustn't depend on where the limbs happened to be.
   for limb in free {
     pose.set_bend(limb, if limb.is_arm() { Shape.overhead.bend } else { Shape.passe.bend })
@@ -43,7 +48,7 @@ fn propose(take pose: Pose, free: [Limb]) -> Pose {
 
   // The legs choose first, since they're the heaviest. Then each limb gets to answer the others.
   for limb in free.sorted_by(each => each.is_arm()).repeat(2) {
-    take_best_shape(edit pose, limb, free)
+    take_best_shape(edit pose, limb, free, is_together)
   }
 
   trained = copy pose
@@ -55,17 +60,17 @@ fn propose(take pose: Pose, free: [Limb]) -> Pose {
   improve(
     edit pose,
     moves,
-    trial => cost(trial, free) + free.sum(limb => drift(trial, trained, limb)),
+    trial => cost(trial, free, is_together) + free.sum(limb => drift(trial, trained, limb)),
   )
   pose
 }
 
-fn take_best_shape(edit pose: Pose, limb: Limb, free: [Limb]) {
+fn take_best_shape(edit pose: Pose, limb: Limb, free: [Limb], is_together: Bool) {
   shapes = Shape.all.filter(shape => shape.is_for_arm == limb.is_arm())
   best = shapes.min_by(shape => {
     var trial = copy pose
     trial.set_bend(limb, shape.bend)
-    cost(trial, free) + shape.plainness
+    cost(trial, free, is_together) + shape.plainness
   })
 
   if best is some(shape) { pose.set_bend(limb, shape.bend) }
@@ -81,7 +86,9 @@ fn drift(pose: Pose, trained: Pose, limb: Limb) -> F64 {
 const comfortable_margin = 7.0
 const clearance = 8.0
 
-fn cost(pose: Pose, free: [Limb]) -> F64 {
+fn cost(trial: Pose, free: [Limb], is_together: Bool) -> F64 {
+  var pose = trial
+  if is_together { pose.join_pair() }
   skeleton = Skeleton(pose)
   margin = weigh(pose).margin()
   unease = max(comfortable_margin - margin, 0.0).powi(2)
@@ -89,15 +96,17 @@ fn cost(pose: Pose, free: [Limb]) -> F64 {
 
   // Putting a foot down would be cheating, so it has to cost more than any fall.
   touching = 50_000.0 * free.sum(limb => sinking(pose, skeleton, limb, clearance: clearance))
-  unease + falling + touching + free.sum(limb => crowding(skeleton, limb))
+  doubled: Limb? = if is_together { pose.stance.partner() } else { none }
+  unease + falling + touching + free.sum(limb => crowding(skeleton, limb, doubled))
 }
 
 // A pose reads best when its silhouette is open, so a wrist or an ankle keeps away from the rest.
-fn crowding(skeleton: Skeleton, limb: Limb) -> F64 {
+// A limb that's just where another is adds nothing to the silhouette.
+fn crowding(skeleton: Skeleton, limb: Limb, doubled: Limb?) -> F64 {
   own = skeleton.chain(limb)[2]
   var total = 0.0
   for part in Part.all {
-    if part == limb { continue }
+    if part == limb or doubled == part { continue }
     for node in skeleton.chain(part) { total += 0.25 * max(36.0 - own.distance_to(node), 0.0) }
   }
 

@@ -1,5 +1,6 @@
 import ./arcs { arc }
 import ./line { Line }
+import ./pose { Stance }
 
 const all_free: List<Limb> = [:near_arm, :far_arm, :near_leg]
 
@@ -41,4 +42,35 @@ test "she finds her balance whenever brute force does" {
   is_possible = can_balance_by_brute_force(pose)
   counterpoise(edit pose, all_free)
   expect weigh(pose).is_balanced() == is_possible
+}
+
+// Tries a straight pair at every few degrees, with her other free limb straight too.
+fn can_balance_together(take pose: Pose, free: [Limb]) -> Bool {
+  for hip in -75..=155 by 5 {
+    for shoulder in -85..=220 by 15 {
+      for limb in free + [pose.stance.partner()] {
+        pose.set_bend(limb, [F64(if limb.is_arm() { shoulder } else { hip }), 0.0, 0.0])
+      }
+
+      is_clear = free.all(limb => sinking(pose, Skeleton(pose), limb, clearance: clearance) == 0.0)
+      if is_clear and weigh(pose).is_balanced() { return true }
+    }
+  }
+
+  false
+}
+
+test "a pair that's together finds her balance whenever brute force does" {
+  set_time_limit(2m)
+  (stance, length, free) = each(
+    (Stance.foot, 155.0, [Limb(:far_arm), :near_leg].list()),
+    (Stance.both_feet, 155.0, [Limb(:far_arm)].list()),
+    (Stance.hand, 110.0, [Limb(:near_arm), :far_leg].list()),
+    (Stance.both_hands, 110.0, [Limb(:far_leg)].list()),
+  )
+  var pose = Line(arc(length, 90.0 - 2.0 * F64(each(-20..=20))), stance).fit(:right).0
+  is_possible = can_balance_together(pose, free)
+  counterpoise(edit pose, free, is_together: true)
+  expect pose.bend(stance.partner()) == pose.bend(stance.lead)
+  expect weigh(pose).is_balanced() or not is_possible
 }

@@ -16,6 +16,11 @@ pub Stance is Json
 pub fn Stance.is_on_feet(self) -> Bool { @limb == :far_leg }
 pub fn Stance.stands_on(self, part: Part) -> Bool { part == @limb or @second == part }
 
+// The lead and its partner are the pair that she doesn't stand on, which she can keep together.
+pub fn Stance.partner(self) -> Limb {
+  if @is_on_feet() { :near_arm } else { :near_leg }
+}
+
 // The way that her supporting toes or fingers point.
 pub table Facing | sign: F64 {
   right          | 1.0
@@ -78,6 +83,15 @@ pub fn Pose.turn(edit self, part: Part, link: Link, degrees: F64) {
   var bend = @bend(part)
   bend[link] += degrees
   @set_bend(part, bend)
+}
+
+pub fn Pose.is_joined(self) -> Bool { @bend(@stance.partner()) == @bend(@stance.lead) }
+
+// Gives the near limb of the pair that she doesn't stand on the far one's angles.
+pub fn Pose.join_pair(edit self) {
+  claim @is_joined() and differs_only_in(@stance.partner(), old self, self)
+
+  @set_bend(@stance.partner(), @bend(@stance.lead))
 }
 
 // Whatever the table of limits says, a knee or an elbow mustn't bend backward or fold flat.
