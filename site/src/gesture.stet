@@ -39,7 +39,7 @@ type Purpose = line(Stance) | direct(Grip, Placed)
 
 pub type Gesture { pub readonly points: List<Point>, purpose: Purpose }
   claim @points.size > 0
-  claim if @purpose is :direct(grip, placed) { grip.limb != placed.study.line.stance.limb }
+  claim if @purpose is :direct(grip, placed) { placed.study.can_direct(grip.limb) }
 
 pub fn Gesture.new(start: Point, stance: Stance, on_easel: Placed?) -> Gesture {
   claim result.grip() == on_easel?.grip_at(start)

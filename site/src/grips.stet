@@ -14,7 +14,7 @@ const loose_root_reach = 24.0
 const support_reach = 14.0
 
 pub fn grip_at(study: Study, pen: Point) -> Grip? {
-  claim if result is some(grip) { grip.limb != study.line.stance.limb }
+  claim if result is some(grip) { study.can_direct(grip.limb) }
 
   if pen.distance_to(Point {}) <= support_reach { return none }
   skeleton = Skeleton(study.pose)
@@ -25,7 +25,7 @@ pub fn grip_at(study: Study, pen: Point) -> Grip? {
     if from_first <= min(limb_reach, distance_to_path(pen, skeleton.chain(second))) { return none }
   }
 
-  movable = limbs.filter(limb => study.master(limb) != :support)
+  movable = limbs.filter(limb => study.can_direct(limb))
 
   next = try movable.min_by(
     limb => (pen.distance_to(skeleton.chain(limb)[0]), place_in_queue(study, limb))

@@ -99,6 +99,15 @@ pub fn expect_both_down(pose: Pose) {
   expect lowest(drawn_flesh(pose)[if second.is_arm() { 14 } else { 12 }]).abs() <= 0.5
 }
 
+// Expects the two limbs that she doesn't stand on to have the same angles.
+pub fn expect_together(pose: Pose) {
+  expect if pose.stance is :foot | :both_feet {
+    pose.bend(:near_arm) == pose.bend(:far_arm)
+  } else {
+    pose.bend(:near_leg) == pose.bend(:far_leg)
+  }
+}
+
 fn number(text: Str) -> F64 { text.to_float() else panic("that isn't a number") }
 
 pub fn is_wobbling(tab: BrowserTab) -> Bool { tab.count(css("#easel .wobbling")) == 1 }

@@ -8,19 +8,21 @@ import ./support { contact }
 import ./weight { Weighing, loads, weigh }
 
 // It goes beside the first if her free limbs can balance her so, and otherwise toward her fall.
-pub fn stand_on_both(edit pose: Pose, second: Limb, free: [Limb]) {
+pub fn stand_on_both(edit pose: Pose, second: Limb, free: [Limb], is_together: Bool) {
   proved require pose.stance.second == second
   proved require every limb in free { not pose.stance.stands_on(limb) }
   claim rests_on_both(pose)
   claim pose.stance == old pose.stance and pose.facing == old pose.facing
+  claim if is_together { pose.is_joined() }
   claim every part: Part {
     part == second
       or (any limb in free { limb == part })
+      or (is_together and part == pose.stance.partner())
       or identical(pose.bend(part), (old pose).bend(part))
   }
 
   pose.set_bend(second, pose.bend(pose.stance.limb))
-  counterpoise(edit pose, free)
+  counterpoise(edit pose, free, is_together: is_together)
   weighing = weigh(pose)
   if weighing.is_balanced() { return }
 
@@ -28,7 +30,7 @@ pub fn stand_on_both(edit pose: Pose, second: Limb, free: [Limb]) {
   pose.set_bend(second, step_toward(fall, pose, second))
 
   // Her free limbs answer the step. That moves her center, so she takes the step again.
-  counterpoise(edit pose, free)
+  counterpoise(edit pose, free, is_together: is_together)
   pose.set_bend(second, step_toward(fall, pose, second))
 }
 

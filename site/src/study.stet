@@ -18,16 +18,24 @@ pub table Master | label: Str {
   line           | "follows the line"
   stroke         | "follows your stroke"
   balance        | "balances her"
+  partner        | "goes with the far one"
 }
 
-// `directed` has the limbs that strokes control, with the most recent one last.
+// `directed` has the limbs that strokes control, with the most recent one last. `is_together`
+// is the switch for the pair that she doesn't stand on.
 pub type Study {
   pub readonly line: Line,
   pub readonly pose: Pose,
   pub readonly directed: List<Limb> = [],
+  pub readonly is_together: Bool = false,
 }
   claim @pose.stance == @line.stance
   claim not @directed.has(@line.stance.limb)
+  // While the switch is on, the two limbs have the same angles, and no stroke has the near one.
+  // This is also tested whenever a saved pose is read.
+  claim if @is_together {
+    @pose.is_joined() and not @directed.has(@line.stance.partner())
+  }
 
 pub Study is Json
 
@@ -35,23 +43,29 @@ pub Study is Json
 const wobble_penalty = 250.0
 
 // She faces whichever way suits the line better, and to the right if there's nothing in it.
-pub fn Study.new(line: Line) -> Study {
+pub fn Study.new(line: Line, is_together: Bool = false) -> Study {
   claim identical(result.line, line) and result.directed.is_empty()
-  claim rests_on_both(result.pose)
+  claim rests_on_both(result.pose) and result.is_together == is_together
 
-  (right, right_cost) = attempt(line, :right)
-  (left, left_cost) = attempt(line, :left)
+  (right, right_cost) = attempt(line, :right, is_together)
+  (left, left_cost) = attempt(line, :left, is_together)
   if left_cost + 1.0 < right_cost { left } else { right }
 }
 
-fn attempt(line: Line, facing: Facing) -> (Study, F64) {
+fn attempt(line: Line, facing: Facing, is_together: Bool) -> (Study, F64) {
   claim identical(result.0.line, line) and result.0.directed.is_empty()
-  claim rests_on_both(result.0.pose)
+  claim rests_on_both(result.0.pose) and result.0.is_together == is_together
 
   (pose, misfit) = line.fit(facing)
-  var study = Study { line, pose }
+  var study = Study { line, pose: joined_if(is_together, pose), is_together }
   study.rebalance()
   (study, if study.is_balanced() { misfit } else { misfit + wobble_penalty })
+}
+
+fn joined_if(is_together: Bool, given: Pose) -> Pose {
+  var pose = given
+  if is_together { pose.join_pair() }
+  pose
 }
 
 pub fn Study.is_balanced(self) -> Bool { weigh(@pose).is_balanced() }
@@ -62,23 +76,32 @@ pub fn Study.master(self, limb: Limb) -> Master {
   // The page places her second support, until a stroke does.
   claim (result == :second) == (@line.stance.second == limb and not @directed.has(limb))
 
-  // It may only wave a limb that isn't holding her up, or following a line or a stroke.
+  claim (result == :partner) == (@is_together and limb == @line.stance.partner())
+
+  // It may only wave a limb that isn't holding her up, or following a line, a stroke or a limb.
   claim (result == :balance)
     == not (limb == @line.stance.limb
       or @line.stance.second == limb
       or (@line.has_lead and limb == @line.stance.lead)
+      or (@is_together and limb == @line.stance.partner())
       or @directed.has(limb))
 
   if limb == @line.stance.limb { return :support }
   if @directed.has(limb) { return :stroke }
   if @line.stance.second == limb { return :second }
+  if @is_together and limb == @line.stance.partner() { return :partner }
   if @line.runs_through(limb) { :line } else { :balance }
 }
 
 pub fn Study.free_limbs(self) -> List<Limb> { limbs.filter(limb => @master(limb) == :balance) }
 
+// The limb whose angles this one takes, which is itself unless it goes with the far one.
+pub fn Study.leader(self, limb: Limb) -> Limb {
+  if @master(limb) == :partner { @line.stance.lead } else { limb }
+}
+
 // Nothing has changed but this one limb, and the limbs that the page is using to balance her. Those
-// include a second support that no stroke has placed.
+// include a second support that no stroke has placed, and both of a pair that balances her.
 pub spec fn leaves_the_rest(limb: Limb, before: Study, after: Study) -> Bool {
   identical(after.line, before.line)
     and after.pose.facing == before.pose.facing
@@ -86,18 +109,28 @@ pub spec fn leaves_the_rest(limb: Limb, before: Study, after: Study) -> Bool {
     and every other: Limb {
       other == limb
         or (after.master(other) == before.master(other)
-          and (before.master(other) is :balance | :second or holds_still(other, before, after)))
+          and (is_left_to_page(other, before) or holds_still(other, before, after)))
     }
+}
+
+spec fn is_left_to_page(limb: Limb, study: Study) -> Bool {
+  study.master(study.leader(limb)) is :balance | :second
 }
 
 spec fn holds_still(part: Part, before: Study, after: Study) -> Bool {
   identical(after.pose.bend(part), before.pose.bend(part))
 }
 
-// A directing stroke controls exactly one limb.
+// A stroke on the far limb of a pair that's together would move two limbs.
+pub fn Study.can_direct(self, limb: Limb) -> Bool {
+  limb != @line.stance.limb and not (@is_together and limb == @line.stance.lead)
+}
+
+// A directing stroke controls exactly one limb. So it takes a partner away from the far limb.
 pub fn Study.direct(edit self, grip: Grip, stroke: Curve) {
-  require grip.limb != @line.stance.limb
+  require @can_direct(grip.limb)
   claim @master(grip.limb) == :stroke
+  claim @is_together == (old @is_together and grip.limb != @line.stance.partner())
   claim leaves_the_rest(grip.limb, old self, self)
   claim if rests_on_both(old @pose) { rests_on_both(@pose) }
 
@@ -105,16 +138,23 @@ pub fn Study.direct(edit self, grip: Grip, stroke: Curve) {
   claim @pose.bend(grip.limb) == aimed_bend(old @pose, grip, stroke)
 
   bend = aimed_bend(@pose, grip, stroke)
+  if grip.limb == @line.stance.partner() { @is_together = false }
   @pose.set_bend(grip.limb, bend)
   @directed.retain(limb => limb != grip.limb)
   @directed.push(grip.limb)
   @rebalance()
 }
 
-// Forgets a limb's stroke, so that it goes back to following the line or to balancing her.
+// Forgets a limb's stroke, so that it goes back to following the line or to balancing her. A
+// partner goes with it.
 pub fn Study.release(edit self, limb: Limb) {
-  claim @master(limb) != :stroke
-  claim leaves_the_rest(limb, old self, self)
+  claim @master(limb) != :stroke and @is_together == old @is_together
+  claim if @is_together and limb == @line.stance.lead {
+    leaves_all_but_the_pair(old self, self)
+  } else {
+    leaves_the_rest(limb, old self, self)
+  }
+
   claim if rests_on_both(old @pose) { rests_on_both(@pose) }
 
   if not @directed.has(limb) { return }
@@ -122,17 +162,51 @@ pub fn Study.release(edit self, limb: Limb) {
   if @line.runs_through(limb) {
     (fitted, _) = @line.fit(@pose.facing)
     @pose.set_bend(limb, fitted.bend(limb))
+    if @is_together { @pose.join_pair() }
   }
 
   @rebalance()
 }
 
+// This is `leaves_the_rest` for the two limbs that she can keep together.
+spec fn leaves_all_but_the_pair(before: Study, after: Study) -> Bool {
+  identical(after.line, before.line)
+    and after.pose.facing == before.pose.facing
+    and holds_still(:spine, before, after)
+    and every other: Limb {
+      other == before.line.stance.lead
+        or other == before.line.stance.partner()
+        or (after.master(other) == before.master(other)
+          and (is_left_to_page(other, before) or holds_still(other, before, after)))
+    }
+}
+
+// The near limb forgets its stroke to join the far one, and balances her once it's let go.
+pub fn Study.with_together(self, is_together: Bool) -> Study {
+  claim result.is_together == is_together
+  claim leaves_the_rest(@line.stance.partner(), self, result)
+  claim if rests_on_both(@pose) { rests_on_both(result.pose) }
+
+  // Whatever has which master, this never moves her spine or her first support.
+  claim holds_still(:spine, self, result) and holds_still(@line.stance.limb, self, result)
+
+  var study = Study {
+    line: @line,
+    pose: joined_if(is_together, @pose),
+    directed: @directed.filter(limb => not (is_together and limb == @line.stance.partner())),
+    is_together,
+  }
+
+  study.rebalance()
+  study
+}
+
 // This fits her afresh, so it forgets her directing strokes.
 pub fn Study.turned_around(self) -> Study {
   claim identical(result.line, @line) and result.directed.is_empty()
-  claim rests_on_both(result.pose)
+  claim rests_on_both(result.pose) and result.is_together == @is_together
 
-  attempt(@line, @pose.facing.opposite()).0
+  attempt(@line, @pose.facing.opposite(), @is_together).0
 }
 
 // Going between her feet and her hands fits her afresh too. Going between one and both only takes
@@ -140,6 +214,7 @@ pub fn Study.turned_around(self) -> Study {
 pub fn Study.standing_on(self, stance: Stance) -> Study {
   claim result.pose.stance == stance and rests_on_both(result.pose)
   claim if stance.limb != @line.stance.limb { result.directed.is_empty() }
+  claim result.is_together == (@is_together and stance.limb == @line.stance.limb)
   claim if stance.limb == @line.stance.limb {
     identical(result.line, Line { ..@line, stance })
       and result.pose.facing == @pose.facing
@@ -149,7 +224,7 @@ pub fn Study.standing_on(self, stance: Stance) -> Study {
           result.master(limb) != :stroke
         } else {
           result.master(limb) == @master(limb)
-            and (@master(limb) == :balance or holds_still(limb, self, result))
+            and (@master(@leader(limb)) == :balance or holds_still(limb, self, result))
         }
       }
   }
@@ -159,6 +234,7 @@ pub fn Study.standing_on(self, stance: Stance) -> Study {
     line: Line { ..@line, stance },
     pose: @pose.standing_on(stance),
     directed: @directed.filter(limb => limb != stance.second and limb != @line.stance.second),
+    is_together: @is_together,
   }
 
   study.rebalance()
@@ -171,6 +247,7 @@ pub fn Study.standing_on(self, stance: Stance) -> Study {
 pub fn Study.steadied(self) -> Study? {
   claim if result is some(study) { study.is_balanced() and study.directed == @directed }
   claim if result is some(study) { is_out_of_beam(study.pose) and rests_on_both(study.pose) }
+  claim if result is some(study) { study.is_together == @is_together }
 
   // She's only given up on if no tilt of 2°, 4° and so on up to 90° would do.
   claim if result is none {
@@ -180,7 +257,10 @@ pub fn Study.steadied(self) -> Study? {
   var barely: Study? = none
   for step in 1..=45 {
     invariant match barely {
-      some(held) => held.can_be_held() and held.directed == @directed and rests_on_both(held.pose)
+      some(held) => held.can_be_held()
+        and held.directed == @directed
+        and held.is_together == @is_together
+        and rests_on_both(held.pose)
       none => every tried in 1..step { not @leaning_back(2 * tried).can_be_held() }
     }
 
@@ -195,6 +275,7 @@ pub fn Study.steadied(self) -> Study? {
 
 fn Study.leaning_back(self, degrees: Int) -> Study {
   claim result.directed == @directed and rests_on_both(result.pose)
+  claim result.is_together == @is_together
 
   @refitted(@line.tilted(F64(degrees) * weigh(@pose).overhang().sign()))
 }
@@ -204,6 +285,7 @@ fn Study.can_be_held(self) -> Bool { @is_balanced() and is_out_of_beam(@pose) }
 fn Study.refitted(self, take line: Line) -> Study {
   proved require line.stance == @line.stance
   claim result.directed == @directed and rests_on_both(result.pose)
+  claim result.is_together == @is_together
 
   var pose = line.fit(@pose.facing).0
   for limb in @directed {
@@ -216,16 +298,17 @@ fn Study.refitted(self, take line: Line) -> Study {
     pose.set_bend(second, nearest_bend(pose, second, place_of(@pose, second)))
   }
 
-  var study = Study { line, pose, directed: @directed }
+  var study = Study { ..self, line, pose: joined_if(@is_together, pose) }
   study.rebalance()
   study
 }
 
 fn Study.rebalance(edit self) {
   claim identical(@line, old @line) and identical(@directed, old @directed)
+  claim @is_together == old @is_together
   claim @pose.facing == old @pose.facing and holds_still(:spine, old self, self)
   claim every limb: Limb {
-    @master(limb) is :balance | :second or holds_still(limb, old self, self)
+    is_left_to_page(limb, self) or holds_still(limb, old self, self)
   }
 
   claim if rests_on_both(old @pose) or (any limb: Limb { @master(limb) == :second }) {
@@ -234,8 +317,8 @@ fn Study.rebalance(edit self) {
 
   free = @free_limbs()
   if @line.stance.second is some(second) and not @directed.has(second) {
-    stand_on_both(edit @pose, second, free)
+    stand_on_both(edit @pose, second, free, @is_together)
   } else {
-    counterpoise(edit @pose, free)
+    counterpoise(edit @pose, free, is_together: @is_together)
   }
 }

@@ -1,8 +1,9 @@
+import json
 import ./aim { Hold }
 import ./arcs { arc }
 import ./captions
 import ./curve { Curve }
-import ./helpers { expect_both_down, lowest_flesh }
+import ./helpers { expect_both_down, expect_together, lowest_flesh }
 import ./point { Point }
 import ./pose { Stance }
 import ./skeleton { Skeleton }
@@ -100,30 +101,50 @@ test "no directing stroke puts a limb through the beam" (
   expect_both_down(study.pose)
 }
 
-type Change = direct(Limb, Hold, i8, u8) | release(Limb) | turn_around | stand_on(Stance) | steady
+type Change =
+  | direct(Limb, Hold, i8, u8)
+  | release(Limb)
+  | turn_around
+  | stand_on(Stance)
+  | steady
+  | switch
+
 type Changes = List<Change> where it.size <= 6
 
-test "no run of changes leaves her in the beam, or a support off it" (
+test "no run of changes leaves her in the beam, a support off it, or a pair apart" (
   first: Stance,
+  is_together: Bool,
   corners: List<(i8, u8)>,
   changes: Changes,
 ) {
   set_time_limit(2m)
-  var study = Study(Line(scribble(corners), first))
+  var study = Study(Line(scribble(corners), first), is_together: is_together)
   for change in changes {
     match change {
-      :direct(limb, hold, x, y) => if limb != study.line.stance.limb {
+      :direct(limb, hold, x, y) => if study.can_direct(limb) {
         study.direct(Grip { limb, hold }, scribble([(x, y)]))
       }
       :release(limb) => study.release(limb)
       :turn_around => study = study.turned_around()
       :stand_on(stance) => study = study.standing_on(stance)
       :steady => if not study.is_balanced() and study.steadied() is some(steady) { study = steady }
+      :switch => study = switched(study)
     }
 
     expect lowest_gap(study) >= -2.0
     expect_both_down(study.pose)
+    if study.is_together { expect_together(study.pose) }
   }
+}
+
+// Expects the switch to leave her spine and her first support just where they were.
+fn switched(before: Study) -> Study {
+  after = before.with_together(not before.is_together)
+  for part in [Part.spine, before.line.stance.limb] {
+    expect Skeleton(after.pose).chain(part) == Skeleton(before.pose).chain(part)
+  }
+
+  after
 }
 
 test "steadying tilts her no further than it has to, and keeps a directed limb's bend" {
@@ -190,4 +211,57 @@ test "a second support that was slid stays put, whatever else is directed or ste
       and after.master(:near_leg) == :stroke
     expect_both_down(after.pose)
   }
+}
+
+test "the switch stays on until she goes between her feet and her hands" {
+  (one, both, other) = each(
+    (Stance.foot, Stance.both_feet, Stance.hand),
+    (Stance.hand, Stance.both_hands, Stance.foot),
+  )
+  study = switched(Study(Line(arc(each(110.0, 190.0), 50.0), one)))
+  steady = study.steadied() else panic("she wasn't steadied")
+  on_both = study.standing_on(both)
+  for after in [study, study.turned_around(), steady, on_both, on_both.standing_on(one)] {
+    expect after.is_together and after.master(one.partner()) == :partner
+    expect_together(after.pose)
+  }
+
+  expect study.standing_on(other) == Study(Line(study.line.curve, other))
+}
+
+test "switching on and off again puts her back as she was" (
+  stance: Stance,
+  corners: List<(i8, u8)>,
+) {
+  set_time_limit(2m)
+  before = Study(Line(scribble(corners), stance))
+  expect switched(switched(before)) == before
+}
+
+test "the near limb forgets its stroke to join a far one that's directed, and is freed with it" {
+  plain = Study(Line(arc(each(155.0, 190.0), 90.0), :foot))
+  var before = copy plain
+  before.direct(Grip { limb: :far_arm, hold: :tip }, to(200.0, 131.0))
+  before.direct(Grip { limb: :near_arm, hold: :tip }, to(-200.0, 131.0))
+  var study = switched(before)
+  expect study.directed == [:far_arm] and study.pose.bend(:near_arm) == before.pose.bend(:far_arm)
+  expect switched(study).master(:near_arm) == :balance
+  study.release(:far_arm)
+  expect study == switched(plain)
+}
+
+test "a pair stays together while it answers another limb's stroke" {
+  before = Study(Line(arc(155.0, 90.0), :foot), is_together: true)
+  var study = copy before
+  study.direct(Grip { limb: :near_leg, hold: :tip }, to(-200.0, 85.0))
+  expect study.is_together and study.pose.bend(:far_arm) != before.pose.bend(:far_arm)
+  expect_together(study.pose)
+}
+
+test "a saved pose without the switch has it off, and one that's on but apart isn't believed" {
+  (apart, together) = (json.encode(upright()), json.encode(switched(upright())))
+  off = `,"is_together":false`
+  expect apart.contains(off) and json.try_decode<Study>(apart.replace(off, "")) == upright()
+  expect json.try_decode<Study>(together) == switched(upright())
+  expect json.try_decode<Study>(apart.replace(off, `,"is_together":true`)) is none
 }
