@@ -140,7 +140,8 @@ pub fn turn_around() {
 }
 
 pub fn surprise() {
-  put(Study(Line(improvised(u32(Random.below(1_000_000))), @stance)))
+  line = Line(improvised(u32(Random.below(1_000_000))), @stance)
+  put(Study(line, is_together: @current?.is_together else false))
 }
 
 pub fn release(limb: Limb) {

@@ -35,7 +35,7 @@ pub table Refusal | advice: Str {
 }
 
 // A stroke's purpose is settled as it begins, whatever it crosses later.
-type Purpose = line(Stance) | direct(Grip, Placed)
+type Purpose = line(Stance, is_together: Bool) | direct(Grip, Placed)
 
 pub type Gesture { pub readonly points: List<Point>, purpose: Purpose }
   claim @points.size > 0
@@ -44,7 +44,8 @@ pub type Gesture { pub readonly points: List<Point>, purpose: Purpose }
 pub fn Gesture.new(start: Point, stance: Stance, on_easel: Placed?) -> Gesture {
   claim result.grip() == on_easel?.grip_at(start)
   claim match result.purpose {
-    :line(chosen) => chosen == stance
+    :line(chosen, is_together) =>
+      chosen == stance and is_together == (on_easel?.study.is_together else false)
     :direct(_, placed) => identical(on_easel, some(placed))
   }
 
@@ -52,7 +53,7 @@ pub fn Gesture.new(start: Point, stance: Stance, on_easel: Placed?) -> Gesture {
     return Gesture { points: [start], purpose: :direct(grip, placed) }
   }
 
-  Gesture { points: [start], purpose: :line(stance) }
+  Gesture { points: [start], purpose: :line(stance, on_easel?.study.is_together else false) }
 }
 
 pub fn Gesture.grip(self) -> Grip? {
@@ -80,11 +81,13 @@ pub fn Gesture.outcome(self) -> Outcome {
     }
   }
 
-  // Any other stroke is a new line, which directs no limb.
-  claim if @purpose is :line(stance) {
+  // Any other stroke is a new line, which directs no limb, and leaves the switch as it was.
+  claim if @purpose is :line(stance, is_together) {
     @grip() is none
       and if result is :posed(after) {
-        after.study.directed.is_empty() and after.study.pose.stance == stance
+        after.study.directed.is_empty()
+          and after.study.pose.stance == stance
+          and after.study.is_together == is_together
       }
   }
 
@@ -95,15 +98,18 @@ pub fn Gesture.outcome(self) -> Outcome {
   }
 
   match @purpose {
-    :line(stance) => as_line(from_support(Curve.through(@points)), stance)
+    :line(stance, is_together) => as_line(from_support(Curve.through(@points)), stance, is_together)
     :direct(grip, placed) => as_direction(Curve.through(@points), grip, placed)
   }
 }
 
-fn as_line(stroke: Curve, stance: Stance) -> Outcome {
+fn as_line(stroke: Curve, stance: Stance, is_together: Bool) -> Outcome {
   if stroke.length() < shortest_line { return :refused(:too_short) }
   if stroke.start().y > highest_start { return :refused(:in_midair) }
-  :posed(Placed { study: Study(Line(stroke, stance)), x: stroke.start().x })
+  :posed(Placed {
+    study: Study(Line(stroke, stance), is_together: is_together),
+    x: stroke.start().x,
+  })
 }
 
 fn as_direction(stroke: Curve, grip: Grip, take placed: Placed) -> Outcome {

@@ -34,6 +34,26 @@ test "a stroke that crosses every limb directs only the one that it began on" {
   expect after.study.directed.size == 1 and after.study.directed[0] == limb
 }
 
+test "a stroke from anywhere on a pair that's together moves only the near limb, and parts them" {
+  (stance, near, far) =
+    each((Stance.foot, Part.near_arm, Part.far_arm), (Stance.hand, Part.near_leg, Part.far_leg))
+  placed = centered(Study(Line(arc(195.0, 90.0), stance), is_together: true))
+  start = Skeleton(placed.study.pose).chain(far)[each(0..4)] + Point(placed.x, 0.0)
+  :posed(after) = stroke_through([start, Point(80.0, 131.0)], on_easel: placed).outcome()
+    else panic("it was refused")
+  (was, now) = (placed.study.pose, after.study.pose)
+  expect not after.study.is_together and after.study.directed.size == 1
+  expect now.bend(near) != was.bend(near) and now.bend(far) == was.bend(far)
+}
+
+test "a new line leaves the switch as it was" {
+  is_together = each(false, true)
+  placed = centered(upright().study.with_together(is_together))
+  :posed(after) = stroke_through([Point {}, Point(0.0, 205.0)], on_easel: placed).outcome()
+    else panic("it was refused")
+  expect after.study.line.has_lead and after.study.is_together == is_together
+}
+
 fn study_from(points: [Point]) -> Study {
   :posed(placed) = stroke_through(points).outcome() else panic("it was refused")
   placed.study

@@ -40,7 +40,8 @@ pub fn grip_at(study: Study, pen: Point) -> Grip? {
   }
 
   // A flailing limb is seldom quite where the pose has it.
-  slack = if study.master(nearest) == :balance and not study.is_balanced() { 10.0 } else { 0.0 }
+  is_flailing = study.master(study.leader(nearest)) == :balance and not study.is_balanced()
+  slack = if is_flailing { 10.0 } else { 0.0 }
   if distance_to_path(pen, chain[1..]) <= limb_reach + slack {
     return Grip { limb: nearest, hold: :tip }
   }

@@ -51,3 +51,9 @@ test "a second foot that's clear of the first can be dragged" {
   expect grip_at(study, Point(24.0, 4.0)) == Grip { limb: :near_leg, hold: :tip }
   expect grip_at(study, Point(15.0, 0.0)) is none
 }
+
+test "a flailing pair can be caught by its near limb, wherever it has swung to" {
+  study = Study(Line(arc(155.0, each(50.0, 130.0)), :foot), is_together: true)
+  drawn = flailing(study.pose, study.free_limbs(), F64(each(0..15)) / 20.0, is_together: true)
+  expect grip_at(study, Skeleton(drawn).chain(:far_arm)[3]) == Grip { limb: :near_arm, hold: :tip }
+}

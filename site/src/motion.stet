@@ -102,12 +102,19 @@ fn has_room_to_rock(flesh: [Outline], weighing: Weighing, degrees: F64) -> Bool 
   })
 }
 
-// She fights for her balance with her free limbs, unless one is low enough to hit the beam.
-pub fn flailing(still: Pose, free: [Limb], seconds: F64) -> Pose {
+// She fights for her balance with her free limbs, unless one is low enough to hit the beam. A pair
+// that's together flails as one.
+pub fn flailing(still: Pose, free: [Limb], seconds: F64, is_together: Bool = false) -> Pose {
   claim is_out_of_beam(result) or identical(result, still)
   claim result.stance == still.stance and result.facing == still.facing
+  claim if is_together and still.is_joined() and not free.has(still.stance.partner()) {
+    result.is_joined()
+  }
+
   claim every part: Part {
-    (any limb in free { limb == part }) or identical(result.bend(part), still.bend(part))
+    (any limb in free { limb == part })
+      or (is_together and part == still.stance.partner() and free.has(still.stance.lead))
+      or identical(result.bend(part), still.bend(part))
   }
 
   var pose = still
@@ -119,6 +126,7 @@ pub fn flailing(still: Pose, free: [Limb], seconds: F64) -> Pose {
     // The two joints flap against each other, so the hand or foot stays where it can be caught.
     pose.turn(limb, 0, swing * (phase.sin() - 0.6 * limb.joints()[1].turn))
     pose.turn(limb, 1, swing * (1.0 - (phase + 0.6).sin() * limb.joints()[1].turn))
+    if is_together and limb == still.stance.lead { pose.join_pair() }
   }
 
   if is_out_of_beam(pose) { pose } else { still }

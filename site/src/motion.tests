@@ -2,7 +2,7 @@ import ./aim { Grip }
 import ./anatomy { limbs }
 import ./arcs { arc }
 import ./curve { Curve }
-import ./helpers { AnyPose, drawn_flesh, expect_both_down, lowest_flesh }
+import ./helpers { AnyPose, drawn_flesh, expect_both_down, expect_together, lowest_flesh }
 import ./line { Line }
 import ./samples { sample_sheet }
 import ./study { Study }
@@ -102,6 +102,14 @@ test "flailing moves her center by under 3 cm" (generated: AnyPose, hundredths: 
   pose = generated.pose()
   drawn = flailing(pose, limbs.filter(limb => limb != pose.stance.limb), F64(hundredths) / 100.0)
   expect weigh(drawn).center().distance_to(weigh(pose).center()) < 3.0
+}
+
+test "a pair that's together flails as one" {
+  (stance, length) = each((Stance.foot, 155.0), (Stance.hand, 110.0))
+  study = Study(Line(arc(length, 55.0), stance), is_together: true)
+  drawn = flailing(study.pose, study.free_limbs(), F64(each(0..15)) / 20.0, is_together: true)
+  expect drawn.bend(stance.lead) != study.pose.bend(stance.lead)
+  expect_together(drawn)
 }
 
 // The air under her lowest flesh, once she has tipped over the edge that her weight is past.
