@@ -139,6 +139,10 @@ pub fn turn_around() {
   if @current is some(study) { put(study.turned_around()) }
 }
 
+pub fn keep_together(is_on: Bool) {
+  if @current is some(study) and is_on != study.is_together { put(study.with_together(is_on)) }
+}
+
 pub fn surprise() {
   line = Line(improvised(u32(Random.below(1_000_000))), @stance)
   put(Study(line, is_together: @current?.is_together else false))

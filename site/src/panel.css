@@ -35,10 +35,12 @@ h2, p { margin: 0; }
   gap: 0.5rem;
 }
 
-.controls label, #stance-label, .segmented { grid-column: 1 / -1; }
+.switches, #stance-label, .segmented { grid-column: 1 / -1; }
 #stance-label { margin-bottom: -0.3rem; }
 .segmented { display: flex; width: 100%; }
 .segmented button { flex: auto; padding-inline: 0.25rem; white-space: nowrap; }
+
+.switches { display: flex; flex-wrap: wrap; justify-content: space-between; gap: 0.5rem; }
 
 .limbs { margin: 0; padding: 0; list-style: none; }
 .limbs li { display: flex; align-items: center; gap: 0.55rem; height: 1.8rem; margin: 0; }

@@ -55,6 +55,23 @@ view Controls() {
       <Icon name={icons.arrow_left_right}/>"Turn around"
     </button>
     <button on.click={book.surprise()}><Icon name={icons.dices}/>"Surprise me"</button>
+    <Switches/>
+  </div>
+}
+
+view Switches() {
+  <div class="switches">
+    // It follows the easel, so it goes off as soon as a stroke parts the two limbs.
+    <label>
+      <input
+        type="checkbox"
+        role="switch"
+        disabled={book.current is none}
+        checked={pen.shown?.study.is_together else false}
+        on.change={book.keep_together(checked)}
+      />
+      if book.stance.is_on_feet() { "Arms together" } else { "Legs together" }
+    </label>
     <label>
       <input
         type="checkbox"
@@ -71,7 +88,7 @@ view Limbs(study: Study) {
   <ul class="limbs" aria-label="Her limbs">
     for limb in limbs {
       master = study.master(limb)
-      <li class="by-{master.name}">
+      <li class="by-{study.master(study.leader(limb)).name}">
         <span><b>{limb.label}</b>" {master.label}"</span>
         if stage.borne.first_where(each => each.limb == limb) is some(share) {
           <b class="share">"{share.percent}%"</b>

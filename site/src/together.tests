@@ -1,0 +1,264 @@
+// The switch that keeps her arms or her legs together, as a student uses it.
+import test_tabs { BrowserTab, css, open_tab, wait }
+import ./helpers {
+  begin, captions_on, corners, is_wobbling, masters, path, points_in, shares_in_panel, sweep,
+}
+
+with test_tabs
+
+const arms = "Arms together"
+const legs = "Legs together"
+
+fn press(tab: BrowserTab, label: Str) {
+  tab.click(label)
+  wait(1s)
+}
+
+fn drawn(stance: Str, line: [(Int, Int)]) -> BrowserTab {
+  tab = open_tab("/")
+  for label in ["New pose", stance] { tab.click(label) }
+  sweep(tab, line)
+  tab
+}
+
+// The flesh of her far limb, and then of her near one. `piece` is "arm", "hand" or "leg".
+fn flesh(tab: BrowserTab, piece: Str, place: Str = "#easel") -> (Text, Text) {
+  (far, near) = if piece == "arm" { ("#175669", "#318ea6") } else { ("#cf9670", "#e9b48f") }
+  selector = "{place} .gymnast .{piece}"
+  (path(tab, "{selector}[fill='{far}']"), path(tab, "{selector}[fill='{near}']"))
+}
+
+fn are_together(tab: BrowserTab, label: Str, place: Str = "#easel") -> Bool {
+  pieces: List<Text> = if label == arms { ["arm", "hand"] } else { ["leg"] }
+  pieces.all(piece => {
+    (far, near) = flesh(tab, piece, place: place)
+    far == near
+  })
+}
+
+const open_pose = ".pose[aria-pressed=true]"
+
+fn expect_switch(tab: BrowserTab, label: Str, is_on: Bool) {
+  expect tab.is_checked(label) == is_on
+  expect are_together(tab, label) == is_on and are_together(tab, label, place: open_pose) == is_on
+}
+
+test "a handstand's legs are joined in one step, which outlasts a reload" {
+  set_time_limit(2m)
+  tab = open_tab("/")
+  tab.click("New pose")
+  expect tab.is_disabled(arms) and not tab.is_checked(arms)
+  tab.click("Both hands")
+  expect tab.is_disabled(legs)
+  sweep(tab, [(0, 0), (0, 195)])
+  expect_switch(tab, legs, false)
+  spread = flesh(tab, "leg")
+
+  press(tab, legs)
+  expect_switch(tab, legs, true)
+  expect flesh(tab, "leg").1 == spread.0
+  expect corners(tab, "#easel .leg[fill='#e9b48f']").all(corner => corner.x.abs() < 11.0)
+  expect captions_on(tab)[5] == "6. Handstand Balanced"
+  expect shares_in_panel(tab) == ["50%", "50%", "", ""]
+  expect masters(tab)[2..] == ["near leg goes with the far one", "far leg follows the line"]
+
+  press(tab, "Undo")
+  expect not tab.is_checked(legs) and flesh(tab, "leg") == spread
+  press(tab, "Redo")
+  expect_switch(tab, legs, true)
+  tab.reload()
+  wait(1s)
+  expect_switch(tab, legs, true)
+}
+
+test "her arms balance her as a pair, and go back when they're let go" {
+  set_time_limit(2m)
+  tab = drawn("Both feet", [(0, 0), (0, 160)])
+  before = tab.stored(:local, "sheet")
+  press(tab, arms)
+  expect_switch(tab, arms, true)
+  expect captions_on(tab)[5] == "6. Stand Balanced"
+  expect masters(tab)[..2] == ["near arm goes with the far one", "far arm balances her"]
+  press(tab, arms)
+  expect_switch(tab, arms, false)
+  expect tab.stored(:local, "sheet") == before
+}
+
+test "closing a split makes her wobble, and she's steadied with her legs together" {
+  set_time_limit(2m)
+  tab = drawn("Hand", [(0, 0), (0, 100), (95, 100)])
+  expect corners(tab, "#easel .support")[..2].map(corner => corner.x) == [-16.0, 2.0]
+  expect captions_on(tab)[5] == "6. Split handstand Balanced"
+  (trunk, far_leg) = (path(tab, "#easel .gymnast .trunk"), flesh(tab, "leg").0)
+
+  press(tab, legs)
+  expect_switch(tab, legs, true)
+  expect path(tab, "#easel .gymnast .trunk") == trunk and flesh(tab, "leg").0 == far_leg
+  expect captions_on(tab)[5] == "6. Handstand Wobbling" and is_wobbling(tab)
+  expect [8, 9, 10, 11].any(
+    gap => tab.is_visible("Her weight is {gap} cm to the right of her support.")
+  )
+
+  press(tab, "Steady her")
+  expect tab.texts(css(".verdict h2")) == ["Balanced"]
+  expect_switch(tab, legs, true)
+}
+
+test "her arms flail as a pair, and stay together when her second foot comes down" {
+  set_time_limit(2m)
+  tab = drawn("Foot", [(0, 0), (100, 125)])
+  tab.click(arms)
+  var seen = Set<Text>()
+  for _ in 0..50 {
+    wait(17ms)
+    expect is_wobbling(tab) and are_together(tab, arms)
+    seen.add(flesh(tab, "arm").0)
+  }
+
+  expect seen.size > 40
+  press(tab, "Both feet")
+  expect captions_on(tab)[5] == "6. Lunge Balanced"
+  expect_switch(tab, arms, true)
+}
+
+test "a bridge on all fours has no shares, and the switch belongs to its pose" {
+  set_time_limit(2m)
+  tab = open_tab("/")
+  for label in ["Edit pose 4", "Both feet", arms] { press(tab, label) }
+  expect captions_on(tab)[3] == "4. Bridge Balanced"
+  expect shares_in_panel(tab) == ["", "", "", ""] and tab.count(css(".share")) == 0
+  for piece in ["hand", "leg"] {
+    (far, near) = flesh(tab, piece)
+    for limb in [far, near] { expect points_in(limb).any(corner => corner.y.abs() < 1.0) }
+  }
+
+  for (number, label, is_on) in [
+    (1, arms, false),
+    (2, arms, false),
+    (3, legs, false),
+    (5, arms, false),
+    (4, arms, true),
+  ] {
+    press(tab, "Edit pose {number}")
+    expect_switch(tab, label, is_on)
+  }
+
+  tab.click("New pose")
+  press(tab, "Surprise me")
+  expect not tab.is_checked(arms) and tab.is_enabled(arms)
+}
+
+test "joining the Attitude's arms leaves her directed leg alone" {
+  set_time_limit(2m)
+  tab = open_tab("/")
+  press(tab, "Edit pose 2")
+  (far_arm, both_legs) = (flesh(tab, "arm").0, flesh(tab, "leg"))
+  press(tab, arms)
+  expect_switch(tab, arms, true)
+  expect flesh(tab, "arm").1 == far_arm and flesh(tab, "leg") == both_legs
+  expect masters(tab)[..3] == [
+    "near arm goes with the far one",
+    "far arm follows the line",
+    "near leg follows your stroke",
+  ]
+  expect captions_on(tab)[1] == "2. Attitude Balanced"
+}
+
+test "the switch stays on through new lines and a turn, until she goes onto her hand" {
+  set_time_limit(3m)
+  tab = drawn("Both feet", [(0, 0), (0, 160)])
+  press(tab, arms)
+  sweep(tab, [(0, 0), (0, 205)])
+  expect_switch(tab, arms, true)
+  expect masters(tab)[1] == "far arm follows the line"
+  expect points_in(flesh(tab, "hand").1).all(corner => corner.y > 175.0 and corner.x.abs() < 8.0)
+
+  tab.set_frame_rate(4)
+  for label in ["Turn around"].list() + List.filled(20, "Surprise me") {
+    press(tab, label)
+    expect_switch(tab, arms, true)
+  }
+
+  press(tab, "Hand")
+  expect not tab.is_checked(legs) and tab.count(arms) == 0
+}
+
+test "the switch goes off under a stroke that parts them, and comes back if that's abandoned" {
+  set_time_limit(2m)
+  tab = drawn("Foot", [(0, 0), (0, 205)])
+  press(tab, arms)
+  raised = flesh(tab, "arm").0
+  begin(tab, [(0, 131), (60, 131)])
+  wait(1s)
+  expect not tab.is_checked(arms) and not are_together(tab, arms)
+  tab.press("escape")
+  tab.pointer_up()
+  wait(1s)
+  expect_switch(tab, arms, true)
+
+  sweep(tab, [(0, 131), (60, 131)])
+  expect_switch(tab, arms, false)
+  expect masters(tab)[..2] == ["near arm follows your stroke", "far arm follows the line"]
+  expect flesh(tab, "arm").0 == raised
+  press(tab, "Undo")
+  expect_switch(tab, arms, true)
+}
+
+test "pressing the switch in the middle of such a stroke doesn't show it on while they're apart" {
+  set_time_limit(2m)
+  tab = drawn("Foot", [(0, 0), (0, 205)])
+  press(tab, arms)
+  begin(tab, [(0, 131), (60, 131)])
+  tab.press_in(arms, "space")
+  wait(1s)
+  expect tab.is_checked(arms) == are_together(tab, arms)
+  tab.pointer_up()
+  wait(1s)
+  expect tab.is_checked(arms) == are_together(tab, arms)
+}
+
+test "nor does pressing it in a tab that has missed another's work" {
+  set_time_limit(2m)
+  (tab, other) = (open_tab("/"), open_tab("/", browser: "other"))
+  other.press_in("Remove pose 5", "enter")
+  tab.store(:local, "sheet", other.stored(:local, "sheet"), is_heard: false)
+  press(tab, arms)
+  expect captions_on(tab).size == 4
+  expect_switch(tab, arms, false)
+}
+
+test "the switch works by keyboard, and keeps the focus" {
+  set_time_limit(2m)
+  tab = open_tab("/")
+  tab.focus("Surprise me")
+  tab.press("tab")
+  for (keys, is_on) in [("space", true), ("space", false), ("ctrl+z", true)] {
+    tab.press(keys)
+    wait(1s)
+    expect tab.is_focused(arms)
+    expect_switch(tab, arms, is_on)
+  }
+}
+
+test "a pair is together on paper and in the saved file" {
+  set_time_limit(2m)
+  tab = open_tab("/")
+  (number, label, piece) = each((1, arms, "arm"), (5, arms, "arm"), (3, legs, "leg"))
+  for control in ["Edit pose {number}", label, "Save SVG"].list() { press(tab, control) }
+  tab.set_printing(true)
+  expect tab.is_visible(css(open_pose)) and are_together(tab, label, place: open_pose)
+
+  // A pose that wobbles has a faint copy too.
+  [file] = tab.downloads() else panic("there should be one file")
+  copies = file.text().split_text(flesh(tab, piece, place: open_pose).0).list().size - 1
+  expect copies == 2 + 2 * tab.count(css("{open_pose} .echo"))
+}
+
+test "the switch fits a phone, and the panel of a wide window" {
+  set_time_limit(2m)
+  tab = open_tab("/")
+  tab.resize(each(320, 390, 1280), 740)
+  press(tab, arms)
+  for part in ["html", "aside", ".limbs"] { expect not tab.overflows_horizontally(css(part)) }
+  expect tab.is_checked(arms)
+}
