@@ -22,6 +22,11 @@ pub const flat_foot: Contour = [
   (-4.6, -7.6), (-3.2, -2.0),
 ]
 
+// With its heel raised, that foot has the same toes and sole. It starts and ends on the shin.
+pub const raised_instep: Contour = [(35.0, 2.0)]
+pub const raised_foot: Contour = flat_foot[1..7].list() + [(-3.0, -3.0)]
+pub const raised_tendon: Contour = [(30.0, -2.6)]
+
 pub const upper_arm: Contour = [
   (-5.0, 3.0), (1.0, 5.0), (12.0, 3.8), (24.0, 3.0), (30.0, 3.0), (30.0, -3.0), (24.0, -3.0),
   (12.0, -4.0), (1.0, -5.0), (-5.0, -3.0),

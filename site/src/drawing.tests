@@ -1,6 +1,7 @@
 // figure.tests measures her shapes. These check that those are what each picture shows.
 import test_tabs { BrowserTab, css, open_tab, wait }
-import ./helpers { path, sweep }
+import ./helpers { outline, path, sweep }
+import ./point { Point }
 import ./samples { sample_sheet }
 
 with test_tabs
@@ -92,4 +93,27 @@ test "the Bridge's shares are by her foot and her hand, on the easel, on the she
   expect foot.y > bar.y and hand.y == foot.y
   expect (foot.x + foot.width / 2.0).is_near(bar.x + 0.087 * bar.width, 1.0)
   expect (hand.x + hand.width / 2.0).is_near(bar.x + 0.928 * bar.width, 1.0)
+}
+
+fn foot_on_easel(tab: BrowserTab, skin: Str) -> List<Point> {
+  outline(path(tab, "#easel .gymnast .leg[fill='{skin}']").split('M').list()[3])
+}
+
+test "a foot that's slid onto its toes has no spur, and the flat one is unchanged" {
+  set_time_limit(2m)
+  tab = open_tab("/")
+  for label in ["New pose", "Both feet"] { tab.click(label) }
+  sweep(tab, [(0, 0), (0, 160)])
+  flat = foot_on_easel(tab, "#cf9670")
+  expect flat == foot_on_easel(tab, "#e9b48f")
+    and flat.any(point => point.x < -5.0 and point.y < 2.0)
+
+  sweep(tab, [(0, 85), (100, 60)])
+  expect foot_on_easel(tab, "#cf9670") == flat
+  (ankle, toes, raised) = (Point(40.0, 16.98), Point(48.35, 1.04), foot_on_easel(tab, "#e9b48f"))
+  expect raised.any(point => point.distance_to(toes) < 1.0)
+
+  // The spur stood 7 cm out from the bone.
+  behind = (toes - ankle).rotated(-90.0) / 18.0
+  expect raised.all(point => (point - ankle).dot(behind) < 5.3)
 }

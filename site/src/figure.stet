@@ -64,9 +64,29 @@ fn limb_outlines(pose: Pose, skeleton: Skeleton, part: Limb) -> [Outline; 3] {
     ]
   }
 
-  foot =
-    end.place(if pose.stance.stands_on(part) { contours.flat_foot } else { contours.pointed_foot })
+  foot = if pose.stance.stands_on(part) {
+    standing_foot(lower, end)
+  } else {
+    end.place(contours.pointed_foot)
+  }
+
   [upper.place(contours.thigh), lower.place(contours.shin), foot]
+}
+
+// A heel rounds into her leg as its ankle rises between these heights. Any lower, and it could be
+// resting on the beam, where a change in its shape would change her support.
+const flat_ankle_height = 9.0
+const rounded_ankle_height = 11.0
+
+fn standing_foot(shin: Frame, foot: Frame) -> Outline {
+  flat = foot.place(contours.flat_foot)
+  if foot.origin.y <= flat_ankle_height { return flat }
+
+  raised = shin.place(contours.raised_instep)
+    + foot.place(contours.raised_foot)
+    + shin.place(contours.raised_tendon)
+  share = min((foot.origin.y - flat_ankle_height) / (rounded_ankle_height - flat_ankle_height), 1.0)
+  List.filled_by(flat.size, at => flat[at].mix(raised[at], share))
 }
 
 fn trunk_outline(pose: Pose, skeleton: Skeleton) -> Outline {

@@ -1,5 +1,7 @@
 // These measure her flesh from the paths that are drawn, against figures that are written out here.
+import ./footing { nearest_bend }
 import ./helpers { AnyPose, outline }
+import ./paths { edge_below }
 import ./pose { Facing, Stance }
 import ./support { sole }
 
@@ -16,10 +18,17 @@ fn extent(values: [F64]) -> (F64, F64) {
 
 // Expects a piece to lie along a bone, starting and ending so many centimeters from its first
 // joint.
-fn expect_along(piece: [Point], from: Point, to: Point, start: F64, end: F64) {
+fn expect_along(
+  piece: [Point],
+  from: Point,
+  to: Point,
+  start: F64,
+  end: F64,
+  start_slack: F64 = 0.1,
+) {
   along = (to - from) / from.distance_to(to)
   (least, most) = extent(piece.map(point => (point - from).dot(along)))
-  expect least.is_near(start, 0.1)
+  expect least.is_near(start, start_slack)
   expect most.is_near(end, 0.1)
 
   (right, left) = extent(piece.map(point => (point - from).dot(along.rotated(90.0))))
@@ -42,7 +51,11 @@ test "the flesh of each limb keeps its length, in any pose" (generated: AnyPose)
       (-2.6, 0.5)
     }
 
-    expect_along(legs[3 * side + 2], ankle, toes, heel, 18.0 + tip)
+    // A raised heel runs up her shin, so it goes back by 2 to 8 cm, as her ankle is flexed or
+    // pointed.
+    is_raised = part == pose.stance.second and ankle.y > 9.0
+    (start, slack) = if is_raised { (-5.0, 3.0) } else { (heel, 0.1) }
+    expect_along(legs[3 * side + 2], ankle, toes, start, 18.0 + tip, start_slack: slack)
   }
 
   for side, part in [Part.far_arm, :near_arm] {
@@ -81,3 +94,41 @@ test "she looks the way that her toes point" {
   facing = each(Facing.right, Facing.left)
   expect pieces(Pose.upright(:foot, facing), "eye")[0].all(point => point.x * facing.sign > 5.0)
 }
+
+fn slid(given: Pose, place: Int) -> Pose {
+  var pose = given
+  pose.set_bend(:near_leg, nearest_bend(pose, :near_leg, F64(place)))
+  pose
+}
+
+fn flat_foot_of(pose: Pose, leg: Limb) -> Outline {
+  frames(pose, Skeleton(pose), leg)[2].place(contours.flat_foot)
+}
+
+// A flat foot's heel is over 8 cm from its ankle, and her shin is 2.6 cm from its bone.
+test "a raised heel stays close to her ankle, and tapers into her shin" {
+  pose = slid(Pose.upright(:both_feet, each(Facing.right, Facing.left)), each(-36, -30, 30, 35, 40))
+  [_, shin, foot] = frames(pose, Skeleton(pose), :near_leg)
+  expect foot.origin.y > 11.0
+  for point in pieces(pose, "leg")[5] {
+    offset = point - foot.origin
+    if offset.dot(shin.along) < -4.0 {
+      expect offset.dot(shin.front).abs() < 2.6 + 1.0
+    } else if offset.dot(foot.along) < 0.0 {
+      expect point.distance_to(foot.origin) < 5.3
+    }
+  }
+}
+
+test "rounding a heel changes nothing that rests on the beam, or any foot that lies flat" (
+  generated: AnyPose,
+  place: i8,
+) {
+  pose = slid(AnyPose { ..generated, stance: :both_feet }.pose(), Int(place))
+  foot = outlines(pose, Skeleton(pose), :near_leg)[2]
+  expect touching(foot) == touching(flat_foot_of(pose, :near_leg))
+  expect outlines(pose, Skeleton(pose), :far_leg)[2] == flat_foot_of(pose, :far_leg)
+  if Skeleton(pose).chain(:near_leg)[2].y < 6.01 { expect foot == flat_foot_of(pose, :near_leg) }
+}
+
+fn touching(foot: Outline) -> List<Point> { edge_below(2.0, foot).filter(point => point.y <= 2.0) }
