@@ -24,20 +24,20 @@ table Shape     | is_for_arm: Bool | bend: Bend          | plainness: F64 {
   trail         | true             | [-52.0, 8.0, -22.0] | 2.0
 }
 
-// Only the free limbs move, and a partner that goes with the lead. If they can't balance her, they
+// Only the free limbs move, and a partner that goes with one. If they can't balance her, they
 // get her as close as they can.
 pub fn counterpoise(edit pose: Pose, free: [Limb], is_together: Bool = false) {
   claim pose.stance == old pose.stance and pose.facing == old pose.facing
-  claim if is_together { pose.is_joined() }
+  claim if is_together and free.has(pose.stance.lead) { pose.is_joined() }
   claim every part: Part {
     (any limb in free { limb == part })
-      or (is_together and part == pose.stance.partner())
+      or (is_together and part == pose.stance.partner() and free.has(pose.stance.lead))
       or identical(pose.bend(part), (old pose).bend(part))
   }
 
   proposal = propose(pose, free, is_together)
   for limb in free { pose.set_bend(limb, proposal.bend(limb)) }
-  if is_together { pose.join_pair() }
+  if is_together and free.has(pose.stance.lead) { pose.join_pair() }
 }
 
 fn propose(take pose: Pose, free: [Limb], is_together: Bool) -> Pose {

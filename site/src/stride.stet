@@ -13,11 +13,11 @@ pub fn stand_on_both(edit pose: Pose, second: Limb, free: [Limb], is_together: B
   proved require every limb in free { not pose.stance.stands_on(limb) }
   claim rests_on_both(pose)
   claim pose.stance == old pose.stance and pose.facing == old pose.facing
-  claim if is_together { pose.is_joined() }
+  claim if is_together and free.has(pose.stance.lead) { pose.is_joined() }
   claim every part: Part {
     part == second
       or (any limb in free { limb == part })
-      or (is_together and part == pose.stance.partner())
+      or (is_together and part == pose.stance.partner() and free.has(pose.stance.lead))
       or identical(pose.bend(part), (old pose).bend(part))
   }
 
