@@ -28,7 +28,7 @@ No proof covers a view or a style sheet, so all that reaches the screen is only 
 
 - **Proved:** in every skeleton, each bone has the length in anatomy.stet, to under a thousandth of a millimeter, and the limbs are joined to the trunk (skeleton.stet).
 - **Checked on every call:** that a sine and a cosine give a direction of length 1, which that proof relies on (point.stet).
-- **Only tested:** the lengths in that table, the length of the flesh on each bone in generated poses, and that the easel, the sheet and the saved file draw that flesh.
+- **Only tested:** the lengths in that table, the length of the flesh on each bone in generated poses (loosely, for a raised heel), and that the easel, the sheet and the saved file draw that flesh.
 
 ### Joints stay within their limits
 
@@ -55,7 +55,7 @@ That holds in every pose that she settles in, and all through a slide. She may l
 
 - **Checked on every call:** that the angles found for the second put its tip as low as the first's, pointing the same way, with a wrist as low too and an ankle no lower. If none pass, it takes the first's own angles (footing.stet).
 - **Proved:** a new line, Turn around, a change of stance and Steady her all give a pose that passes that check. A directing stroke, wherever the pen has got to, and Free keep it so (study.stet, gesture.stet). So does each frame of a move between two such poses in one stance (motion.stet).
-- **Proved:** going between one support and two keeps her line, her facing and her spine, and the master and angles of any other limb that isn't free. It forgets the near limb's stroke (study.stet).
+- **Proved:** going between one support and two keeps her line, her facing and her spine, and the master and angles of any other limb that isn't free or going with a free one. It forgets the near limb's stroke (study.stet).
 - **Only tested:** that passing the check puts the drawn hand or foot on the beam. Where the second goes, by itself, under the pen or when she's steadied, and that its heel is as low as it can be. That it lands at once, if a slide begins while it's still coming down.
 
 ### The two shares add up to 100%, and the support nearer her center never has the smaller one
@@ -67,11 +67,16 @@ Each limb bears at the middle between its leftmost and rightmost touch, and the 
 
 ### While the switch is on, the two limbs have the same angles, and it never moves her spine or her first support
 
-That holds in every pose that she settles in. Switching keeps her line and her facing too, and the page balances her afresh with what's still free.
+That holds in every pose that she settles in. On her way there, the two may still be closing. After a switch, the page balances her afresh with what's still free.
+
+- **Proved:** in every pose whose switch is on, the near limb has the far one's three angles. Switching keeps her line and her facing, and the angles of her spine, her first support, and any limb but that near one which follows a line or a stroke (study.stet). A pair that's joined stays so while she flails (motion.stet).
+- **Proved:** the switch is as it was after a new line, Turn around, Steady her, Free, a stroke on another limb, and going between one support and both. It's off after a stroke on the pair, and after going between feet and hands (study.stet, gesture.stet).
+- **Checked at run time:** the two limbs of a saved pose, as it's read.
+- **Only tested:** that the switch shows its pose's setting, and outlasts Surprise me, Undo and a reload. That the two limbs are drawn alike on the easel, on the sheet, in print and in the saved file, and that keeping those angles keeps her spine and her first support in their places. That a pair finds her balance on a straight lean whenever brute force does.
 
 ### Each directing stroke controls exactly one limb
 
-- **Proved:** a stroke's limb is settled where the pen comes down, and is never her first support. If the stroke is 6 cm or longer, it takes control of that limb and of no other. The line stays as it was, and her spine, her first support, and any other limb that follows a line or a stroke keep their angles. A stroke that holds no limb directs none (gesture.stet, study.stet, grips.stet).
+- **Proved:** a stroke's limb is settled where the pen comes down, and is never her first support, or the far limb of a pair that's together. If the stroke is 6 cm or longer, it takes control of that limb and of no other. The line stays as it was, and her spine, her first support, and any other limb that follows a line or a stroke keep their angles. A stroke that holds no limb directs none (gesture.stet, study.stet, grips.stet).
 - **Only tested:** which limb a stroke picks, that the limb follows it, and passing the pointer's events to the stroke and its outcome to the sheet (pen.stet).
 
 ### She keeps out of the beam
@@ -89,7 +94,7 @@ No part of her outline goes more than 2 cm into it. The faint copy that shows a 
 
 ### The rest
 
-It's also proved that balancing and flailing bend only the limbs that they're given (balance.stet, motion.stet), and that putting a pose on the sheet, removing one or moving one loses and alters no other. A moved pose goes where it's put, and removing or moving one never opens another (sheet.stet).
+It's also proved that balancing and flailing bend only the limbs that they're given, and a near limb that goes with one of those (balance.stet, motion.stet), and that putting a pose on the sheet, removing one or moving one loses and alters no other. A moved pose goes where it's put, and removing or moving one never opens another (sheet.stet).
 
 **Steady her** is proved to give a pose that's balanced and passes the check against the beam, and to give up only if none of its 45 tilts does (study.stet). They go away from her fall in steps of 2°, and it takes the least that leaves 3 cm to spare, if there is one. That much is only tested.
 
@@ -117,9 +122,10 @@ On one hand or both, the first two rows are as on her foot. After those, she's a
 - Her limits are those of a very supple athlete, and her first support lies flat.
 - Any part of her outline within 2 cm of the beam counts as resting on it, even her bun. The page avoids putting a free limb down to save her, but you may.
 - When one limb is directed, the free ones move to answer it. That's the page balancing her, and they stay free. A second support answers it too, unless you've placed it.
-- A stroke never moves two limbs that are together, since it may control only one. It takes the near one, which is in front, and the switch goes off. To put the pair somewhere, direct the far limb and then turn the switch on. That forgets the near limb's stroke, and keeps every other.
+- A stroke never moves two limbs that are together, since it may control only one. It takes the near one, which is in front, and the switch goes off. To put the pair somewhere, direct the far limb and then turn the switch on. That forgets the near limb's stroke, and keeps every other. Freeing the far limb then frees the pair.
 - A slide puts the second's ankle or wrist below the pen, to the nearest centimeter. It skips any place where a joint would pass its limit, or a knee or an elbow would be in the beam. Under a straight, upright arm, the second hand can only be beside the first.
 - A stroke from anywhere on her first foot or hand is a new line, even with the second beside it. Take that one by the shin or the forearm, or from its dot.
+- A raised heel rounds into her leg as its ankle rises from 3 to 5 cm above a flat foot's. Any lower, it keeps its flat shape, so that what rests on the beam is the same.
 - A knee or an elbow on the beam counts as part of its limb, so it moves where that limb bears.
 - On the sheet, the center mark is small, inside an open circle.
 - While she moves, the panel and the mark judge the pose that she has reached so far, so she may wobble for a moment between two balanced poses. So do the shares, but only on her way to a pose that has them. She skips any part of a move that would go through the beam.
@@ -134,7 +140,7 @@ On one hand or both, the first two rows are as on her foot. After those, she's a
 - Drawing needs a mouse, a pen or a finger. A keyboard can do everything else, and there's to be no arrow-key pen.
 - Undo doesn't outlast a reload, and a browser that's killed may lose its last minute.
 - A saved pose is shown as it was saved, even if its line would be fitted differently today, or it goes into the beam or has a support off it.
-- An earlier version of the page can't read a sheet that has a pose on both feet or both hands.
+- An earlier version of the page can't read a sheet that has a pose on both feet or both hands. One from before the switch shows a pair together, but forgets the switch when it saves.
 - On a curve the search may, very rarely, miss a balance that her free limbs could just reach.
 
 ## The code
