@@ -138,8 +138,9 @@ pub fn Study.direct(edit self, grip: Grip, stroke: Curve) {
   claim @pose.bend(grip.limb) == aimed_bend(old @pose, grip, stroke)
 
   bend = aimed_bend(@pose, grip, stroke)
-  if grip.limb == @line.stance.partner() { @is_together = false }
   @pose.set_bend(grip.limb, bend)
+  prove if rests_on_both(old @pose) { rests_on_both(@pose) }
+  if grip.limb == @line.stance.partner() { @is_together = false }
   @directed.retain(limb => limb != grip.limb)
   @directed.push(grip.limb)
   @rebalance()
