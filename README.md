@@ -22,7 +22,7 @@ It's a web page of HTML and SVG, written in Stet. Stet's pages are experimental,
 
 ## Its rules
 
-No proof covers a view or a style sheet, so all that reaches the screen is only tested. The proofs also say nothing of a call that panics.
+The proofs are about the functions that work out a pose or change the sheet. That a press or a stroke calls the right one, and that the screen shows its answer, is only tested, unless a rule says otherwise. The proofs also say nothing of a call that panics.
 
 ### Limbs keep their lengths
 
@@ -54,22 +54,23 @@ No proof covers a view or a style sheet, so all that reaches the screen is only 
 That holds in every pose that she settles in, and all through a slide. She may lift the second while she rocks, or moves to another pose. It points the way that she faces and lies flat, but a foot raises its heel to reach where a flat one can't.
 
 - **Checked on every call:** that the angles found for the second put its tip as low as the first's, pointing the same way, with a wrist as low too and an ankle no lower. If none pass, it takes the first's own angles (footing.stet).
-- **Proved:** a new line, Turn around, a change of stance and Steady her all give a pose that passes that check. A directing stroke, wherever the pen has got to, and Free keep it so (study.stet, gesture.stet). So does each frame of a move between two such poses in one stance (motion.stet).
-- **Proved:** going between one support and two keeps her line, her facing and her spine, and the master and angles of any other limb that isn't free or going with a free one. It forgets the near limb's stroke (study.stet).
+- **Proved:** she passes that check after a new line, Turn around, a change of stance and Steady her. She still passes it after Free, all through a directing stroke, and in each frame of a move between two such poses in one stance (study.stet, gesture.stet, motion.stet).
+- **Proved:** going between one support and two keeps her line, her facing and her spine. The near limb that comes down or lifts forgets its stroke. Every other limb keeps its job, and its angles too unless it's balancing her (study.stet).
 - **Only tested:** that passing the check puts the drawn hand or foot on the beam. Where the second goes, by itself, under the pen or when she's steadied, and that its heel is as low as it can be. That it lands at once, if a slide begins while it's still coming down.
 
 ### The two shares add up to 100%, and the support nearer her center never has the smaller one
 
 Each limb bears at the middle between its leftmost and rightmost touch, and the shares follow the lever rule, in whole percents. With her center beyond one middle, that limb has 100%. Middles under 5 cm apart get 50% each.
 
-- **Proved:** there are no shares or two, and none while she wobbles. Two add up to 100%, and the one whose middle is nearer her center is never the smaller. Given two stretches of the beam, the share is as described above, to the nearest percent (shares.stet).
-- **Only tested:** finding each limb's stretch, and that there are shares just when two limbs and nothing else are down, which are both checked against the flesh that's drawn in generated poses. Where the bar is solid. That the panel and the pictures show the shares, and that none overlaps another or a caption (test/shares.py).
+- **Proved:** there are no shares or two, and none while she wobbles. Two add up to 100%, and the one whose middle is nearer her center is never the smaller. The function for the lever rule gives the share described above, to the nearest percent (shares.stet).
+- **Only tested:** finding each limb's stretch, and that there are shares just when two limbs and nothing else are down, which are both checked against the flesh that's drawn in generated poses. That a pose's shares are the lever rule's answer. Where the bar is solid. That the panel and the pictures show the shares, and that none overlaps another or a caption (test/shares.py).
 
 ### While the switch is on, the two limbs have the same angles, and it never moves her spine or her first support
 
 That holds in every pose that she settles in. On her way there, the two may still be closing. After a switch, the page balances her afresh with what's still free.
 
-- **Proved:** in every pose whose switch is on, the near limb has the far one's three angles. Switching keeps her line and her facing, and the angles of her spine, her first support, and any limb but that near one which follows a line or a stroke (study.stet). A pair that's joined stays so while she flails (motion.stet).
+- **Proved:** in every pose whose switch is on, the near limb has the far one's three angles. They stay joined while she flails (study.stet, motion.stet).
+- **Proved:** switching keeps her line, her facing, and the angles of her spine and her first support. Apart from the pair's near limb, any limb that follows a line or a stroke keeps its angles too (study.stet).
 - **Proved:** the switch is as it was after a new line, Turn around, Steady her, Free, a stroke on another limb, and going between one support and both. It's off after a stroke on the pair, and after going between feet and hands (study.stet, gesture.stet).
 - **Checked at run time:** the two limbs of a saved pose, as it's read.
 - **Only tested:** that the switch shows its pose's setting, and outlasts Surprise me, Undo and a reload. That the two limbs are drawn alike on the easel, on the sheet, in print and in the saved file, and that keeping those angles keeps her spine and her first support in their places. That a pair finds her balance on a straight lean whenever brute force does.
@@ -77,26 +78,28 @@ That holds in every pose that she settles in. On her way there, the two may stil
 ### Each directing stroke controls exactly one limb
 
 - **Proved:** a stroke's limb is settled where the pen comes down, and is never her first support, or the far limb of a pair that's together. If the stroke is 6 cm or longer, it takes control of that limb and of no other. The line stays as it was, and her spine, her first support, and any other limb that follows a line or a stroke keep their angles. A stroke that holds no limb directs none (gesture.stet, study.stet, grips.stet).
-- **Only tested:** which limb a stroke picks, that the limb follows it, and passing the pointer's events to the stroke and its outcome to the sheet (pen.stet).
+- **Only tested:** which limb a stroke picks, if any, and that the limb follows it.
 
 ### She keeps out of the beam
 
-No part of her outline goes more than 2 cm into it. The faint copy that shows a fall is cut off at the top of the beam.
+No part of her outline goes more than 2 cm into it. For the pose that she settles in, that's only tested, except after Steady her. The faint copy that shows a fall is cut off at the top of the beam.
 
-- **Checked on every frame:** each pose on her way to another, and each one that she flails through. It's proved that one which fails the check is never used, unless it's the very pose that she's heading for (motion.stet).
+- **Checked on every frame:** each pose on her way to another, and each one that she flails through. It's proved that one which fails the check is never used, unless it's the pose that she settles in (motion.stet).
 - **Only tested:** that the check sees all of her outline, the pose that she first appears in, the poses that generated scribbles and changes leave her in, that a move arrives, and that her rocking stops short of the beam. That the faint copy is whole above the beam and doesn't show below its top, on the easel, on the sheet, in print and in the saved file (test/echo.py).
 
 ### A student's work is kept
 
-- **Proved:** the function that clears the sheet is only ever called after a question has been answered yes (app.stet). Redo repeats a clearing without asking.
+- **Proved:** Clear only acts after a question has been answered yes (app.stet). That covers no other way to lose a pose: Remove, a new line over the open pose, Undo and Redo never ask.
 - **Checked on every call:** that the poses which are cleared are the ones that were asked about (book.stet).
 - **Only tested:** what the question says, that it closes when the poses change, that a yes does clear the sheet, and that Print, Save SVG and New pose lose no pose. Saving, and that Undo and Redo never erase a pose that another tab drew or altered, which is checked against a model while two tabs take turns at random. That a sheet which can't be read gets its notice, and that the file holds its text exactly.
 
 ### The rest
 
-It's also proved that balancing and flailing bend only the limbs that they're given, and a near limb that goes with one of those (balance.stet, motion.stet), and that putting a pose on the sheet, removing one or moving one loses and alters no other. A moved pose goes where it's put, and removing or moving one never opens another (sheet.stet).
+It's proved that balancing moves only her free limbs, a near limb that goes with one of those, and a second support that you haven't placed. Flailing moves only the first two kinds (study.stet, motion.stet).
 
-**Steady her** is proved to give a pose that's balanced and passes the check against the beam, and to give up only if none of its 45 tilts does (study.stet). They go away from her fall in steps of 2°, and it takes the least that leaves 3 cm to spare, if there is one. That much is only tested.
+It's proved that adding, redrawing, removing or moving a pose loses and alters no other. A moved pose goes where it's put, and removing or moving one never opens another (sheet.stet). That a move leaves the others in their order is only tested.
+
+**Steady her** is proved to give a pose that's balanced and passes the check against the beam, and to give up only if none of its 45 tilts does (study.stet). What those tilts are, and which one it takes, is only tested. They go away from her fall in steps of 2°, with a directed limb keeping its bend, and it takes the least that leaves 3 cm to spare, if there is one.
 
 Fitting and balancing are searches, so their quality is only tested. Her joints come within 7 cm of a set of gentle curves, and she finds her balance on a straight lean whenever brute force does.
 
