@@ -1,4 +1,4 @@
-import test_tabs { BrowserTab, css, open_tab, wait }
+import test_tabs { BrowserTab, css, open_blank_tab, open_tab, wait }
 import ./helpers { captions_on, clear_sheet, corners, path, sweep }
 
 with test_tabs
@@ -122,4 +122,36 @@ test "a clearing is one step to undo, and to redo without being asked" {
   expect captions_on(tab).is_empty() and tab.count(css("dialog")) == 0
   tab.reload()
   expect captions_on(tab).is_empty()
+}
+
+// Without `is_phone`, it's a laptop's touch screen, whose media queries describe its mouse.
+fn narrow_tab(is_phone: Bool) -> BrowserTab {
+  tab = open_blank_tab()
+  if is_phone { tab.add_touch_screen() }
+  tab.resize(390, 800)
+  tab.visit("/")
+  tab
+}
+
+// `x` and `y` are pixels from the top left corner of the pose's picture.
+fn tap_picture(tab: BrowserTab, number: Int, x: F64, y: F64) {
+  tab.finger_down(css(".poses li:nth-child({number})"), x, y)
+  tab.finger_up()
+  wait(1s)
+}
+
+fn is_open(tab: BrowserTab, number: Int) -> Bool {
+  tab.attribute("Edit pose {number}", "aria-pressed") == "true"
+}
+
+test "a tap on a top corner opens a pose, and then its Remove button works" {
+  set_time_limit(2m)
+  tab = narrow_tab(true)
+  width = tab.bounding_box("Edit pose 2").width
+  (x, y) = each((width - 20.0, 20.0), (width - 5.0, 5.0), (width - 35.0, 35.0), (20.0, 20.0))
+  tap_picture(tab, 2, x, y)
+  expect captions_on(tab).size == 5 and captions_on(tab)[1] == "2. Attitude Balanced"
+  expect is_open(tab, 2)
+  tab.tap("Remove pose 2")
+  expect captions_on(tab).size == 4 and captions_on(tab)[1] == "2. Split handstand Balanced"
 }
