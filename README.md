@@ -16,7 +16,7 @@ It's a web page of HTML and SVG, written in Stet. Stet's pages are experimental,
 - **On both,** the line runs from her far foot or hand, the first support, and her near one is the second. It goes beside the first if that balances her. Otherwise it steps toward her fall, until the first bears about a quarter of her weight, or as far as it can. A stroke slides it along the beam, and it stays there until you press Free. Steady her leaves it as near to that place as it can reach.
 - **Arms together,** or **Legs together** if she's on her hands, gives the near limb of that pair the far one's angles. They follow the line, or balance her and flail, as one. The switch is saved with the pose, and stays on through a new line, Turn around, Surprise me, Steady her and going between one support and both. Going between feet and hands turns it off, and so does a stroke on the pair, which takes just the near limb.
 - **Her weight's shares** show in the panel and under each support, when she's balanced on exactly two limbs with nothing else touching. The green bar is solid where she touches the beam, and thin across a gap.
-- **New pose** empties the easel, and the next line joins the reference sheet. Click a pose there to open it, or drag it to reorder. The sheet can be printed or saved as SVG, and is kept in your browser.
+- **New pose** empties the easel, and the next line joins the reference sheet. Click or tap a pose there to open it, or drag it to reorder. A pose shows its Move and Remove buttons while it's open, under the mouse, or focused by the keyboard, so a finger or a pen opens it first. The sheet can be printed or saved as SVG, and is kept in your browser.
 - **Clear** asks first, and says how many poses will go. The question closes if the poses change while it's up. A pose's own Remove button doesn't ask.
 - Ctrl+Z and Ctrl+Shift+Z (⌘ on a Mac) undo and redo, and Escape abandons a stroke.
 
@@ -91,7 +91,7 @@ No part of her outline goes more than 2 cm into it. For the pose that she settle
 
 - **Proved:** Clear only acts after a question has been answered yes (app.stet). That covers no other way to lose a pose: Remove, a new line over the open pose, Undo and Redo never ask.
 - **Checked on every call:** that the poses which are cleared are the ones that were asked about (book.stet).
-- **Only tested:** what the question says, that it closes when the poses change, that a yes does clear the sheet, and that Print, Save SVG and New pose lose no pose. Saving, and that Undo and Redo never erase a pose that another tab drew or altered, which is checked against a model while two tabs take turns at random. That a sheet which can't be read gets its notice, and that the file holds its text exactly.
+- **Only tested:** what the question says, that it closes when the poses change, that a yes does clear the sheet, and that Print, Save SVG and New pose lose no pose. That a tap only removes a pose by a button that showed before the touch, and opens any picture that showed none (test/taps.py). Saving, and that Undo and Redo never erase a pose that another tab drew or altered, which is checked against a model while two tabs take turns at random. That a sheet which can't be read gets its notice, and that the file holds its text exactly.
 
 ### The rest
 

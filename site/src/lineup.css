@@ -55,8 +55,10 @@ h2 { margin: 0; font-size: 1.15rem; }
 .remove { position: absolute; top: 0.15rem; right: 0.15rem; }
 .poses :global(.sortable-handle) { position: absolute; top: 0; left: 0; }
 
-/* A pose's own buttons show while it's open, pointed at or focused. */
-.poses :global(li:not(:hover, :focus-within, :has([aria-pressed="true"])) > :is(.remove, .sortable-handle)) {
+/* A pose's own buttons show while it's open, pointed at or focused. A tap's own hover and focus
+   don't count, since they come before its click, which would land on a button that wasn't there. */
+.poses :global(li:not(:hover, :focus-within, :has([aria-pressed="true"])) > :is(.remove, .sortable-handle)),
+.touched .poses :global(li:not(:has(:focus-visible, [aria-pressed="true"])) > :is(.remove, .sortable-handle)) {
   opacity: 0;
   pointer-events: none;
 }

@@ -12,7 +12,18 @@ import ./sheet { Entry }
 import ./weight { weigh }
 
 pub view Lineup() {
-  <section class="lineup" aria-labelledby="lineup-title" tabindex="-1">
+  // A laptop may have both a mouse and a touch screen, so no media query can tell this. Only a
+  // mouse that moves ends it, since the browser may say that one has come over in mid-tap.
+  var is_touched = false
+
+  <section
+    class="lineup"
+    class.touched={@is_touched}
+    aria-labelledby="lineup-title"
+    tabindex="-1"
+    on.pointerover={if event.touch or event.pen { @is_touched = true }}
+    on.pointermove={@is_touched = event.touch or event.pen}
+  >
     <header>
       <h2 id="lineup-title">"Reference sheet"</h2>
       <p class="tally">{captions.tally(book.sheet)}</p>

@@ -124,10 +124,9 @@ test "a clearing is one step to undo, and to redo without being asked" {
   expect captions_on(tab).is_empty()
 }
 
-// Without `is_phone`, it's a laptop's touch screen, whose media queries describe its mouse.
-fn narrow_tab(is_phone: Bool) -> BrowserTab {
+fn phone() -> BrowserTab {
   tab = open_blank_tab()
-  if is_phone { tab.add_touch_screen() }
+  tab.add_touch_screen()
   tab.resize(390, 800)
   tab.visit("/")
   tab
@@ -146,7 +145,7 @@ fn is_open(tab: BrowserTab, number: Int) -> Bool {
 
 test "a tap on a top corner opens a pose, and then its Remove button works" {
   set_time_limit(2m)
-  tab = narrow_tab(true)
+  tab = phone()
   width = tab.bounding_box("Edit pose 2").width
   (x, y) = each((width - 20.0, 20.0), (width - 5.0, 5.0), (width - 35.0, 35.0), (20.0, 20.0))
   tap_picture(tab, 2, x, y)
