@@ -43,6 +43,39 @@ def expect(browser, rule, expected):
             sys.exit(f"failed: {rule}\n    seen: {seen}\nexpected: {expected}")
 
 
+# Stops her at the far end of a rock, and reports where the middle of her far hand is on the screen.
+FAR_HAND = """(() => {
+  const [rock] = document.querySelector('#easel .gymnast').getAnimations();
+  rock.pause();
+  rock.currentTime = 450;
+  const { x, y, width, height } = document.querySelector('#easel .gymnast .hand').getBoundingClientRect();
+  return { x: x + width / 2, y: y + height / 2 };
+})()"""
+
+LINE = "document.querySelector('#easel .line-of-action').getAttribute('d')"
+
+
+def drag_rocking_hand(browser, tool):
+    line, start = browser.evaluate(LINE), browser.evaluate(FAR_HAND)
+    end = {"x": start["x"], "y": start["y"] + 180}
+    if tool == "mouse":
+        for kind, place in [("mousePressed", start), ("mouseMoved", end), ("mouseReleased", end)]:
+            browser.call("Input.dispatchMouseEvent", type=kind, button="left", **place)
+    else:
+        for kind, places in [("touchStart", [start]), ("touchMove", [end]), ("touchEnd", [])]:
+            browser.call("Input.dispatchTouchEvent", type=kind, touchPoints=places)
+    browser.wait_until("!document.querySelector('[aria-label=Undo]').disabled")
+    settle(browser)
+
+    job = browser.evaluate("document.querySelectorAll('.limbs span')[1].textContent")
+    if job != "Far arm follows your stroke" or browser.evaluate(LINE) != line:
+        sys.exit(f"failed: a {tool} can drag her hand while she rocks\n    seen: {job}")
+    browser.evaluate("document.querySelector('[aria-label=Undo]').click()")
+    browser.evaluate("document.querySelector('#easel .gymnast').getAnimations()[0].play()")
+    browser.wait_until("document.querySelector('.verdict h2').ariaBusy == 'false'")
+    settle(browser)
+
+
 def check(browser):
     browser.set_media("screen", "no-preference")
     settle(browser)
@@ -51,6 +84,9 @@ def check(browser):
 
     open_pose(browser, 5)
     expect(browser, "she rocks on the easel too", [rightward] + ALL_STILL[:4] + [rightward])
+
+    for tool in ["mouse", "finger"]:
+        drag_rocking_hand(browser, tool)
 
     sweep(browser, [(120, 0), (25, 125)])
     expect(browser, "she rocks toward her fall", [leftward] + ALL_STILL[:4] + [leftward])

@@ -1,5 +1,5 @@
 import test_tabs { css, open_tab, wait }
-import ./helpers { begin, corners, is_wobbling, path, point_at, sweep }
+import ./helpers { begin, captions_on, corners, is_wobbling, masters, path, point_at, sweep }
 
 with test_tabs
 
@@ -165,4 +165,21 @@ test "when she stands off center, a limb and the ink still go where they were dr
   begin(tab, [(-95, 74), (-70, 90)])
   wait(1s)
   expect corners(tab, ".halo")[3].distance_to(Point(-30.0, 90.0)) < 1.5
+}
+
+// She doesn't rock in a page test, so test/wobble.py also presses where her hand really is.
+test "her raised hand can be dragged from either end of a rock" {
+  set_time_limit(2m)
+  tab = open_tab("/")
+  tab.click("Edit pose 5")
+  wait(1s)
+  (line, trunk) = (path(tab, "#easel .line-of-action"), path(tab, "#easel .gymnast .trunk"))
+  sweep(tab, [each((79, 148), (67, 156)), (75, 45)])
+  expect masters(tab)[1] == "far arm follows your stroke"
+  expect path(tab, "#easel .line-of-action") == line
+    and path(tab, "#easel .gymnast .trunk") == trunk
+  expect captions_on(tab)[4] == "5. Arabesque Wobbling"
+
+  sweep(tab, [(0, 0), (0, 160)])
+  expect captions_on(tab)[4] == "5. High kick Balanced"
 }
