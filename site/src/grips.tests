@@ -1,8 +1,10 @@
 import ./arcs { arc }
 import ./curve { Curve }
+import ./helpers { flesh_of }
 import ./line { Line }
-import ./motion { flailing }
+import ./motion { flailing, rocking_angle }
 import ./pose { Stance }
+import ./weight { weigh }
 
 const shoulders = Point(0.0, 131.0)
 
@@ -56,4 +58,62 @@ test "a flailing pair can be caught by its near limb, wherever it has swung to" 
   study = Study(Line(arc(155.0, each(50.0, 130.0)), :foot), is_together: true)
   drawn = flailing(study.pose, study.free_limbs(), F64(each(0..15)) / 20.0, is_together: true)
   expect grip_at(study, Skeleton(drawn).chain(:far_arm)[3]) == Grip { limb: :near_arm, hold: :tip }
+}
+
+type Corners = List<(i8, u8)> where 1 <= it.size <= 3
+type Drags = List<(Limb, i8, u8)> where it.size <= 2
+
+// Any pose that a student could draw, at any moment of its wobble.
+data Scene {
+  stance: Stance,
+  is_together: Bool,
+  corners: Corners,
+  drags: Drags,
+  flail: u8,
+  rock: u8,
+}
+
+fn Scene.study(self) -> Study {
+  line = Curve.through([Point {}].list() + @corners.map(((x, y)) => Point(F64(x), F64(y))))
+  var study = Study(Line(line, @stance), is_together: @is_together)
+  for (limb, x, y) in @drags {
+    pen = Curve.through([Point(F64(x), F64(y))])
+    if study.can_direct(limb) { study.direct(Grip { limb, hold: :tip }, pen) }
+  }
+
+  study
+}
+
+// Points a few centimeters apart, all round each piece of a limb, as model.stet and drawing.css
+// have it on the screen.
+fn Scene.on_screen(self, study: Study, limb: Limb) -> List<List<Point>> {
+  weighing = weigh(study.pose)
+  if weighing.is_balanced() {
+    return flesh_of(study.pose, limb).map(piece => thinned(piece))
+  }
+
+  seconds = F64(@flail) / 100.0
+  drawn = flailing(study.pose, study.free_limbs(), seconds, is_together: study.is_together)
+  clockwise =
+    F64(rocking_angle(drawn, weighing) * (255 - @rock)) / 255.0 * weighing.overhang().sign()
+  edge = Point(weighing.pivot(), 0.0)
+  flesh_of(drawn, limb)
+    .map(piece => thinned(piece).map(point => edge + (point - edge).rotated(-clockwise)))
+}
+
+fn thinned(points: [Point]) -> List<Point> { points.chunks(12).map(chunk => chunk[0]) }
+
+fn is_beside_first_support(study: Study, point: Point) -> Bool {
+  end = Skeleton(study.pose).chain(study.line.stance.limb)[2..].list()
+  point.distance_to(Point {}) <= 14.0 or distance_to_path(point, end) <= 10.0
+}
+
+test "a press on a limb, wherever it's drawn, is never a new line" (scene: Scene) {
+  set_time_limit(2m)
+  study = scene.study()
+  for limb in limbs.filter(each => each != scene.stance.limb) {
+    for point in scene.on_screen(study, limb).flatten() {
+      expect grip_at(study, point) is not none or is_beside_first_support(study, point)
+    }
+  }
 }

@@ -1,6 +1,6 @@
 // Draws on the easel and reads the picture back, in centimeters with y pointing up.
 import test_tabs { BrowserTab, css, wait }
-import ./anatomy { Part }
+import ./anatomy { Limb, Part }
 import ./figure
 import ./point { Point }
 import ./pose { Facing, Pose, Stance }
@@ -83,6 +83,19 @@ fn finely(text: Str, steps: Int) -> List<Point> {
 pub fn drawn_flesh(pose: Pose) -> List<List<Point>> {
   outlined = figure.shapes(pose).filter(shape => shape.stroke == :ink)
   outlined.flat_map(shape => shape.path.split('M').list()[1..].map(piece => finely(piece, 24)))
+}
+
+// The same for just one limb, outward from her trunk.
+pub fn flesh_of(pose: Pose, limb: Limb) -> List<List<Point>> {
+  pieces = match limb {
+    :far_arm => [1, 2, 0]
+    :far_leg => [3, 4, 5]
+    :near_leg => [10, 11, 12]
+    else => [15, 16, 14]
+  }
+
+  flesh = drawn_flesh(pose)
+  pieces.map(at => flesh[at])
 }
 
 pub fn lowest(points: [Point]) -> F64 { points.map(point => point.y).min() else panic("no points") }

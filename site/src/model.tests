@@ -1,6 +1,6 @@
 // These measure the picture itself, against figures that are written out again here.
 import test_tabs { BrowserTab, css, open_blank_tab, open_tab, wait }
-import ./helpers { begin, corners, outline, path, sweep }
+import ./helpers { begin, corners, masters, outline, path, point_at, sweep }
 import ./point { Point }
 
 with test_tabs
@@ -78,4 +78,26 @@ test "her bones stay above the beam while a leg swings past it" {
       wait(17ms)
     }
   }
+}
+
+test "a limb can be taken where it's drawn, while she's still on her way to a pose" {
+  set_time_limit(2m)
+  tab = open_tab("/")
+  tab.click("Show her bones")
+  begin(tab, [(-150, 0), (-150, 195)])
+  wait(1s)
+  line = path(tab, "#easel .line-of-action")
+
+  // She starts back toward the middle as soon as the pen is lifted.
+  tab.pointer_up()
+  wait(each(0ms, 50ms))
+  transform = tab.attribute(css(".model"), "transform") else panic("she isn't there")
+  shift = transform.replace("translate(", "").replace(")", "").to_float() else panic("not a number")
+  expect shift < -60.0
+  point_at(tab, corners(tab, "#easel .bones:nth-child(2)")[3] + Point(shift, 0.0))
+  tab.pointer_down()
+  point_at(tab, Point(-60.0, 40.0))
+  tab.pointer_up()
+  expect masters(tab)[1] == "far arm follows your stroke"
+  expect path(tab, "#easel .line-of-action") == line
 }
