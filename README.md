@@ -11,7 +11,7 @@ It's a web page of HTML and SVG, written in Stet. Stet's pages are experimental,
 ## Using it
 
 - **Sweep a curve up from the beam,** or down to it. It redraws the pose that's open, and forgets that pose's other strokes. The curve is resized to fit her. A short one ends at her head, or at her hips if she's on her hand. A long one goes on out along a limb, and an arch that comes back to the beam gives her a second support.
-- **Direct a limb** by drawing outward from the dot at her shoulder or hip, or by dragging the limb. With a mouse, the limb lights up before you press. Strokes from one dot take its two limbs in turn. **Free** gives a limb back to the page.
+- **Direct a limb** by drawing outward from the dot at her shoulder or hip, or by dragging the limb. With a mouse, the limb lights up before you press. While she wobbles, a limb can be taken anywhere that it rocks or flails through, and while she moves, where it is or where it's going. Strokes from one dot take its two limbs in turn. **Free** gives a limb back to the page.
 - **Foot**, **Both feet**, **Hand** or **Both hands** chooses what she stands on, and **Turn around** the way that she faces. Turning, or going between feet and hands, forgets her directing strokes. Going between one and both keeps her line, her facing and her spine, and forgets only the near limb's stroke. **Steady her** tilts the line of a wobbling pose away from her fall, until it balances. **Surprise me** draws a line for you.
 - **On both,** the line runs from her far foot or hand, the first support, and her near one is the second. It goes beside the first if that balances her. Otherwise it steps toward her fall, until the first bears about a quarter of her weight, or as far as it can. A stroke slides it along the beam, and it stays there until you press Free. Steady her leaves it as near to that place as it can reach.
 - **Arms together,** or **Legs together** if she's on her hands, gives the near limb of that pair the far one's angles. They follow the line, or balance her and flail, as one. The switch is saved with the pose, and stays on through a new line, Turn around, Surprise me, Steady her and going between one support and both. Going between feet and hands turns it off, and so does a stroke on the pair, which takes just the near limb.
@@ -78,7 +78,7 @@ That holds in every pose that she settles in. On her way there, the two may stil
 ### Each directing stroke controls exactly one limb
 
 - **Proved:** a stroke's limb is settled where the pen comes down, and is never her first support, or the far limb of a pair that's together. If the stroke is 6 cm or longer, it takes control of that limb and of no other. The line stays as it was, and her spine, her first support, and any other limb that follows a line or a stroke keep their angles. A stroke that holds no limb directs none (gesture.stet, study.stet, grips.stet).
-- **Only tested:** which limb a stroke picks, if any, and that the limb follows it.
+- **Only tested:** which limb a stroke picks, if any, and that the limb follows it. That a press on any limb but her first support is never a new line, unless it's also on or beside her first foot or hand. That's checked all round the drawn flesh of generated poses, as they rock and flail, and on the Arabesque's hand in the built page (test/wobble.py).
 
 ### She keeps out of the beam
 

@@ -68,7 +68,7 @@ def drag_rocking_hand(browser, tool):
     settle(browser)
 
     job = browser.evaluate("document.querySelectorAll('.limbs span')[1].textContent")
-    if job != "Far arm follows your stroke" or browser.evaluate(LINE) != line:
+    if job != "far arm follows your stroke" or browser.evaluate(LINE) != line:
         sys.exit(f"failed: a {tool} can drag her hand while she rocks\n    seen: {job}")
     browser.evaluate("document.querySelector('[aria-label=Undo]').click()")
     browser.evaluate("document.querySelector('#easel .gymnast').getAnimations()[0].play()")

@@ -4,6 +4,7 @@ import ./curve { Curve }
 import ./footing { rests_on_both }
 import ./grips { grip_at }
 import ./line { Line, from_support }
+import ./motion { Position }
 import ./point { Point }
 import ./pose { Stance }
 import ./skeleton { Skeleton }
@@ -24,7 +25,17 @@ pub fn centered(study: Study) -> Placed {
   Placed { study, x: -Skeleton(study.pose).hips.x.round() }
 }
 
-pub fn Placed.grip_at(self, point: Point) -> Grip? { grip_at(@study, point - Point(@x, 0.0)) }
+// While she's still moving, a limb can be taken where it has `reached`, or where it's going.
+pub fn Placed.grip_at(self, point: Point, reached: Position?) -> Grip? {
+  claim if result is some(grip) { @study.can_direct(grip.limb) }
+
+  if reached is some(drawn)
+      and grip_at(@study, drawn.pose, point - Point(drawn.x, 0.0)) is some(grip) {
+    return grip
+  }
+
+  grip_at(@study, @study.pose, point - Point(@x, 0.0))
+}
 
 pub type Outcome = posed(Placed) | refused(Refusal)
 
@@ -41,15 +52,15 @@ pub type Gesture { pub readonly points: List<Point>, purpose: Purpose }
   claim @points.size > 0
   claim if @purpose is :direct(grip, placed) { placed.study.can_direct(grip.limb) }
 
-pub fn Gesture.new(start: Point, stance: Stance, on_easel: Placed?) -> Gesture {
-  claim result.grip() == on_easel?.grip_at(start)
+pub fn Gesture.new(start: Point, stance: Stance, on_easel: Placed?, reached: Position?) -> Gesture {
+  claim result.grip() == on_easel?.grip_at(start, reached)
   claim match result.purpose {
     :line(chosen, is_together) =>
       chosen == stance and is_together == (on_easel?.study.is_together else false)
     :direct(_, placed) => identical(on_easel, some(placed))
   }
 
-  if on_easel is some(placed) and placed.grip_at(start) is some(grip) {
+  if on_easel is some(placed) and placed.grip_at(start, reached) is some(grip) {
     return Gesture { points: [start], purpose: :direct(grip, placed) }
   }
 

@@ -3,7 +3,7 @@ import ./anatomy { Part, limbs }
 import ./arcs { arc }
 
 fn stroke_through(points: [Point], on_easel: Placed? = none) -> Gesture {
-  var gesture = Gesture(points[0], :foot, on_easel)
+  var gesture = Gesture(points[0], :foot, on_easel, none)
   for point in points[1..] { gesture.extend(point) }
   gesture
 }

@@ -1,23 +1,28 @@
 // Decides which limb, if any, a stroke takes hold of. That's settled by where the stroke begins.
 import ./aim { Grip }
 import ./anatomy { Limb, limbs }
+import ./motion { flail_cycle, passing_under }
 import ./point { Point }
+import ./pose { Pose }
 import ./skeleton { Skeleton }
 import ./study { Study }
+import ./weight { weigh }
 
 // How near the pen has to be, in centimeters. The last is for a shoulder or a hip that was missed.
 const root_reach = 12.0
 const limb_reach = 10.0
+const flailing_reach = 20.0
 const loose_root_reach = 24.0
 
 // A stroke from here is always a new line of action, even if a limb hangs in the way.
 const support_reach = 14.0
 
-pub fn grip_at(study: Study, pen: Point) -> Grip? {
+// `pose` is the one that she has reached, which isn't the study's own while she's moving to that.
+pub fn grip_at(study: Study, pose: Pose, pen: Point) -> Grip? {
   claim if result is some(grip) { study.can_direct(grip.limb) }
 
   if pen.distance_to(Point {}) <= support_reach { return none }
-  skeleton = Skeleton(study.pose)
+  skeleton = Skeleton(pose)
 
   // So is one from the toes or fingers of her first support, even if the second lies beside them.
   if study.line.stance.second is some(second) {
@@ -33,20 +38,51 @@ pub fn grip_at(study: Study, pen: Point) -> Grip? {
   from_root = pen.distance_to(skeleton.chain(next)[0])
   if from_root <= root_reach { return Grip { limb: next, hold: :root } }
 
-  nearest = try movable.min_by(limb => distance_to_path(pen, skeleton.chain(limb)))
-  chain = skeleton.chain(nearest)
-  if distance_to_path(pen, chain[..2]) <= limb_reach {
-    return Grip { limb: nearest, hold: :middle }
+  if limb_grip(study, [skeleton], [pen]) is some(grip) { return grip }
+
+  // A limb that's wobbling can be taken anywhere that it passes through.
+  weighing = weigh(pose)
+  if not weighing.is_balanced() {
+    flails = flail_cycle(pose, study.free_limbs(), study.is_together).map(each => Skeleton(each))
+    if limb_grip(study, flails, passing_under(pen, weighing)) is some(grip) { return grip }
   }
 
-  // A flailing limb is seldom quite where the pose has it.
-  is_flailing = study.master(study.leader(nearest)) == :balance and not study.is_balanced()
-  slack = if is_flailing { 10.0 } else { 0.0 }
-  if distance_to_path(pen, chain[1..]) <= limb_reach + slack {
+  // A flailing limb is hard to hit, so a near miss will do.
+  nearest = try movable.min_by(limb => distance_to_path(pen, skeleton.chain(limb)))
+  is_flailing = study.master(study.leader(nearest)) == :balance and not weighing.is_balanced()
+  if is_flailing and distance_to_path(pen, skeleton.chain(nearest)[1..]) <= flailing_reach {
     return Grip { limb: nearest, hold: :tip }
   }
 
   if from_root <= loose_root_reach { Grip { limb: next, hold: :root } } else { none }
+}
+
+// Takes the limb that comes nearest to any of the points, in any of the skeletons, if it's in
+// reach.
+fn limb_grip(study: Study, skeletons: [Skeleton], points: [Point]) -> Grip? {
+  claim if result is some(grip) { study.can_direct(grip.limb) }
+
+  stance = study.line.stance
+  others = limbs.filter(limb => limb != stance.limb)
+  nearest = try others.min_by(limb => gap(skeletons, points, limb, 3))
+  if gap(skeletons, points, nearest, 3) > limb_reach { return none }
+  Grip {
+    // A pair that's still closing is taken by its near limb too.
+    limb: if study.can_direct(nearest) { nearest } else { stance.partner() },
+    hold: if gap(skeletons, points, nearest, 1) <= limb_reach { :middle } else { :tip },
+  }
+}
+
+// How near the first bones of a limb come to the points.
+fn gap(skeletons: [Skeleton], points: [Point], limb: Limb, bones: Int) -> F64 {
+  var least = F64.infinity()
+  for skeleton in skeletons {
+    for point in points {
+      least = min(least, distance_to_path(point, skeleton.chain(limb)[..bones + 1]))
+    }
+  }
+
+  least
 }
 
 // Two limbs share each root. A free one goes first, then one that's on the line, and then whichever

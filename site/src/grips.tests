@@ -8,11 +8,13 @@ import ./weight { weigh }
 
 const shoulders = Point(0.0, 131.0)
 
+fn grip_on(study: Study, pen: Point) -> Grip? { grip_at(study, study.pose, pen) }
+
 test "strokes from the shoulders take the arms in turn" {
   var study = Study(Line(arc(each(155.0, 190.0), 90.0), :foot))
   var taken = List<Limb>()
   for _ in 0..3 {
-    grip = grip_at(study, shoulders) else panic("no grip")
+    grip = grip_on(study, shoulders) else panic("no grip")
     taken.push(grip.limb)
     study.direct(grip, arc(60.0, 0.0, from: shoulders))
   }
@@ -23,41 +25,41 @@ test "strokes from the shoulders take the arms in turn" {
 test "a leg can be held at the hip, the thigh or the foot" {
   var study = Study(Line(arc(155.0, 90.0), :foot))
   study.direct(Grip { limb: :near_leg, hold: :root }, arc(90.0, 0.0, from: Point(0.0, 85.0)))
-  expect grip_at(study, Point(-20.0, 80.0)) == Grip { limb: :near_leg, hold: :root }
-  expect grip_at(study, Point(30.0, 80.0)) == Grip { limb: :near_leg, hold: :middle }
-  expect grip_at(study, Point(95.0, 90.0)) == Grip { limb: :near_leg, hold: :tip }
-  expect grip_at(study, Point(95.0, 60.0)) is none
+  expect grip_on(study, Point(-20.0, 80.0)) == Grip { limb: :near_leg, hold: :root }
+  expect grip_on(study, Point(30.0, 80.0)) == Grip { limb: :near_leg, hold: :middle }
+  expect grip_on(study, Point(95.0, 90.0)) == Grip { limb: :near_leg, hold: :tip }
+  expect grip_on(study, Point(95.0, 60.0)) is none
 }
 
 test "her supporting leg can't be taken from under her" {
   study = Study(Line(arc(155.0, 90.0), :foot))
-  expect grip_at(study, Point(0.0, each(0.0, 20.0, 45.0))) is none
+  expect grip_on(study, Point(0.0, each(0.0, 20.0, 45.0))) is none
 }
 
 test "a flailing hand can be caught wherever it has swung to" {
   study = Study(Line(arc(190.0, 68.0, bow: -25.0), :foot))
   drawn = flailing(study.pose, study.free_limbs(), F64(each(0..15)) / 20.0)
-  expect grip_at(study, Skeleton(drawn).chain(:near_arm)[3]) == Grip { limb: :near_arm, hold: :tip }
+  expect grip_on(study, Skeleton(drawn).chain(:near_arm)[3]) == Grip { limb: :near_arm, hold: :tip }
 }
 
 test "a stroke from her first support is a new line, even with the second beside it" {
   (stance, limb) = each((Stance.both_feet, Limb(:near_leg)), (Stance.both_hands, Limb(:near_arm)))
   study = Study(Line(arc(155.0, 90.0), stance))
-  expect grip_at(study, Point(each(-5.0, 0.0, 10.0, 17.0), each(0.0, 4.0))) is none
-  expect grip_at(study, Point(0.0, 20.0))?.limb == limb
+  expect grip_on(study, Point(each(-5.0, 0.0, 10.0, 17.0), each(0.0, 4.0))) is none
+  expect grip_on(study, Point(0.0, 20.0))?.limb == limb
 }
 
 test "a second foot that's clear of the first can be dragged" {
   var study = Study(Line(arc(155.0, 90.0), :both_feet))
   study.direct(Grip { limb: :near_leg, hold: :root }, Curve.through([Point(20.0, 0.0)]))
-  expect grip_at(study, Point(24.0, 4.0)) == Grip { limb: :near_leg, hold: :tip }
-  expect grip_at(study, Point(15.0, 0.0)) is none
+  expect grip_on(study, Point(24.0, 4.0)) == Grip { limb: :near_leg, hold: :tip }
+  expect grip_on(study, Point(15.0, 0.0)) is none
 }
 
 test "a flailing pair can be caught by its near limb, wherever it has swung to" {
   study = Study(Line(arc(155.0, each(50.0, 130.0)), :foot), is_together: true)
   drawn = flailing(study.pose, study.free_limbs(), F64(each(0..15)) / 20.0, is_together: true)
-  expect grip_at(study, Skeleton(drawn).chain(:far_arm)[3]) == Grip { limb: :near_arm, hold: :tip }
+  expect grip_on(study, Skeleton(drawn).chain(:far_arm)[3]) == Grip { limb: :near_arm, hold: :tip }
 }
 
 type Corners = List<(i8, u8)> where 1 <= it.size <= 3
@@ -113,7 +115,14 @@ test "a press on a limb, wherever it's drawn, is never a new line" (scene: Scene
   study = scene.study()
   for limb in limbs.filter(each => each != scene.stance.limb) {
     for point in scene.on_screen(study, limb).flatten() {
-      expect grip_at(study, point) is not none or is_beside_first_support(study, point)
+      expect grip_on(study, point) is not none or is_beside_first_support(study, point)
     }
   }
+}
+
+test "a press that just misses a flailing hand takes it, but one that's well clear doesn't" {
+  study = Study(Line(arc(190.0, 68.0, bow: -25.0), :foot))
+  [_, _, wrist, tip] = Skeleton(study.pose).chain(:near_arm)
+  expect grip_on(study, wrist.mix(tip, 2.2)) == Grip { limb: :near_arm, hold: :tip }
+  expect grip_on(study, wrist.mix(tip, 3.0)) is none
 }

@@ -1,11 +1,11 @@
 // The gymnast on the easel, who flails if she can't hold her pose.
 import ./drawing { Gymnast, Shapes, Shares }
 import ./marks
-import ./motion { flailing }
+import ./motion { Position, flailing }
 import ./paths { circle, polyline }
 import ./pen
 import ./skeleton { Skeleton }
-import ./stage { Position, wants_stillness }
+import ./stage { wants_stillness }
 import ./study { Study }
 import ./weight { weigh }
 

@@ -11,6 +11,9 @@ import ./skeleton { Skeleton }
 import ./support { is_out_of_beam, pad_at }
 import ./weight { Weighing }
 
+// `x` is how far along the beam her support is.
+pub data Position { pose: Pose, x: F64 }
+
 // The pose that she first appears in. A pointed foot would reach below the one that she stands on.
 pub fn standing(stance: Stance, facing: Facing) -> Pose {
   var pose = Pose.upright(stance, facing)
@@ -81,13 +84,15 @@ fn sliding(pose: Pose, second: Limb, start: F64, goal: Pose, share: F64) -> Bend
   if lands(pose, second, last) { last } else { nearest_bend(pose, second, end) }
 }
 
+const widest_rock = 5
+
 // How many degrees she rocks toward her fall. It's less than usual if the beam is in the way.
 pub fn rocking_angle(pose: Pose, weighing: Weighing) -> Int {
   claim 1 <= result <= 5
 
   skeleton = Skeleton(pose)
   flesh = Part.all.flat_map(part => outlines(pose, skeleton, part))
-  for degrees in reverse 2..=5 {
+  for degrees in reverse 2..=widest_rock {
     if has_room_to_rock(flesh, weighing, F64(degrees)) { return degrees }
   }
 
@@ -95,11 +100,31 @@ pub fn rocking_angle(pose: Pose, weighing: Weighing) -> Int {
 }
 
 fn has_room_to_rock(flesh: [Outline], weighing: Weighing, degrees: F64) -> Bool {
-  (edge, turn) = (Point(weighing.pivot(), 0.0), -degrees * weighing.overhang().sign())
   flesh.all(outline => {
-    tipped = outline.map(corner => (corner - edge).rotated(turn))
+    tipped = outline.map(corner => rocked(corner, weighing, degrees))
     low_points(tipped).all(point => pad_at(point).is_out_of_beam())
   })
+}
+
+// Tips a point toward her fall, about the edge of her support.
+fn rocked(point: Point, weighing: Weighing, degrees: F64) -> Point {
+  edge = Point(weighing.pivot(), 0.0)
+  edge + (point - edge).rotated(-degrees * weighing.overhang().sign())
+}
+
+// The points of her still pose that come under the pen, at each degree of a rock.
+pub fn passing_under(pen: Point, weighing: Weighing) -> List<Point> {
+  List.filled_by(widest_rock + 1, degrees => rocked(pen, weighing, -F64(degrees)))
+}
+
+const flail_seconds = 0.75
+
+// A dozen of the poses that she flails through, which are close enough to stand for the rest.
+pub fn flail_cycle(still: Pose, free: [Limb], is_together: Bool) -> List<Pose> {
+  List.filled_by(
+    12,
+    at => flailing(still, free, flail_seconds * F64(at) / 12.0, is_together: is_together),
+  )
 }
 
 // She fights for her balance with her free limbs, unless one is low enough to hit the beam. A pair
@@ -120,7 +145,7 @@ pub fn flailing(still: Pose, free: [Limb], seconds: F64, is_together: Bool = fal
   var pose = still
   for limb in free {
     if Skeleton(still).chain(limb).any(point => point.y < 45.0) { continue }
-    phase = 2.0 * pi * seconds / 0.75 + 2.0 * F64(Int(limb))
+    phase = 2.0 * pi * seconds / flail_seconds + 2.0 * F64(Int(limb))
     swing = if limb.is_arm() { 13.0 } else { 6.0 }
 
     // The two joints flap against each other, so the hand or foot stays where it can be caught.

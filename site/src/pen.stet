@@ -5,6 +5,7 @@ import ./book
 import ./gesture { Gesture, Placed, centered }
 import ./point { Point }
 import ./sheet { Sheet }
+import ./stage
 
 data Press { pointer: Int, gesture: Gesture, begun_on: Sheet }
 
@@ -29,12 +30,13 @@ pub live grip: Grip? = if @stroke is some(stroke) { stroke.grip() } else { hover
 
 pub live is_sliding = @stroke?.grip() is some(held) and book.stance.second == held.limb
 
-fn hovered_grip() -> Grip? { (try @at_rest).grip_at(try @hover) }
+fn hovered_grip() -> Grip? { (try @at_rest).grip_at(try @hover, stage.position) }
 
 // A second finger, or the side of a hand, doesn't interrupt the first.
 pub fn put_down(pointer: Int, point: Point) {
   if @press is some(held) and held.pointer != pointer { return }
-  @press = Press { pointer, gesture: Gesture(point, book.stance, @at_rest), begun_on: book.sheet }
+  gesture = Gesture(point, book.stance, @at_rest, stage.position)
+  @press = Press { pointer, gesture, begun_on: book.sheet }
 }
 
 pub fn move(pointer: Int, point: Point) {

@@ -1,12 +1,8 @@
 // How far she has got toward the pose on the easel. The picture and the panel both judge her
 // balance from here, so they agree while she moves.
-import ./motion { approach, eased, keeps_both_down, standing }
+import ./motion { Position, approach, eased, keeps_both_down, standing }
 import ./pen
-import ./pose { Pose }
 import ./shares { Share, shares }
-
-// `x` is how far along the beam her support is.
-pub data Position { pose: Pose, x: F64 }
 
 // In this many milliseconds, she gets about two thirds of the way to a new pose.
 const easing_time = 65.0
