@@ -183,3 +183,21 @@ test "her raised hand can be dragged from either end of a rock" {
   sweep(tab, [(0, 0), (0, 160)])
   expect captions_on(tab)[4] == "5. High kick Balanced"
 }
+
+test "a sweep from her standing toes is a new line, though her free foot is just ahead" {
+  set_time_limit(2m)
+  tab = open_tab("/")
+  tab.click("New pose")
+  for stroke in [[(0, 0), (0, 160)], [(0, 85), (25, 0)], [(45, 5), (22, 0)]] { sweep(tab, stroke) }
+  line = path(tab, "#easel .line-of-action")
+  if each(true, false) {
+    sweep(tab, [(15, 2), (35, 90), (15, 170)])
+    expect captions_on(tab)[5] == "6. Arabesque Balanced"
+    expect masters(tab)[1..3] == ["far arm follows the line", "near leg balances her"]
+  } else {
+    leg = path(tab, "#easel .direction")
+    sweep(tab, [(24, 8), (70, 60)])
+    expect path(tab, "#easel .line-of-action") == line and path(tab, "#easel .direction") != leg
+    expect masters(tab)[2] == "near leg follows your stroke"
+  }
+}
