@@ -126,3 +126,30 @@ test "a press that just misses a flailing hand takes it, but one that's well cle
   expect grip_on(study, wrist.mix(tip, 2.2)) == Grip { limb: :near_arm, hold: :tip }
   expect grip_on(study, wrist.mix(tip, 3.0)) is none
 }
+
+fn expect_line_from_first_support(scene: Scene) {
+  study = scene.study()
+  for point in scene.on_screen(study, scene.stance.limb)[2] { expect grip_on(study, point) is none }
+}
+
+test "a press on her first foot or hand, wherever it's drawn, is a new line" (scene: Scene) {
+  set_time_limit(2m)
+  expect_line_from_first_support(scene)
+}
+
+test "so it is with the other foot or hand anywhere across it" {
+  stance = Stance.all[each(0..4)]
+  limb: Limb = if stance.is_on_feet() { :near_leg } else { :near_arm }
+  corners: Corners = each([(0, 160)], [(100, 125)])
+  for x in 0..=30 by 2 {
+    drags: Drags = [(limb, i8(x), 0)]
+    expect_line_from_first_support(Scene {
+      stance,
+      is_together: false,
+      corners,
+      drags,
+      flail: 0,
+      rock: 0,
+    })
+  }
+}
