@@ -78,7 +78,7 @@ That holds in every pose that she settles in. On her way there, the two may stil
 ### Each directing stroke controls exactly one limb
 
 - **Proved:** a stroke's limb is settled where the pen comes down, and is never her first support, or the far limb of a pair that's together. If the stroke is 6 cm or longer, it takes control of that limb and of no other. The line stays as it was, and her spine, her first support, and any other limb that follows a line or a stroke keep their angles. A stroke that holds no limb directs none (gesture.stet, study.stet, grips.stet).
-- **Only tested:** which limb a stroke picks, if any, and that the limb follows it. That a press on any limb but her first support is never a new line, unless it's also on or beside her first foot or hand. That's checked all round the drawn flesh of generated poses, as they rock and flail, and on the Arabesque's hand in the built page (test/wobble.py).
+- **Only tested:** which limb a stroke picks, if any, and that the limb follows it. That a press on any limb but her first support is never a new line, unless it's also on or beside her first foot or hand, and that a press on that foot or hand always is. Both are checked all round the drawn flesh of generated poses, as they rock and flail, and the first on the Arabesque's hand in the built page (test/wobble.py).
 
 ### She keeps out of the beam
 
@@ -127,7 +127,7 @@ On one hand or both, the first two rows are as on her foot. After those, she's a
 - When one limb is directed, the free ones move to answer it. That's the page balancing her, and they stay free. A second support answers it too, unless you've placed it.
 - A stroke never moves two limbs that are together, since it may control only one. It takes the near one, which is in front, and the switch goes off. To put the pair somewhere, direct the far limb and then turn the switch on. That forgets the near limb's stroke, and keeps every other. Freeing the far limb then frees the pair.
 - A slide puts the second's ankle or wrist below the pen, to the nearest centimeter. It skips any place where a joint would pass its limit, or a knee or an elbow would be in the beam. Under a straight, upright arm, the second hand can only be beside the first.
-- A stroke from anywhere on her first foot or hand is a new line, even with the second beside it. Take that one by the shin or the forearm, or from its dot.
+- A stroke from anywhere on her first foot or hand, or that it rocks through, is a new line, on one support as on both, even if another limb lies across it. Take that limb by a part that's clear, or from its dot. A stroke from beside it is a new line too: within 14 cm of the beam below her ankle or wrist, or within 10 cm of the foot or hand if no other limb is nearer.
 - A raised heel rounds into her leg as its ankle rises from 3 to 5 cm above a flat foot's. Any lower, it keeps its flat shape, so that what rests on the beam is the same.
 - A knee or an elbow on the beam counts as part of its limb, so it moves where that limb bears.
 - On the sheet, the center mark is small, inside an open circle.

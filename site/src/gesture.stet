@@ -2,7 +2,7 @@
 import ./aim { Grip }
 import ./curve { Curve }
 import ./footing { rests_on_both }
-import ./grips { grip_at }
+import ./grips { grip_at, is_at_first_support }
 import ./line { Line, from_support }
 import ./motion { Position }
 import ./point { Point }
@@ -29,9 +29,10 @@ pub fn centered(study: Study) -> Placed {
 pub fn Placed.grip_at(self, point: Point, reached: Position?) -> Grip? {
   claim if result is some(grip) { @study.can_direct(grip.limb) }
 
-  if reached is some(drawn)
-      and grip_at(@study, drawn.pose, point - Point(drawn.x, 0.0)) is some(grip) {
-    return grip
+  if reached is some(drawn) {
+    pen = point - Point(drawn.x, 0.0)
+    if is_at_first_support(drawn.pose, pen) { return none }
+    if grip_at(@study, drawn.pose, pen) is some(grip) { return grip }
   }
 
   grip_at(@study, @study.pose, point - Point(@x, 0.0))

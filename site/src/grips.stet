@@ -1,6 +1,7 @@
 // Decides which limb, if any, a stroke takes hold of. That's settled by where the stroke begins.
 import ./aim { Grip }
 import ./anatomy { Limb, limbs }
+import ./figure { outlines }
 import ./motion { flail_cycle, passing_under }
 import ./point { Point }
 import ./pose { Pose }
@@ -14,22 +15,37 @@ const limb_reach = 10.0
 const flailing_reach = 20.0
 const loose_root_reach = 24.0
 
-// A stroke from here is always a new line of action, even if a limb hangs in the way.
+// For her first foot or hand, one is from the beam below its ankle or wrist. The other is from its
+// outline or its bone, which leaves no gap between the two.
 const support_reach = 14.0
+const flesh_reach = 3.0
+
+// A stroke from on her first foot or hand is a new line of action, even if a limb lies across it.
+// So is one from beside it, unless another limb is nearer.
+pub fn is_at_first_support(pose: Pose, pen: Point) -> Bool {
+  if pen.distance_to(Point {}) <= support_reach { return true }
+  (skeleton, first) = (Skeleton(pose), pose.stance.limb)
+  bone = skeleton.chain(first)[2..]
+  flesh = outlines(pose, skeleton, first)[2]
+  for point in passing_under(pen, pose) {
+    if min(distance_to_path(point, bone), distance_to_path(point, flesh)) <= flesh_reach {
+      return true
+    }
+  }
+
+  from_first = distance_to_path(pen, bone)
+  from_first <= limb_reach
+    and limbs.all(
+      limb => limb == first or from_first <= distance_to_path(pen, skeleton.chain(limb))
+    )
+}
 
 // `pose` is the one that she has reached, which isn't the study's own while she's moving to that.
 pub fn grip_at(study: Study, pose: Pose, pen: Point) -> Grip? {
   claim if result is some(grip) { study.can_direct(grip.limb) }
 
-  if pen.distance_to(Point {}) <= support_reach { return none }
+  if is_at_first_support(pose, pen) { return none }
   skeleton = Skeleton(pose)
-
-  // So is one from the toes or fingers of her first support, even if the second lies beside them.
-  if study.line.stance.second is some(second) {
-    from_first = distance_to_path(pen, skeleton.chain(study.line.stance.limb)[2..])
-    if from_first <= min(limb_reach, distance_to_path(pen, skeleton.chain(second))) { return none }
-  }
-
   movable = limbs.filter(limb => study.can_direct(limb))
 
   next = try movable.min_by(
@@ -41,15 +57,15 @@ pub fn grip_at(study: Study, pose: Pose, pen: Point) -> Grip? {
   if limb_grip(study, [skeleton], [pen]) is some(grip) { return grip }
 
   // A limb that's wobbling can be taken anywhere that it passes through.
-  weighing = weigh(pose)
-  if not weighing.is_balanced() {
+  is_wobbling = not weigh(pose).is_balanced()
+  if is_wobbling {
     flails = flail_cycle(pose, study.free_limbs(), study.is_together).map(each => Skeleton(each))
-    if limb_grip(study, flails, passing_under(pen, weighing)) is some(grip) { return grip }
+    if limb_grip(study, flails, passing_under(pen, pose)) is some(grip) { return grip }
   }
 
   // A flailing limb is hard to hit, so a near miss will do.
   nearest = try movable.min_by(limb => distance_to_path(pen, skeleton.chain(limb)))
-  is_flailing = study.master(study.leader(nearest)) == :balance and not weighing.is_balanced()
+  is_flailing = is_wobbling and study.master(study.leader(nearest)) == :balance
   if is_flailing and distance_to_path(pen, skeleton.chain(nearest)[1..]) <= flailing_reach {
     return Grip { limb: nearest, hold: :tip }
   }

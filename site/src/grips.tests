@@ -4,7 +4,7 @@ import ./helpers { flesh_of }
 import ./line { Line }
 import ./motion { flailing, rocking_angle }
 import ./pose { Stance }
-import ./weight { weigh }
+import ./weight { Weighing }
 
 const shoulders = Point(0.0, 131.0)
 
@@ -96,18 +96,28 @@ fn Scene.on_screen(self, study: Study, limb: Limb) -> List<List<Point>> {
 
   seconds = F64(@flail) / 100.0
   drawn = flailing(study.pose, study.free_limbs(), seconds, is_together: study.is_together)
-  clockwise =
-    F64(rocking_angle(drawn, weighing) * (255 - @rock)) / 255.0 * weighing.overhang().sign()
+  degrees = F64(rocking_angle(drawn, weighing) * (255 - @rock)) / 255.0
+  flesh_of(drawn, limb).map(piece => tipped(thinned(piece), weighing, degrees))
+}
+
+fn tipped(points: [Point], weighing: Weighing, degrees: F64) -> List<Point> {
   edge = Point(weighing.pivot(), 0.0)
-  flesh_of(drawn, limb)
-    .map(piece => thinned(piece).map(point => edge + (point - edge).rotated(-clockwise)))
+  turn = if weighing.overhang() < 0.0 { degrees } else { -degrees }
+  points.map(point => edge + (point - edge).rotated(turn))
 }
 
 fn thinned(points: [Point]) -> List<Point> { points.chunks(12).map(chunk => chunk[0]) }
 
+// A rock can lift her first foot or hand, so this goes by all the places that it passes through.
 fn is_beside_first_support(study: Study, point: Point) -> Bool {
+  weighing = weigh(study.pose)
   end = Skeleton(study.pose).chain(study.line.stance.limb)[2..].list()
-  point.distance_to(Point {}) <= 14.0 or distance_to_path(point, end) <= 10.0
+  reach = if weighing.is_balanced() { 0 } else { rocking_angle(study.pose, weighing) }
+  for degrees in 0..=reach {
+    if distance_to_path(point, tipped(end, weighing, F64(degrees))) <= 10.0 { return true }
+  }
+
+  point.distance_to(Point {}) <= 14.0
 }
 
 test "a press on a limb, wherever it's drawn, is never a new line" (scene: Scene) {
@@ -152,4 +162,17 @@ test "so it is with the other foot or hand anywhere across it" {
       rock: 0,
     })
   }
+}
+
+// She lies along the beam, and rocks on something far from her hand, which lifts it.
+test "so it is when a rock has lifted her thumb" {
+  corners: Corners = [(1, 0), (2, 2)]
+  expect_line_from_first_support(Scene {
+    stance: :hand,
+    is_together: true,
+    corners,
+    drags: [],
+    flail: 0,
+    rock: 0,
+  })
 }

@@ -9,7 +9,7 @@ import ./point { Point }
 import ./pose { Bend, Facing, Pose, Stance }
 import ./skeleton { Skeleton }
 import ./support { is_out_of_beam, pad_at }
-import ./weight { Weighing }
+import ./weight { Weighing, weigh }
 
 // `x` is how far along the beam her support is.
 pub data Position { pose: Pose, x: F64 }
@@ -84,15 +84,13 @@ fn sliding(pose: Pose, second: Limb, start: F64, goal: Pose, share: F64) -> Bend
   if lands(pose, second, last) { last } else { nearest_bend(pose, second, end) }
 }
 
-const widest_rock = 5
-
 // How many degrees she rocks toward her fall. It's less than usual if the beam is in the way.
 pub fn rocking_angle(pose: Pose, weighing: Weighing) -> Int {
   claim 1 <= result <= 5
 
   skeleton = Skeleton(pose)
   flesh = Part.all.flat_map(part => outlines(pose, skeleton, part))
-  for degrees in reverse 2..=widest_rock {
+  for degrees in reverse 2..=5 {
     if has_room_to_rock(flesh, weighing, F64(degrees)) { return degrees }
   }
 
@@ -112,9 +110,11 @@ fn rocked(point: Point, weighing: Weighing, degrees: F64) -> Point {
   edge + (point - edge).rotated(-degrees * weighing.overhang().sign())
 }
 
-// The points of her still pose that come under the pen, at each degree of a rock.
-pub fn passing_under(pen: Point, weighing: Weighing) -> List<Point> {
-  List.filled_by(widest_rock + 1, degrees => rocked(pen, weighing, -F64(degrees)))
+// The points of her still pose that come under the pen, at each degree of her rock.
+pub fn passing_under(pen: Point, pose: Pose) -> List<Point> {
+  weighing = weigh(pose)
+  if weighing.is_balanced() { return [pen] }
+  List.filled_by(rocking_angle(pose, weighing) + 1, degrees => rocked(pen, weighing, -F64(degrees)))
 }
 
 const flail_seconds = 0.75
