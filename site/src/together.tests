@@ -262,3 +262,29 @@ test "the switch fits a phone, and the panel of a wide window" {
   for part in ["html", "aside", ".limbs"] { expect not tab.overflows_horizontally(css(part)) }
   expect tab.is_checked(arms)
 }
+
+// Her near arm takes the first stroke from her shoulder, and her far arm the second.
+fn with_both_arms_directed(height: Int) -> BrowserTab {
+  tab = drawn("Both feet", [(0, 0), (0, height)])
+  for end in [(-70, 131), (50, 85)] { sweep(tab, [(0, 131), end]) }
+  expect masters(tab)[..2] == ["near arm follows your stroke", "far arm follows your stroke"]
+  tab
+}
+
+test "the switch forgets the strokes of both arms, and Undo brings them back" {
+  set_time_limit(2m)
+  (height, job) = each((160, "far arm balances her"), (205, "far arm follows the line"))
+  tab = with_both_arms_directed(height)
+  directed = (masters(tab), flesh(tab, "arm"))
+  press(tab, arms)
+  expect_switch(tab, arms, true)
+  expect masters(tab)[..2] == ["near arm goes with the far one", job]
+  expect tab.count(css(".limbs button")) == 0 and tab.count(css("#easel .direction")) == 0
+  expect captions_on(tab)[5] == "6. Stand Balanced"
+  if height == 205 {
+    expect points_in(flesh(tab, "hand").1).all(corner => corner.y > 175.0 and corner.x.abs() < 8.0)
+  }
+
+  press(tab, "Undo")
+  expect (masters(tab), flesh(tab, "arm")) == directed and tab.count(css(".limbs button")) == 2
+}
