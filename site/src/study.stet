@@ -100,6 +100,11 @@ pub fn Study.leader(self, limb: Limb) -> Limb {
   if @master(limb) == :partner { @line.stance.lead } else { limb }
 }
 
+// However a pose came about, the only stroke that a limb takes its angles from is its own.
+pub proof fn no_stroke_holds_two_limbs(study: Study, limb: Limb) {
+  claim if study.master(study.leader(limb)) == :stroke { study.leader(limb) == limb }
+}
+
 // Nothing has changed but this one limb, and the limbs that the page is using to balance her. Those
 // include a second support that no stroke has placed, and both of a pair that balances her.
 pub spec fn leaves_the_rest(limb: Limb, before: Study, after: Study) -> Bool {
@@ -150,12 +155,7 @@ pub fn Study.direct(edit self, grip: Grip, stroke: Curve) {
 // partner goes with it.
 pub fn Study.release(edit self, limb: Limb) {
   claim @master(limb) != :stroke and @is_together == old @is_together
-  claim if @is_together and limb == @line.stance.lead {
-    leaves_all_but_the_pair(old self, self)
-  } else {
-    leaves_the_rest(limb, old self, self)
-  }
-
+  claim leaves_the_rest(limb, old self, self)
   claim if rests_on_both(old @pose) { rests_on_both(@pose) }
 
   if not @directed.has(limb) { return }
