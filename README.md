@@ -14,7 +14,7 @@ It's a web page of HTML and SVG, written in Stet. Stet's pages are experimental,
 - **Direct a limb** by drawing outward from the dot at her shoulder or hip, or by dragging the limb. With a mouse, the limb lights up before you press. While she wobbles, a limb can be taken anywhere that it rocks or flails through, and while she moves, where it is or where it's going. Strokes from one dot take its two limbs in turn. **Free** gives a limb back to the page.
 - **Foot**, **Both feet**, **Hand** or **Both hands** chooses what she stands on, and **Turn around** the way that she faces. Turning, or going between feet and hands, forgets her directing strokes. Going between one and both keeps her line, her facing and her spine, and forgets only the near limb's stroke. **Steady her** tilts the line of a wobbling pose away from her fall, until it balances. **Surprise me** draws a line for you.
 - **On both,** the line runs from her far foot or hand, the first support, and her near one is the second. It goes beside the first if that balances her. Otherwise it steps toward her fall, until the first bears about a quarter of her weight, or as far as it can. A stroke slides it along the beam, and it stays there until you press Free. Steady her leaves it as near to that place as it can reach.
-- **Arms together,** or **Legs together** if she's on her hands, gives the near limb of that pair the far one's angles. They follow the line, or balance her and flail, as one. The switch is saved with the pose, and stays on through a new line, Turn around, Surprise me, Steady her and going between one support and both. Going between feet and hands turns it off, and so does a stroke on the pair, which takes just the near limb.
+- **Arms together,** or **Legs together** if she's on her hands, gives the near limb of that pair the far one's angles. Turning it on forgets the strokes of both, and keeps all others. They follow the line if it runs through the far one, and otherwise balance her and flail, as one. The switch is saved with the pose, and stays on through a new line, Turn around, Surprise me, Steady her and going between one support and both. Going between feet and hands turns it off, and so does a stroke on the pair, which takes just the near limb.
 - **Her weight's shares** show in the panel and under each support, when she's balanced on exactly two limbs with nothing else touching. The green bar is solid where she touches the beam, and thin across a gap.
 - **New pose** empties the easel, and the next line joins the reference sheet. Click or tap a pose there to open it, or drag it to reorder. A pose shows its Move and Remove buttons while it's open, under the mouse, or focused by the keyboard, so a finger or a pen opens it first. The sheet can be printed or saved as SVG, and is kept in your browser.
 - **Clear** asks first, and says how many poses will go. The question closes if the poses change while it's up. A pose's own Remove button doesn't ask.
@@ -70,14 +70,15 @@ Each limb bears at the middle between its leftmost and rightmost touch, and the 
 That holds in every pose that she settles in. On her way there, the two may still be closing. After a switch, the page balances her afresh with what's still free.
 
 - **Proved:** in every pose whose switch is on, the near limb has the far one's three angles. They stay joined while she flails (study.stet, motion.stet).
-- **Proved:** switching keeps her line, her facing, and the angles of her spine and her first support. Apart from the pair's near limb, any limb that follows a line or a stroke keeps its angles too (study.stet).
+- **Proved:** switching keeps her line, her facing, and the angles of her spine and her first support. Any other limb keeps its job, and its angles too if it follows a line or a stroke, except that turning the switch on forgets the pair's strokes, and gives the near limb the far one's angles (study.stet).
 - **Proved:** the switch is as it was after a new line, Turn around, Steady her, Free, a stroke on another limb, and going between one support and both. It's off after a stroke on the pair, and after going between feet and hands (study.stet, gesture.stet).
 - **Checked at run time:** the two limbs of a saved pose, as it's read.
-- **Only tested:** that the switch shows its pose's setting, and outlasts Surprise me, Undo and a reload. That the two limbs are drawn alike on the easel, on the sheet, in print and in the saved file, and that keeping those angles keeps her spine and her first support in their places. That a pair finds her balance on a straight lean whenever brute force does.
+- **Only tested:** how a pair that was saved on one stroke opens. That a far limb which forgets its stroke goes back along the line. That the switch shows its pose's setting, and outlasts Surprise me, Undo and a reload. That the two limbs are drawn alike on the easel, on the sheet, in print and in the saved file, and that keeping those angles keeps her spine and her first support in their places. That a pair finds her balance on a straight lean whenever brute force does.
 
 ### Each directing stroke controls exactly one limb
 
 - **Proved:** a stroke's limb is settled where the pen comes down, and is never her first support, or the far limb of a pair that's together. If the stroke is 6 cm or longer, it takes control of that limb and of no other. The line stays as it was, and her spine, her first support, and any other limb that follows a line or a stroke keep their angles. A stroke that holds no limb directs none (gesture.stet, study.stet, grips.stet).
+- **Proved:** in every pose, the only stroke that a limb takes its angles from is its own. So no stroke holds two limbs, whatever order things are done in. Free leaves every other limb's job alone (study.stet).
 - **Only tested:** which limb a stroke picks, if any, and that the limb follows it. That a press on any limb but her first support is never a new line, unless it's also on or beside her first foot or hand, and that a press on that foot or hand always is. Both are checked all round the drawn flesh of generated poses, as they rock and flail, and the first on the Arabesque's hand in the built page (test/wobble.py).
 
 ### She keeps out of the beam
@@ -125,7 +126,7 @@ On one hand or both, the first two rows are as on her foot. After those, she's a
 - Her limits are those of a very supple athlete, and her first support lies flat.
 - Any part of her outline within 2 cm of the beam counts as resting on it, even her bun. The page avoids putting a free limb down to save her, but you may.
 - When one limb is directed, the free ones move to answer it. That's the page balancing her, and they stay free. A second support answers it too, unless you've placed it.
-- A stroke never moves two limbs that are together, since it may control only one. It takes the near one, which is in front, and the switch goes off. To put the pair somewhere, direct the far limb and then turn the switch on. That forgets the near limb's stroke, and keeps every other. Freeing the far limb then frees the pair.
+- A stroke never moves two limbs that are together, since it may control only one. It takes the near one, which is in front, and the switch goes off. To put the pair somewhere, draw a line that runs through it.
 - A slide puts the second's ankle or wrist below the pen, to the nearest centimeter. It skips any place where a joint would pass its limit, or a knee or an elbow would be in the beam. Under a straight, upright arm, the second hand can only be beside the first.
 - A stroke from anywhere on her first foot or hand, or that it rocks through, is a new line, on one support as on both, even if another limb lies across it. Take that limb by a part that's clear, or from its dot. A stroke from beside it is a new line too: within 14 cm of the beam below her ankle or wrist, or within 10 cm of the foot or hand if no other limb is nearer.
 - A raised heel rounds into her leg as its ankle rises from 3 to 5 cm above a flat foot's. Any lower, it keeps its flat shape, so that what rests on the beam is the same.
@@ -143,6 +144,7 @@ On one hand or both, the first two rows are as on her foot. After those, she's a
 - Drawing needs a mouse, a pen or a finger. A keyboard can do everything else, and there's to be no arrow-key pen.
 - Undo doesn't outlast a reload, and a browser that's killed may lose its last minute.
 - A saved pose is shown as it was saved, even if its line would be fitted differently today, or it goes into the beam or has a support off it.
+- A pose that an earlier version saved with a joined pair on one stroke keeps every angle, and opens with its switch off and its near limb free.
 - An earlier version of the page can't read a sheet that has a pose on both feet or both hands. One from before the switch shows a pair together, but forgets the switch when it saves.
 - On a curve the search may, very rarely, miss a balance that her free limbs could just reach.
 

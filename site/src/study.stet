@@ -31,13 +31,38 @@ pub type Study {
 }
   claim @pose.stance == @line.stance
   claim not @directed.has(@line.stance.limb)
-  // While the switch is on, the two limbs have the same angles, and no stroke has the near one.
-  // This is also tested whenever a saved pose is read.
+  // While the switch is on, the two limbs have the same angles, and no stroke has either one.
+  claim if @is_together {
+    @pose.is_joined()
+      and not @directed.has(@line.stance.partner())
+      and not @directed.has(@line.stance.lead)
+  }
+
+// Earlier pages let the far limb of a joined pair have a stroke. This reads what they saved, and
+// unlike a new version, it lets a tab that still has one of them read what's saved now.
+pub type SavedStudy { line: Line, pose: Pose, directed: List<Limb> = [], is_together: Bool = false }
+  // These are tested whenever a saved pose is read.
+  claim @pose.stance == @line.stance
+  claim not @directed.has(@line.stance.limb)
   claim if @is_together {
     @pose.is_joined() and not @directed.has(@line.stance.partner())
   }
 
-pub Study is Json
+pub SavedStudy is Json
+
+pub Study is StandIn {
+  As = SavedStudy
+
+  fn stand_in(self) -> SavedStudy {
+    SavedStudy { line: @line, pose: @pose, directed: @directed, is_together: @is_together }
+  }
+
+  // A pair on one stroke keeps its angles, but only the far limb keeps the stroke.
+  fn from_stand_in(take saved: SavedStudy) -> Study? {
+    is_together = saved.is_together and not saved.directed.has(saved.line.stance.lead)
+    Study { line: saved.line, pose: saved.pose, directed: saved.directed, is_together }
+  }
+}
 
 // She accepts this much more misfit, if facing the other way lets her keep her balance.
 const wobble_penalty = 250.0
@@ -151,11 +176,11 @@ pub fn Study.direct(edit self, grip: Grip, stroke: Curve) {
   @rebalance()
 }
 
-// Forgets a limb's stroke, so that it goes back to following the line or to balancing her. A
-// partner goes with it.
+// Forgets a limb's stroke, so that it goes back to following the line or to balancing her.
 pub fn Study.release(edit self, limb: Limb) {
   claim @master(limb) != :stroke and @is_together == old @is_together
   claim leaves_the_rest(limb, old self, self)
+  claim if not old @directed.has(limb) { identical(self, old self) }
   claim if rests_on_both(old @pose) { rests_on_both(@pose) }
 
   if not @directed.has(limb) { return }
@@ -163,7 +188,6 @@ pub fn Study.release(edit self, limb: Limb) {
   if @line.runs_through(limb) {
     (fitted, _) = @line.fit(@pose.facing)
     @pose.set_bend(limb, fitted.bend(limb))
-    if @is_together { @pose.join_pair() }
   }
 
   @rebalance()
@@ -182,19 +206,28 @@ spec fn leaves_all_but_the_pair(before: Study, after: Study) -> Bool {
     }
 }
 
-// The near limb forgets its stroke to join the far one, and balances her once it's let go.
+// Both limbs forget their strokes to be joined, and the near one balances her once it's let go.
 pub fn Study.with_together(self, is_together: Bool) -> Study {
+  spec lead = @line.stance.lead
   claim result.is_together == is_together
-  claim leaves_the_rest(@line.stance.partner(), self, result)
+  claim leaves_all_but_the_pair(self, result)
+  claim if is_together and @directed.has(lead) {
+    result.master(lead) == if @line.has_lead { Master.line } else { Master.balance }
+  } else {
+    leaves_the_rest(@line.stance.partner(), self, result)
+  }
+
   claim if rests_on_both(@pose) { rests_on_both(result.pose) }
 
   // Whatever has which master, this never moves her spine or her first support.
   claim holds_still(:spine, self, result) and holds_still(@line.stance.limb, self, result)
 
+  var freed = copy self
+  if is_together { freed.release(@line.stance.lead) }
   var study = Study {
     line: @line,
-    pose: joined_if(is_together, @pose),
-    directed: @directed.filter(limb => not (is_together and limb == @line.stance.partner())),
+    pose: joined_if(is_together, freed.pose),
+    directed: freed.directed.filter(limb => not (is_together and limb == @line.stance.partner())),
     is_together,
   }
 

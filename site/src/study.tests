@@ -238,16 +238,20 @@ test "switching on and off again puts her back as she was" (
   expect switched(switched(before)) == before
 }
 
-test "the near limb forgets its stroke to join a far one that's directed, and is freed with it" {
-  plain = Study(Line(arc(each(155.0, 190.0), 90.0), :foot))
+test "both limbs forget their strokes to be joined, and another limb keeps its own" {
+  stance = Stance.all[each(0..4)]
+  other: Limb = if stance.is_on_feet() { :near_leg } else { :near_arm }
+  var plain = Study(Line(arc(each(110.0, 190.0), 90.0), stance))
+  plain.direct(Grip { limb: other, hold: :tip }, to(30.0, 100.0))
   var before = copy plain
-  before.direct(Grip { limb: :far_arm, hold: :tip }, to(200.0, 131.0))
-  before.direct(Grip { limb: :near_arm, hold: :tip }, to(-200.0, 131.0))
-  var study = switched(before)
-  expect study.directed == [:far_arm] and study.pose.bend(:near_arm) == before.pose.bend(:far_arm)
-  expect switched(study).master(:near_arm) == :balance
-  study.release(:far_arm)
-  expect study == switched(plain)
+  before.direct(Grip { limb: stance.lead, hold: :tip }, to(200.0, 131.0))
+  if each(true, false) {
+    before.direct(Grip { limb: stance.partner(), hold: :tip }, to(-200.0, 131.0))
+  }
+
+  study = switched(before)
+  expect study == switched(plain) and study.directed == [other]
+  expect switched(study) == plain
 }
 
 test "a pair stays together while it answers another limb's stroke" {

@@ -288,3 +288,35 @@ test "the switch forgets the strokes of both arms, and Undo brings them back" {
   press(tab, "Undo")
   expect (masters(tab), flesh(tab, "arm")) == directed and tab.count(css(".limbs button")) == 2
 }
+
+// The page used to save this after both arms were directed, and then joined.
+fn pose_on_one_stroke() -> Text {
+  points = List.filled_by(25, at => `{"x":0,"y":` + "{F64(at) * 160.0 / 24.0}" + "}").join(",")
+  `{"id":5,"study":{"line":{"curve":{"points":[`
+    + points
+    + `]},"stance":"both_feet","has_lead":false},"pose":{"stance":"both_feet","facing":"right",`
+    + saved_bends
+    + `},"directed":["far_arm"],"is_together":true}}`
+}
+
+const saved_bends =
+  `"bends":[[0,0,0],[47.3859511673387,0,0],[47.3859511673387,0,0],[0,0,74],[0,0,74]]`
+
+test "a pair that was saved on one stroke keeps its angles, and opens with its switch off" {
+  set_time_limit(2m)
+  tab = open_tab("/")
+  press(tab, arms)
+  saved = tab.stored(:local, "sheet") else panic("nothing was saved")
+  samples = saved.cut_last(']').0
+  tab.store(:local, "sheet", samples + "," + pose_on_one_stroke() + `],"open":5}`)
+  tab.reload()
+  wait(1s)
+  expect captions_on(tab).size == 6 and tab.count(css(".notice")) == 0
+  expect not tab.is_checked(arms) and are_together(tab, arms)
+  expect masters(tab)[..2] == ["near arm balances her", "far arm follows your stroke"]
+
+  // A pair that had no stroke is still joined. Opening it saves the sheet afresh.
+  press(tab, "Edit pose 1")
+  expect_switch(tab, arms, true)
+  expect tab.stored(:local, "sheet") is some(text) and text.contains(saved_bends)
+}
