@@ -1,3 +1,4 @@
+import ./aim { Grip }
 import ./arcs { arc }
 import ./curve { Curve }
 import ./helpers { AnyPose }
@@ -79,4 +80,33 @@ test "the explanation gives the distance and the side" {
 test "only a joint that's bent as far as it goes is called strained" {
   expect strained(with_leg(:foot, :right, [154.0, 0.0, 0.0])) is none
   expect strained(with_leg(:foot, :right, [-99.0, 170.0, 0.0])) == "Bent to the limit: hip, knee."
+}
+
+fn with_stroke(take study: Study, from: Point, to: Point) -> Pose {
+  hips = Point(Skeleton(study.pose).hips.x.round(), 0.0)
+  study.direct(Grip { limb: :near_leg, hold: :root }, Curve.through([from + hips, to + hips]))
+  study.pose
+}
+
+test "a lean with her straight leg raised behind her is an Arabesque, and with it down a Stand" {
+  side = each(1, -1)
+  lean = through([(0, 85), (60, 130)], side, :foot)
+  raised = with_stroke(lean, Point(0.0, 85.0), Point(-90.0 * F64(side), 55.0))
+  expect title(raised) == "Arabesque" and weigh(raised).is_balanced()
+
+  slant = through([(-77, 130)], side, :foot)
+  beside = with_stroke(slant, Point(0.0, 74.0), Point(34.0 * F64(side), 19.0))
+  expect title(beside) == "Stand" and not weigh(beside).is_balanced()
+}
+
+test "a fold past upside down is still one on her foot" {
+  study = through([(20, 85), (40, 60), (-30, 0)], each(1, -1), :both_feet)
+  expect title(study.pose) == "Forward fold"
+    and title(study.standing_on(:foot).pose) == "Forward fold"
+}
+
+test "a backbend that deep is a Layback" {
+  study = through([(0, 85), (40, 70), (30, 30), (-40, 0)], 1, :both_feet)
+  expect study.pose.facing == :left and study.pose.bend(:far_leg)[0] == -75.0
+  expect title(study.pose) == "Layback"
 }
