@@ -110,3 +110,60 @@ test "a backbend that deep is a Layback" {
   expect study.pose.facing == :left and study.pose.bend(:far_leg)[0] == -75.0
   expect title(study.pose) == "Layback"
 }
+
+// How far forward her trunk has come round, found by following her bones up from the beam. No bone
+// turns half a circle from the one below it, so this can count past upside down.
+fn degrees_round(pose: Pose) -> F64 {
+  skeleton = Skeleton(pose)
+  [hips, knee, ankle, _] = skeleton.chain(:far_leg)
+  var total = 0.0, below = Point(0.0, 1.0)
+  for bone in [
+    knee - ankle,
+    hips - knee,
+    skeleton.chain(:spine)[0] - hips,
+    skeleton.shoulders() - hips,
+  ] {
+    total += (bone.x * below.y - bone.y * below.x).atan2(bone.dot(below)).to_degrees()
+    below = bone
+  }
+
+  total * pose.facing.sign
+}
+
+// Stands her on her foot or feet with these joints, and expects the name that README.md gives.
+fn expect_name(facing: Facing, stance: Stance, spine: Bend, standing: Bend, free: Bend) {
+  var pose = Pose.upright(stance, facing)
+  pose.set_bend(:spine, spine)
+  pose.set_bend(:far_leg, standing)
+  pose.set_bend(:near_leg, if stance == :foot { free } else { standing })
+  if is_propped(pose, Skeleton(pose)) { return }
+
+  (name, round) = (title(pose), degrees_round(pose))
+  if (round - 60.0).abs() < 1e-6 or (round + 40.0).abs() < 1e-6 { return }
+  expect (name == "Layback") == (round < -40.0)
+  expect (name is "Scale" | "Forward fold") == (round > 60.0)
+  if stance != :foot { return }
+  expect (name == "Scale") == (round > 60.0 and free[0] < 20.0)
+  if name is not "Stand" | "Arabesque" | "Attitude" { return }
+
+  // A thigh is 45° behind hanging down when its knee is as far behind her hips as it is below them.
+  [hips, knee, _, _] = Skeleton(pose).chain(:near_leg)
+  (behind, below) = ((hips.x - knee.x) * facing.sign, hips.y - knee.y)
+  if (behind - below).abs() < 1e-6 { return }
+  is_raised = free[0] < -25.0 or (behind > 0.0 and behind > below)
+  expect name
+    == if not is_raised { "Stand" } else if free[1] > 40.0 { "Attitude" } else { "Arabesque" }
+}
+
+// Generated poses are nearly all propped, so this goes through her joints' ranges in steps.
+test "from her deepest backbend to her deepest fold, she's named for her trunk and her free thigh" {
+  (stance, facing) = (each(Stance.foot, Stance.both_feet), each(Facing.right, Facing.left))
+  (knee, ankle) = each((0.0, 35.0), (0.0, 74.0), (0.0, 115.0), (50.0, 50.0), (50.0, 115.0))
+  for hip in -75..=155 by 10 {
+    for waist in [-40.0, 0.0, 50.0] {
+      for free in [[-20.0, 40.0, 0.0], [0.0, 41.0, 0.0], [19.0, 0.0, 0.0], [90.0, 0.0, 0.0]] {
+        expect_name(facing, stance, [waist, waist, 0.0], [F64(hip), knee, ankle], free)
+      }
+    }
+  }
+}
