@@ -112,11 +112,13 @@ The first row that fits gives the name. Her trunk's lean is from upright, and sh
 |-|-|-|
 | Propped, and leaning back by 45° to 160° | Bridge | Bridge |
 | Propped in any other way | as below | Two-point hold |
-| Leaning forward by over 60° | Forward fold, even past upside down | Scale or Forward fold, by her free leg |
-| Leaning back by over 40° | Layback | Layback |
+| Leaning forward by over 60°, even past upside down | Forward fold | Scale or Forward fold, by her free leg |
+| Leaning back by over 40°, even past upside down | Layback | Layback |
 | Ankles over 35 cm apart, and a knee bent by over 25° | Lunge | as below |
 | Her far knee bent by over 70° | Squat | Squat |
 | Otherwise | Stand | Stand, Arabesque, Attitude, Passé, High kick or Front balance, by her free leg |
+
+She's never a Stand on her foot if her free thigh is over 45° behind hanging straight down. She's then an Arabesque, or an Attitude if that knee is bent by over 40°. The first row only goes by where her trunk points, so a propped fold that's over 20° past upside down is a Bridge too.
 
 On one hand or both, the first two rows are as on her foot. After those, she's a Planche or a Hollowback if her trunk is over 45° from upside down, forward or back. Otherwise she's a Handstand, or a Split handstand if her legs are over 100° apart.
 

@@ -54,8 +54,8 @@ pub fn title(pose: Pose) -> Str {
 
   match pose.stance {
     :hand | :both_hands => hand_title(pose, pitch)
-    :foot => foot_title(pose, pitch)
-    :both_feet => feet_title(pose, skeleton, pitch)
+    :foot => foot_title(pose, skeleton, unwound(pose, pitch))
+    :both_feet => feet_title(pose, skeleton, unwound(pose, pitch))
   }
 }
 
@@ -75,6 +75,14 @@ fn pitch_of(pose: Pose, skeleton: Skeleton) -> F64 {
   (trunk.x * pose.facing.sign).atan2(trunk.y).to_degrees()
 }
 
+// Past upside down, a fold seems to lean back, and a backbend forward. Her standing leg's joints
+// tell which way she has come round, so this counts on past 180°.
+fn unwound(pose: Pose, pitch: F64) -> F64 {
+  [hip, knee, ankle] = pose.bend(:far_leg)
+  pelvis_pitch = hip - knee + ankle - Pose.upright(:foot, :right).bend(:far_leg)[2]
+  pitch + 360.0 * ((pelvis_pitch - pitch) / 360.0).round()
+}
+
 fn hand_title(pose: Pose, pitch: F64) -> Str {
   if pitch.abs() < 135.0 {
     return if pitch > 0.0 { "Planche" } else { "Hollowback" }
@@ -84,7 +92,7 @@ fn hand_title(pose: Pose, pitch: F64) -> Str {
   if spread.abs() > 100.0 { "Split handstand" } else { "Handstand" }
 }
 
-fn foot_title(pose: Pose, pitch: F64) -> Str {
+fn foot_title(pose: Pose, skeleton: Skeleton, pitch: F64) -> Str {
   [hip, knee, _] = pose.bend(:near_leg)
   if pitch < -40.0 { return "Layback" }
   if pitch > 60.0 {
@@ -92,7 +100,9 @@ fn foot_title(pose: Pose, pitch: F64) -> Str {
   }
 
   if is_squatting(pose) { return "Squat" }
-  if hip < -25.0 {
+
+  // Leaning forward raises her leg behind her, even if her hip is straight.
+  if hip < -25.0 or (hip < 45.0 and thigh_behind(pose, skeleton) > 45.0) {
     return if knee > 40.0 { "Attitude" } else { "Arabesque" }
   }
 
@@ -100,9 +110,14 @@ fn foot_title(pose: Pose, pitch: F64) -> Str {
   if knee > 70.0 { "Passé" } else if hip - pitch > 110.0 { "High kick" } else { "Front balance" }
 }
 
+// How many degrees her free thigh is behind hanging straight down.
+fn thigh_behind(pose: Pose, skeleton: Skeleton) -> F64 {
+  up_thigh = skeleton.hips - skeleton.chain(:near_leg)[1]
+  (up_thigh.x * pose.facing.sign).atan2(up_thigh.y).to_degrees()
+}
+
 fn feet_title(pose: Pose, skeleton: Skeleton, pitch: F64) -> Str {
-  // A fold can carry her trunk on past upside down, where it seems to lean back.
-  if pitch > 60.0 or (pitch < -135.0 and pose.bend(:far_leg)[0] > 90.0) { return "Forward fold" }
+  if pitch > 60.0 { return "Forward fold" }
   if pitch < -40.0 { return "Layback" }
 
   apart = (skeleton.chain(:near_leg)[2].x - skeleton.chain(:far_leg)[2].x).abs()
