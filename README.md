@@ -148,7 +148,8 @@ On one hand or both, the first two rows are as on her foot. After those, she's a
 - A saved pose is shown as it was saved, even if its line would be fitted differently today, or it goes into the beam or has a support off it.
 - A pose that an earlier version saved with a joined pair on one stroke keeps every angle, and opens with its switch off and its near limb free.
 - An earlier version of the page can't read a sheet that has a pose on both feet or both hands. One from before the switch shows a pair together, but forgets the switch when it saves.
-- On a curve the search may, very rarely, miss a balance that her free limbs could just reach.
+- On a curve, the search can miss a balance that her free limbs could reach. That's rare, but on a low arch it can be by a wide margin, such as 17 cm on her hands. Directing a limb may then balance her.
+- Any part of a line that dips below the end that she stands on is laid along the beam, even if it was drawn above the beam. So a V becomes a level line.
 
 ## The code
 

@@ -125,3 +125,8 @@ test "while she's moving, a stroke from where her foot has got to is a new line"
   expect placed.grip_at(pen, none)?.limb == :near_leg
   expect placed.grip_at(pen, Position { pose: placed.study.pose, x: pen.x }) is none
 }
+
+test "a line that dips below the end that she stands on is laid along the beam" {
+  curve = study_from([Point(-40.0, 40.0), Point {}, Point(40.0, 40.0)]).line.curve
+  expect curve.points.all(point => point.y.abs() < 1e-9) and curve.length().is_near(80.0, 1e-9)
+}
