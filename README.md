@@ -70,7 +70,7 @@ Each limb bears at the middle between its leftmost and rightmost touch, and the 
 That holds in every pose that she settles in. On her way there, the two may still be closing. After a switch, the page balances her afresh with what's still free.
 
 - **Proved:** in every pose whose switch is on, the near limb has the far one's three angles. They stay joined while she flails (study.stet, motion.stet).
-- **Proved:** switching keeps her line, her facing, and the angles of her spine and her first support. Any other limb keeps its job, and its angles too if it follows a line or a stroke, except that turning the switch on forgets the pair's strokes, and gives the near limb the far one's angles (study.stet).
+- **Proved:** switching keeps her line, her facing, and the angles of her spine and her first support. Turning it on forgets the strokes of both limbs of the pair. Apart from the near limb, and a far one that had a stroke, every limb keeps its job, and its angles too if it follows a line or a stroke (study.stet).
 - **Proved:** the switch is as it was after a new line, Turn around, Steady her, Free, a stroke on another limb, and going between one support and both. It's off after a stroke on the pair, and after going between feet and hands (study.stet, gesture.stet).
 - **Checked at run time:** the two limbs of a saved pose, as it's read.
 - **Only tested:** how a pair that was saved on one stroke opens. That a far limb which forgets its stroke goes back along the line. That the switch shows its pose's setting, and outlasts Surprise me, Undo and a reload. That the two limbs are drawn alike on the easel, on the sheet, in print and in the saved file, and that keeping those angles keeps her spine and her first support in their places. That a pair finds her balance on a straight lean whenever brute force does.
