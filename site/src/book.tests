@@ -235,3 +235,19 @@ test "a step that's refused can't be undone, even if the other tab has put the p
   use_control(tab, "Remove pose 1")
   expect captions_on(tab).size == 4 and tab.is_disabled("Undo")
 }
+
+test "Undo goes back 200 steps, and no further" {
+  set_time_limit(5m)
+  tab = open_tab("/")
+  tab.set_frame_rate(1)
+  tab.click("Turn around")
+  after_first_turn = saved_poses(tab)
+  for _ in 0..200 { tab.click("Turn around") }
+  for _ in 0..200 {
+    expect tab.is_enabled("Undo")
+    tab.click("Undo")
+  }
+
+  expect tab.is_disabled("Undo") and saved_poses(tab) == after_first_turn
+  expect captions_on(tab)[0] == "1. Arabesque Balanced"
+}

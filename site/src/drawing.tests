@@ -117,3 +117,24 @@ test "a foot that's slid onto its toes has no spur, and the flat one is unchange
   behind = (toes - ankle).rotated(-90.0) / 18.0
   expect raised.all(point => (point - ankle).dot(behind) < 5.3)
 }
+
+test "Show her bones reaches the sheet and the saved file, but isn't a step, and isn't kept" {
+  set_time_limit(2m)
+  tab = open_tab("/")
+  for control in ["Edit pose 2", "Show her bones", "Save SVG"] { tab.click(control) }
+  for number in 1..=5 {
+    expect tab.count(css(".poses li:nth-child({number}) .bones")) == 5
+    expect tab.count(css(".poses li:nth-child({number}) g[opacity='0.3'] > .trunk")) == 1
+  }
+
+  [file] = tab.downloads() else panic("there should be one file")
+  pictures = file.text().split_text("</text></g>").list()
+  expect pictures.size == 6 and tab.is_disabled("Undo")
+  for picture in pictures[..5] {
+    expect picture.contains(`<g opacity="0.3">`) and picture.contains(`class="bones"`)
+  }
+
+  tab.reload()
+  expect tab.attribute("Edit pose 2", "aria-pressed") == "true"
+  expect not tab.is_checked("Show her bones") and tab.count(css(".bones")) == 0
+}

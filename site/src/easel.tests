@@ -201,3 +201,34 @@ test "a sweep from her standing toes is a new line, though her free foot is just
     expect masters(tab)[2] == "near leg follows your stroke"
   }
 }
+
+test "the hint says what a press would take, which is never her standing leg" {
+  set_time_limit(2m)
+  tab = open_tab("/")
+  tab.click("New pose")
+  sweep(tab, [(0, 0), (0, 205)])
+  for (height, hint, halos) in [
+    (190.0, "Drag to direct her far arm.", 1),
+    (131.0, "Draw from here to direct her near arm.", 1),
+    (40.0, "Sweep one curve up from the beam, and she takes the pose.", 0),
+  ] {
+    point_at(tab, Point(0.0, height))
+    expect tab.texts(css(".hint")) == [hint] and tab.count(css(".halo")) == halos
+  }
+}
+
+test "a right click on the easel changes nothing, and brings no advice" {
+  set_time_limit(2m)
+  tab = open_tab("/")
+  tab.click("New pose")
+  sweep(tab, [(0, 0), (0, 205)])
+  tab.hover(css("#easel"))
+  before = (tab.stored(:local, "sheet"), tab.screen())
+  tab.right_click(css("#easel"))
+  wait(1s)
+  expect (tab.stored(:local, "sheet"), tab.screen()) == before
+
+  // A left click there does bring some.
+  tab.click(css("#easel"))
+  expect tab.screen() != before.1
+}

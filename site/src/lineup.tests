@@ -154,3 +154,17 @@ test "a tap on a top corner opens a pose, and then its Remove button works" {
   tab.tap("Remove pose 2")
   expect captions_on(tab).size == 4 and captions_on(tab)[1] == "2. Split handstand Balanced"
 }
+
+test "an empty sheet has nothing to clear, print or save, and then counts its first pose" {
+  set_time_limit(2m)
+  tab = open_tab("/")
+  clear_sheet(tab)
+  expect tab.texts(css(".tally")) == ["No poses yet"] and tab.is_enabled("New pose")
+  for control in ["Clear", "Print", "Save SVG"] { expect tab.is_disabled(control) }
+  sweep(tab, [(0, 0), (100, 125)])
+  expect tab.texts(css(".tally")) == ["1 pose, 0 balanced"]
+  tab.click("Steady her")
+  expect tab.texts(css(".tally")) == ["1 pose, 1 balanced"]
+  tab.click("Clear")
+  expect tab.is_visible("Clear 1 pose from the sheet?")
+}

@@ -1,5 +1,5 @@
 import test_tabs { BrowserTab, css, open_tab, wait }
-import ./helpers { corners, is_wobbling, masters, path, shares_in_panel, sweep }
+import ./helpers { captions_on, corners, is_wobbling, masters, path, shares_in_panel, sweep }
 
 with test_tabs
 
@@ -112,4 +112,72 @@ test "the four stances fit a phone, and the panel of a wide window" {
   for label in ["Foot", "Both feet", "Hand", "Both hands"] {
     expect not tab.overflows_horizontally(label) and tab.bounding_box(label).width >= 44.0
   }
+}
+
+fn verdict(tab: BrowserTab) -> List<Text> { tab.texts(css(".verdict h2, .verdict p")) }
+
+test "Steady her gives up on a lean with a directed leg, and balances it once that's freed" {
+  set_time_limit(2m)
+  tab = open_tab("/")
+  tab.click("New pose")
+  sweep(tab, [(0, 0), (-77, 130)])
+  sweep(tab, [(0, 74), (34, 19)])
+  saved = tab.stored(:local, "sheet")
+  tab.click("Steady her")
+  expect tab.is_visible("No tilt of this line balances her. Free a limb, or draw a gentler curve.")
+  expect tab.stored(:local, "sheet") == saved and captions_on(tab)[5] == "6. Stand Wobbling"
+  for control in ["Free her near leg", "Steady her"] { tab.click(control) }
+  expect captions_on(tab)[5] == "6. Arabesque Balanced"
+}
+
+test "on her hand, Turn around makes a Planche a Hollowback, and a Bridge a Two-point hold" {
+  set_time_limit(2m)
+  (line, before, after) = each(
+    ([(0, 0), (0, 50), (140, 60)].list(), "6. Planche Wobbling", "6. Hollowback Wobbling"),
+    (
+      [(0, 0), (0, 60), (60, 100), (120, 60), (120, 0)].list(),
+      "6. Bridge Balanced",
+      "6. Two-point hold Balanced",
+    ),
+  )
+  tab = open_tab("/")
+  for control in ["New pose", "Hand"] { tab.click(control) }
+  sweep(tab, line)
+  expect captions_on(tab)[5] == before
+  tab.click("Turn around")
+  expect captions_on(tab)[5] == after
+}
+
+test "on either side of her support's edge, the panel says less than 1 cm" {
+  set_time_limit(2m)
+  (x, word, explanation) = each(
+    (46, "Balanced", "Her weight is over her support, less than 1 cm from its edge."),
+    (49, "Wobbling", "Her weight is less than 1 cm to the right of her support."),
+  )
+  tab = open_tab("/")
+  tab.click("New pose")
+  sweep(tab, [(0, 0), (x, 155)])
+  expect verdict(tab) == [word, explanation]
+}
+
+fn pressed_stance(tab: BrowserTab) -> List<Text> {
+  tab.texts(css(".segmented [aria-pressed=true]"))
+}
+
+test "an empty beam has the stance that was last pressed, until a reload" {
+  set_time_limit(2m)
+  tab = open_tab("/")
+  for (control, stance) in [
+    ("Edit pose 3", "Hand"),
+    ("New pose", "Foot"),
+    ("Both hands", "Both hands"),
+    ("Edit pose 1", "Foot"),
+    ("New pose", "Both hands"),
+  ] {
+    tab.click(control)
+    expect pressed_stance(tab) == [stance] and tab.is_disabled("Undo")
+  }
+
+  tab.reload()
+  expect tab.is_visible("An empty beam") and pressed_stance(tab) == ["Foot"]
 }
