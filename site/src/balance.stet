@@ -1,5 +1,6 @@
 // Places her free limbs so as to bring her weight over her support, as gracefully as it can.
 import ./anatomy { Limb, Part }
+import ./leeway { Leeway, keeps_within, moves_pair }
 import ./pose { Bend, Pose }
 import ./search { Move, Turn, improve }
 import ./skeleton { Skeleton }
@@ -24,53 +25,47 @@ table Shape     | is_for_arm: Bool | bend: Bend          | plainness: F64 {
   trail         | true             | [-52.0, 8.0, -22.0] | 2.0
 }
 
-// Only the free limbs move, and a partner that goes with one. If they can't balance her, they
-// get her as close as they can.
-pub fn counterpoise(edit pose: Pose, free: [Limb], is_together: Bool = false) {
-  claim pose.stance == old pose.stance and pose.facing == old pose.facing
-  claim if is_together and free.has(pose.stance.lead) { pose.is_joined() }
-  claim every part: Part {
-    (any limb in free { limb == part })
-      or (is_together and part == pose.stance.partner() and free.has(pose.stance.lead))
-      or identical(pose.bend(part), (old pose).bend(part))
-  }
+// If her free limbs can't balance her, they get her as close as they can.
+pub fn counterpoise(edit pose: Pose, leeway: Leeway) {
+  claim keeps_within(leeway, old pose, pose)
+  claim if moves_pair(leeway, pose.stance) { pose.is_joined() }
 
-  proposal = propose(pose, free, is_together)
-  for limb in free { pose.set_bend(limb, proposal.bend(limb)) }
-  if is_together and free.has(pose.stance.lead) { pose.join_pair() }
+  proposal = propose(pose, leeway)
+  for limb in leeway.free { pose.set_bend(limb, proposal.bend(limb)) }
+  if leeway.is_together and leeway.free.has(pose.stance.lead) { pose.join_pair() }
 }
 
-fn propose(take pose: Pose, free: [Limb], is_together: Bool) -> Pose {
+fn propose(take pose: Pose, leeway: Leeway) -> Pose {
   // The answer mustn't depend on where the limbs happened to be.
-  for limb in free {
+  for limb in leeway.free {
     pose.set_bend(limb, if limb.is_arm() { Shape.overhead.bend } else { Shape.passe.bend })
   }
 
   // The legs choose first, since they're the heaviest. Then each limb gets to answer the others.
-  for limb in free.sorted_by(each => each.is_arm()).repeat(2) {
-    take_best_shape(edit pose, limb, free, is_together)
+  for limb in leeway.free.sorted_by(each => each.is_arm()).repeat(2) {
+    take_best_shape(edit pose, limb, leeway)
   }
 
   trained = copy pose
   var moves = List<Move>()
-  for limb in free {
+  for limb in leeway.free {
     for link in 0..2 { moves.push([Turn { part: limb, link }]) }
   }
 
   improve(
     edit pose,
     moves,
-    trial => cost(trial, free, is_together) + free.sum(limb => drift(trial, trained, limb)),
+    trial => cost(trial, leeway) + leeway.free.sum(limb => drift(trial, trained, limb)),
   )
   pose
 }
 
-fn take_best_shape(edit pose: Pose, limb: Limb, free: [Limb], is_together: Bool) {
+fn take_best_shape(edit pose: Pose, limb: Limb, leeway: Leeway) {
   shapes = Shape.all.filter(shape => shape.is_for_arm == limb.is_arm())
   best = shapes.min_by(shape => {
     var trial = copy pose
     trial.set_bend(limb, shape.bend)
-    cost(trial, free, is_together) + shape.plainness
+    cost(trial, leeway) + shape.plainness
   })
 
   if best is some(shape) { pose.set_bend(limb, shape.bend) }
@@ -86,18 +81,18 @@ fn drift(pose: Pose, trained: Pose, limb: Limb) -> F64 {
 const comfortable_margin = 7.0
 const clearance = 8.0
 
-fn cost(trial: Pose, free: [Limb], is_together: Bool) -> F64 {
+fn cost(trial: Pose, leeway: Leeway) -> F64 {
   var pose = trial
-  if is_together { pose.join_pair() }
+  if leeway.is_together { pose.join_pair() }
   skeleton = Skeleton(pose)
   margin = weigh(pose).margin()
   unease = max(comfortable_margin - margin, 0.0).powi(2)
   falling = 1000.0 * max(0.5 - margin, 0.0)
 
   // Putting a foot down would be cheating, so it has to cost more than any fall.
-  touching = 50_000.0 * free.sum(limb => sinking(pose, skeleton, limb, clearance: clearance))
-  doubled: Limb? = if is_together { pose.stance.partner() } else { none }
-  unease + falling + touching + free.sum(limb => crowding(skeleton, limb, doubled))
+  touching = 50_000.0 * leeway.free.sum(limb => sinking(pose, skeleton, limb, clearance: clearance))
+  doubled: Limb? = if leeway.is_together { pose.stance.partner() } else { none }
+  unease + falling + touching + leeway.free.sum(limb => crowding(skeleton, limb, doubled))
 }
 
 // A pose reads best when its silhouette is open, so a wrist or an ankle keeps away from the rest.

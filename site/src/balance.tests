@@ -2,7 +2,7 @@ import ./arcs { arc }
 import ./line { Line }
 import ./pose { Stance }
 
-const all_free: List<Limb> = [:near_arm, :far_arm, :near_leg]
+const all_free = Leeway { free: [:near_arm, :far_arm, :near_leg], is_together: false }
 
 fn leaning(degrees: Int) -> Pose { Line(arc(155.0, 90.0 - F64(degrees)), :foot).fit(:right).0 }
 
@@ -24,12 +24,12 @@ test "no limb can save a steep lean" {
 fn can_balance_by_brute_force(take pose: Pose) -> Bool {
   for hip in -75..=155 by 5 {
     for shoulder in -85..=220 by 15 {
-      for limb in all_free {
+      for limb in all_free.free {
         pose.set_bend(limb, [F64(if limb.is_arm() { shoulder } else { hip }), 0.0, 0.0])
       }
 
       is_clear =
-        all_free.all(limb => sinking(pose, Skeleton(pose), limb, clearance: clearance) == 0.0)
+        all_free.free.all(limb => sinking(pose, Skeleton(pose), limb, clearance: clearance) == 0.0)
       if is_clear and weigh(pose).is_balanced() { return true }
     }
   }
@@ -70,7 +70,7 @@ test "a pair that's together finds her balance whenever brute force does" {
   )
   var pose = Line(arc(length, 90.0 - 2.0 * F64(each(-20..=20))), stance).fit(:right).0
   is_possible = can_balance_together(pose, free)
-  counterpoise(edit pose, free, is_together: true)
+  counterpoise(edit pose, Leeway { free, is_together: true })
   expect pose.bend(stance.partner()) == pose.bend(stance.lead)
   expect weigh(pose).is_balanced() or not is_possible
 }

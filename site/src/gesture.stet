@@ -8,7 +8,7 @@ import ./motion { Position }
 import ./point { Point }
 import ./pose { Stance }
 import ./skeleton { Skeleton }
-import ./study { Study, leaves_the_rest }
+import ./study { Study, leaves_all_but }
 
 const shortest_line = 40.0
 const shortest_direction = 6.0
@@ -87,7 +87,7 @@ pub fn Gesture.outcome(self) -> Outcome {
     @grip() == grip and match result {
       :posed(after) => not is_tap
         and after.study.master(grip.limb) == :stroke
-        and leaves_the_rest(grip.limb, before.study, after.study)
+        and leaves_all_but([grip.limb], before.study, after.study)
         and identical(after.x, before.x)
       :refused(why) => is_tap and why == :only_a_tap
     }

@@ -59,7 +59,7 @@ pub fn grip_at(study: Study, pose: Pose, pen: Point) -> Grip? {
   // A limb that's wobbling can be taken anywhere that it passes through.
   is_wobbling = not weigh(pose).is_balanced()
   if is_wobbling {
-    flails = flail_cycle(pose, study.free_limbs(), study.is_together).map(each => Skeleton(each))
+    flails = flail_cycle(pose, study.leeway()).map(each => Skeleton(each))
     if limb_grip(study, flails, passing_under(pen, pose)) is some(grip) { return grip }
   }
 

@@ -38,7 +38,7 @@ test "her supporting leg can't be taken from under her" {
 
 test "a flailing hand can be caught wherever it has swung to" {
   study = Study(Line(arc(190.0, 68.0, bow: -25.0), :foot))
-  drawn = flailing(study.pose, study.free_limbs(), F64(each(0..15)) / 20.0)
+  drawn = flailing(study.pose, study.leeway(), F64(each(0..15)) / 20.0)
   expect grip_on(study, Skeleton(drawn).chain(:near_arm)[3]) == Grip { limb: :near_arm, hold: :tip }
 }
 
@@ -58,7 +58,7 @@ test "a second foot that's clear of the first can be dragged" {
 
 test "a flailing pair can be caught by its near limb, wherever it has swung to" {
   study = Study(Line(arc(155.0, each(50.0, 130.0)), :foot), is_together: true)
-  drawn = flailing(study.pose, study.free_limbs(), F64(each(0..15)) / 20.0, is_together: true)
+  drawn = flailing(study.pose, study.leeway(), F64(each(0..15)) / 20.0)
   expect grip_on(study, Skeleton(drawn).chain(:far_arm)[3]) == Grip { limb: :near_arm, hold: :tip }
 }
 
@@ -95,7 +95,7 @@ fn Scene.on_screen(self, study: Study, limb: Limb) -> List<List<Point>> {
   }
 
   seconds = F64(@flail) / 100.0
-  drawn = flailing(study.pose, study.free_limbs(), seconds, is_together: study.is_together)
+  drawn = flailing(study.pose, study.leeway(), seconds)
   degrees = F64(rocking_angle(drawn, weighing) * (255 - @rock)) / 255.0
   flesh_of(drawn, limb).map(piece => tipped(thinned(piece), weighing, degrees))
 }

@@ -17,7 +17,7 @@ pub view Model(study: Study, position: Position) {
   // She doesn't fight for her balance on the way to a pose that has it.
   live is_fighting = not @weighing.is_balanced() and not study.is_balanced()
   live drawn = if @is_fighting and @seconds is some(seconds) {
-    flailing(position.pose, study.free_limbs(), seconds, is_together: study.is_together)
+    flailing(position.pose, study.leeway(), seconds)
   } else {
     position.pose
   }

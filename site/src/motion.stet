@@ -4,6 +4,7 @@ import math { pi }
 import ./anatomy { Limb, Part }
 import ./figure { Outline, outlines }
 import ./footing { bend_at, lands, nearest_bend, place_of, rests_on_both }
+import ./leeway { Leeway, keeps_within }
 import ./paths { low_points }
 import ./point { Point }
 import ./pose { Bend, Facing, Pose, Stance }
@@ -120,30 +121,23 @@ pub fn passing_under(pen: Point, pose: Pose) -> List<Point> {
 const flail_seconds = 0.75
 
 // A dozen of the poses that she flails through, which are close enough to stand for the rest.
-pub fn flail_cycle(still: Pose, free: [Limb], is_together: Bool) -> List<Pose> {
-  List.filled_by(
-    12,
-    at => flailing(still, free, flail_seconds * F64(at) / 12.0, is_together: is_together),
-  )
+pub fn flail_cycle(still: Pose, leeway: Leeway) -> List<Pose> {
+  List.filled_by(12, at => flailing(still, leeway, flail_seconds * F64(at) / 12.0))
 }
 
 // She fights for her balance with her free limbs, unless one is low enough to hit the beam. A pair
 // that's together flails as one.
-pub fn flailing(still: Pose, free: [Limb], seconds: F64, is_together: Bool = false) -> Pose {
+pub fn flailing(still: Pose, leeway: Leeway, seconds: F64) -> Pose {
   claim is_out_of_beam(result) or identical(result, still)
-  claim result.stance == still.stance and result.facing == still.facing
-  claim if is_together and still.is_joined() and not free.has(still.stance.partner()) {
+  claim keeps_within(leeway, still, result)
+  claim if leeway.is_together
+      and still.is_joined()
+      and not leeway.free.has(still.stance.partner()) {
     result.is_joined()
   }
 
-  claim every part: Part {
-    (any limb in free { limb == part })
-      or (is_together and part == still.stance.partner() and free.has(still.stance.lead))
-      or identical(result.bend(part), still.bend(part))
-  }
-
   var pose = still
-  for limb in free {
+  for limb in leeway.free {
     if Skeleton(still).chain(limb).any(point => point.y < 45.0) { continue }
     phase = 2.0 * pi * seconds / flail_seconds + 2.0 * F64(Int(limb))
     swing = if limb.is_arm() { 13.0 } else { 6.0 }
@@ -151,7 +145,7 @@ pub fn flailing(still: Pose, free: [Limb], seconds: F64, is_together: Bool = fal
     // The two joints flap against each other, so the hand or foot stays where it can be caught.
     pose.turn(limb, 0, swing * (phase.sin() - 0.6 * limb.joints()[1].turn))
     pose.turn(limb, 1, swing * (1.0 - (phase + 0.6).sin() * limb.joints()[1].turn))
-    if is_together and limb == still.stance.lead { pose.join_pair() }
+    if leeway.is_together and limb == still.stance.lead { pose.join_pair() }
   }
 
   if is_out_of_beam(pose) { pose } else { still }

@@ -100,14 +100,15 @@ test "a slide goes its share of the way along the beam" {
 // The mark stays with the pose that she's trying to hold.
 test "flailing moves her center by under 3 cm" (generated: AnyPose, hundredths: u8) {
   pose = generated.pose()
-  drawn = flailing(pose, limbs.filter(limb => limb != pose.stance.limb), F64(hundredths) / 100.0)
+  leeway = Leeway { free: limbs.filter(limb => limb != pose.stance.limb), is_together: false }
+  drawn = flailing(pose, leeway, F64(hundredths) / 100.0)
   expect weigh(drawn).center().distance_to(weigh(pose).center()) < 3.0
 }
 
 test "a pair that's together flails as one" {
   (stance, length) = each((Stance.foot, 155.0), (Stance.hand, 110.0))
   study = Study(Line(arc(length, 55.0), stance), is_together: true)
-  drawn = flailing(study.pose, study.free_limbs(), F64(each(0..15)) / 20.0, is_together: true)
+  drawn = flailing(study.pose, study.leeway(), F64(each(0..15)) / 20.0)
   expect drawn.bend(stance.lead) != study.pose.bend(stance.lead)
   expect_together(drawn)
 }

@@ -1,28 +1,23 @@
 // Chooses a place for her second support, when no stroke has.
-import ./anatomy { Limb, Part }
+import ./anatomy { Limb }
 import ./balance { counterpoise }
 import ./footing { bend_at, lands, longest_stride, rests_on_both }
+import ./leeway { Leeway, keeps_within_except, moves_pair }
 import ./pose { Bend, Pose }
 import ./skeleton { Skeleton }
 import ./support { contact }
 import ./weight { Weighing, loads, weigh }
 
 // It goes beside the first if her free limbs can balance her so, and otherwise toward her fall.
-pub fn stand_on_both(edit pose: Pose, second: Limb, free: [Limb], is_together: Bool) {
+pub fn stand_on_both(edit pose: Pose, second: Limb, leeway: Leeway) {
   proved require pose.stance.second == second
-  proved require every limb in free { not pose.stance.stands_on(limb) }
+  proved require every limb in leeway.free { not pose.stance.stands_on(limb) }
   claim rests_on_both(pose)
-  claim pose.stance == old pose.stance and pose.facing == old pose.facing
-  claim if is_together and free.has(pose.stance.lead) { pose.is_joined() }
-  claim every part: Part {
-    part == second
-      or (any limb in free { limb == part })
-      or (is_together and part == pose.stance.partner() and free.has(pose.stance.lead))
-      or identical(pose.bend(part), (old pose).bend(part))
-  }
+  claim keeps_within_except(second, leeway, old pose, pose)
+  claim if moves_pair(leeway, pose.stance) { pose.is_joined() }
 
   pose.set_bend(second, pose.bend(pose.stance.limb))
-  counterpoise(edit pose, free, is_together: is_together)
+  counterpoise(edit pose, leeway)
   weighing = weigh(pose)
   if weighing.is_balanced() { return }
 
@@ -30,7 +25,7 @@ pub fn stand_on_both(edit pose: Pose, second: Limb, free: [Limb], is_together: B
   pose.set_bend(second, step_toward(fall, pose, second))
 
   // Her free limbs answer the step. That moves her center, so she takes the step again.
-  counterpoise(edit pose, free, is_together: is_together)
+  counterpoise(edit pose, leeway)
   pose.set_bend(second, step_toward(fall, pose, second))
 }
 

@@ -39,7 +39,7 @@ test "the second stays beside the first if that balances her, or else steps towa
   second: Limb = if is_on_feet { :near_leg } else { :near_arm }
   expect_both_down(study.pose)
   var beside = with_second_at(study.pose, second, 0) else panic("beside is always possible")
-  counterpoise(edit beside, study.free_limbs())
+  counterpoise(edit beside, study.leeway())
   if weigh(beside).is_balanced() {
     expect study.pose == beside
     return

@@ -5,6 +5,7 @@ import ./anatomy { Limb, Part, limbs }
 import ./balance { counterpoise }
 import ./curve { Curve }
 import ./footing { nearest_bend, place_of, rests_on_both }
+import ./leeway { Leeway }
 import ./line { Line }
 import ./pose { Facing, Pose, Stance }
 import ./stride { stand_on_both }
@@ -118,7 +119,9 @@ pub fn Study.master(self, limb: Limb) -> Master {
   if @line.runs_through(limb) { :line } else { :balance }
 }
 
-pub fn Study.free_limbs(self) -> List<Limb> { limbs.filter(limb => @master(limb) == :balance) }
+pub fn Study.leeway(self) -> Leeway {
+  Leeway { free: limbs.filter(limb => @master(limb) == :balance), is_together: @is_together }
+}
 
 // The limb whose angles this one takes, which is itself unless it goes with the far one.
 pub fn Study.leader(self, limb: Limb) -> Limb {
@@ -130,14 +133,14 @@ pub proof fn no_stroke_holds_two_limbs(study: Study, limb: Limb) {
   claim if study.master(study.leader(limb)) == :stroke { study.leader(limb) == limb }
 }
 
-// Nothing has changed but this one limb, and the limbs that the page is using to balance her. Those
+// Nothing has changed but these limbs, and the limbs that the page is using to balance her. Those
 // include a second support that no stroke has placed, and both of a pair that balances her.
-pub spec fn leaves_the_rest(limb: Limb, before: Study, after: Study) -> Bool {
+pub spec fn leaves_all_but(changed: [Limb], before: Study, after: Study) -> Bool {
   identical(after.line, before.line)
     and after.pose.facing == before.pose.facing
     and holds_still(:spine, before, after)
     and every other: Limb {
-      other == limb
+      changed.has(other)
         or (after.master(other) == before.master(other)
           and (is_left_to_page(other, before) or holds_still(other, before, after)))
     }
@@ -161,7 +164,7 @@ pub fn Study.direct(edit self, grip: Grip, stroke: Curve) {
   require @can_direct(grip.limb)
   claim @master(grip.limb) == :stroke
   claim @is_together == (old @is_together and grip.limb != @line.stance.partner())
-  claim leaves_the_rest(grip.limb, old self, self)
+  claim leaves_all_but([grip.limb], old self, self)
   claim if rests_on_both(old @pose) { rests_on_both(@pose) }
 
   // Balancing doesn't take back any of what the stroke asked for.
@@ -179,7 +182,7 @@ pub fn Study.direct(edit self, grip: Grip, stroke: Curve) {
 // Forgets a limb's stroke, so that it goes back to following the line or to balancing her.
 pub fn Study.release(edit self, limb: Limb) {
   claim @master(limb) != :stroke and @is_together == old @is_together
-  claim leaves_the_rest(limb, old self, self)
+  claim leaves_all_but([limb], old self, self)
   claim if not old @directed.has(limb) { identical(self, old self) }
   claim if rests_on_both(old @pose) { rests_on_both(@pose) }
 
@@ -193,28 +196,16 @@ pub fn Study.release(edit self, limb: Limb) {
   @rebalance()
 }
 
-// This is `leaves_the_rest` for the two limbs that she can keep together.
-spec fn leaves_all_but_the_pair(before: Study, after: Study) -> Bool {
-  identical(after.line, before.line)
-    and after.pose.facing == before.pose.facing
-    and holds_still(:spine, before, after)
-    and every other: Limb {
-      other == before.line.stance.lead
-        or other == before.line.stance.partner()
-        or (after.master(other) == before.master(other)
-          and (is_left_to_page(other, before) or holds_still(other, before, after)))
-    }
-}
-
 // Both limbs forget their strokes to be joined, and the near one balances her once it's let go.
 pub fn Study.with_together(self, is_together: Bool) -> Study {
   spec lead = @line.stance.lead
+  spec partner = @line.stance.partner()
   claim result.is_together == is_together
-  claim leaves_all_but_the_pair(self, result)
+  claim leaves_all_but([lead, partner], self, result)
   claim if is_together and @directed.has(lead) {
     result.master(lead) == if @line.has_lead { Master.line } else { Master.balance }
   } else {
-    leaves_the_rest(@line.stance.partner(), self, result)
+    leaves_all_but([partner], self, result)
   }
 
   claim if rests_on_both(@pose) { rests_on_both(result.pose) }
@@ -349,10 +340,10 @@ fn Study.rebalance(edit self) {
     rests_on_both(@pose)
   }
 
-  free = @free_limbs()
+  leeway = @leeway()
   if @line.stance.second is some(second) and not @directed.has(second) {
-    stand_on_both(edit @pose, second, free, @is_together)
+    stand_on_both(edit @pose, second, leeway)
   } else {
-    counterpoise(edit @pose, free, is_together: @is_together)
+    counterpoise(edit @pose, leeway)
   }
 }
