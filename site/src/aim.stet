@@ -1,7 +1,7 @@
 // Works out how a directing stroke bends its limb.
 import ./anatomy { Limb }
 import ./curve { Curve }
-import ./footing { lands, nearest_bend }
+import ./footing { would_rest, nearest_bend }
 import ./point { Point }
 import ./pose { Bend, Pose }
 import ./route { fingertips, follow, is_landing, outward, refine, swing }
@@ -14,7 +14,7 @@ pub data Grip { limb: Limb, hold: Hold }
 
 pub fn aimed_bend(before: Pose, grip: Grip, stroke: Curve) -> Bend {
   claim every link in 0..3 { grip.limb.joints()[link].allows(result[link]) }
-  claim if before.stance.second == grip.limb { lands(before, grip.limb, result) }
+  claim if before.stance.second == grip.limb { would_rest(before, grip.limb, result) }
 
   // Wherever it's held, her second support slides along the beam to below the pen.
   if before.stance.second == grip.limb {

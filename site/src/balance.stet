@@ -7,22 +7,22 @@ import ./skeleton { Skeleton }
 import ./support { sinking }
 import ./weight { weigh }
 
-// She starts from the shapes that she has trained. The plainer one is, the less she likes it.
-table Shape     | is_for_arm: Bool | bend: Bend          | plainness: F64 {
-  arabesque     | false            | [-72.0, 0.0, 0.0]   | 0.0
-  attitude      | false            | [-72.0, 70.0, 0.0]  | 3.0
-  low_arabesque | false            | [-42.0, 0.0, 0.0]   | 10.0
-  high_kick     | false            | [135.0, 0.0, 0.0]   | 2.0
-  front_hold    | false            | [90.0, 0.0, 0.0]    | 3.0
-  stag          | false            | [100.0, 90.0, 0.0]  | 6.0
-  passe         | false            | [75.0, 135.0, 0.0]  | 4.0
-  coupe         | false            | [35.0, 85.0, 0.0]   | 12.0
-  overhead      | true             | [165.0, 15.0, 10.0] | 4.0
-  salute        | true             | [215.0, 0.0, 20.0]  | 2.0
-  reach         | true             | [125.0, 8.0, -12.0] | 0.0
-  offer         | true             | [85.0, 12.0, -12.0] | 2.0
-  wing          | true             | [-82.0, 6.0, -18.0] | 0.0
-  trail         | true             | [-52.0, 8.0, -22.0] | 2.0
+// She starts from the bends that she has trained. The plainer one is, the less she likes it.
+table TrainedBend | is_for_arm: Bool | bend: Bend          | plainness: F64 {
+  arabesque       | false            | [-72.0, 0.0, 0.0]   | 0.0
+  attitude        | false            | [-72.0, 70.0, 0.0]  | 3.0
+  low_arabesque   | false            | [-42.0, 0.0, 0.0]   | 10.0
+  high_kick       | false            | [135.0, 0.0, 0.0]   | 2.0
+  front_hold      | false            | [90.0, 0.0, 0.0]    | 3.0
+  stag            | false            | [100.0, 90.0, 0.0]  | 6.0
+  passe           | false            | [75.0, 135.0, 0.0]  | 4.0
+  coupe           | false            | [35.0, 85.0, 0.0]   | 12.0
+  overhead        | true             | [165.0, 15.0, 10.0] | 4.0
+  salute          | true             | [215.0, 0.0, 20.0]  | 2.0
+  reach           | true             | [125.0, 8.0, -12.0] | 0.0
+  offer           | true             | [85.0, 12.0, -12.0] | 2.0
+  wing            | true             | [-82.0, 6.0, -18.0] | 0.0
+  trail           | true             | [-52.0, 8.0, -22.0] | 2.0
 }
 
 // If her free limbs can't balance her, they get her as close as they can.
@@ -38,12 +38,13 @@ pub fn counterpoise(edit pose: Pose, leeway: Leeway) {
 fn propose(take pose: Pose, leeway: Leeway) -> Pose {
   // The answer mustn't depend on where the limbs happened to be.
   for limb in leeway.free {
-    pose.set_bend(limb, if limb.is_arm() { Shape.overhead.bend } else { Shape.passe.bend })
+    start: TrainedBend = if limb.is_arm() { :overhead } else { :passe }
+    pose.set_bend(limb, start.bend)
   }
 
   // The legs choose first, since they're the heaviest. Then each limb gets to answer the others.
   for limb in leeway.free.sorted_by(each => each.is_arm()).repeat(2) {
-    take_best_shape(edit pose, limb, leeway)
+    take_best_bend(edit pose, limb, leeway)
   }
 
   trained = copy pose
@@ -60,15 +61,15 @@ fn propose(take pose: Pose, leeway: Leeway) -> Pose {
   pose
 }
 
-fn take_best_shape(edit pose: Pose, limb: Limb, leeway: Leeway) {
-  shapes = Shape.all.filter(shape => shape.is_for_arm == limb.is_arm())
-  best = shapes.min_by(shape => {
+fn take_best_bend(edit pose: Pose, limb: Limb, leeway: Leeway) {
+  choices = TrainedBend.all.filter(choice => choice.is_for_arm == limb.is_arm())
+  best = choices.min_by(choice => {
     var trial = copy pose
-    trial.set_bend(limb, shape.bend)
-    cost(trial, leeway) + shape.plainness
+    trial.set_bend(limb, choice.bend)
+    cost(trial, leeway) + choice.plainness
   })
 
-  if best is some(shape) { pose.set_bend(limb, shape.bend) }
+  if best is some(choice) { pose.set_bend(limb, choice.bend) }
 }
 
 fn drift(pose: Pose, trained: Pose, limb: Limb) -> F64 {

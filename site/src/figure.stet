@@ -33,29 +33,29 @@ pub fn outlines(pose: Pose, skeleton: Skeleton, part: Part) -> List<Outline> {
   [upper, lower, end]
 }
 
-// One bone's own axes.
-data Frame { origin: Point, along: Point, front: Point }
+// One bone's own axes, which its contours are measured along.
+data Axes { origin: Point, along: Point, front: Point }
 
 // `side` is 1 if her front is counterclockwise from the bone, and -1 if it's clockwise.
-fn Frame.new(from: Point, to: Point, side: F64) -> Frame {
+fn Axes.new(from: Point, to: Point, side: F64) -> Axes {
   along = (to - from) / from.distance_to(to)
-  Frame { origin: from, along, front: Point(-along.y, along.x) * side }
+  Axes { origin: from, along, front: Point(-along.y, along.x) * side }
 }
 
-fn Frame.place(self, contour: Contour) -> List<Point> {
+fn Axes.place(self, contour: Contour) -> List<Point> {
   contour.map(((along, front)) => @origin + @along * along + @front * front)
 }
 
-fn Frame.path(self, contour: Contour) -> Text { rounded(@place(contour)) }
+fn Axes.path(self, contour: Contour) -> Text { rounded(@place(contour)) }
 
-fn frames(pose: Pose, skeleton: Skeleton, part: Part) -> [Frame; 3] {
+fn axes_of(pose: Pose, skeleton: Skeleton, part: Part) -> [Axes; 3] {
   [first, second, third, tip] = skeleton.chain(part)
   side = if part == :spine { -pose.facing.sign } else { pose.facing.sign }
-  [Frame(first, second, side), Frame(second, third, side), Frame(third, tip, side)]
+  [Axes(first, second, side), Axes(second, third, side), Axes(third, tip, side)]
 }
 
 fn limb_outlines(pose: Pose, skeleton: Skeleton, part: Limb) -> [Outline; 3] {
-  [upper, lower, end] = frames(pose, skeleton, part)
+  [upper, lower, end] = axes_of(pose, skeleton, part)
   if part.is_arm() {
     return [
       upper.place(contours.upper_arm),
@@ -78,7 +78,7 @@ fn limb_outlines(pose: Pose, skeleton: Skeleton, part: Limb) -> [Outline; 3] {
 const flat_ankle_height = 9.0
 const rounded_ankle_height = 11.0
 
-fn standing_foot(shin: Frame, foot: Frame) -> Outline {
+fn standing_foot(shin: Axes, foot: Axes) -> Outline {
   flat = foot.place(contours.flat_foot)
   if foot.origin.y <= flat_ankle_height { return flat }
 
@@ -90,8 +90,8 @@ fn standing_foot(shin: Frame, foot: Frame) -> Outline {
 }
 
 fn trunk_outline(pose: Pose, skeleton: Skeleton) -> Outline {
-  [belly, chest, _] = frames(pose, skeleton, :spine)
-  pelvis = Frame(skeleton.hips, belly.origin, -pose.facing.sign)
+  [belly, chest, _] = axes_of(pose, skeleton, :spine)
+  pelvis = Axes(skeleton.hips, belly.origin, -pose.facing.sign)
   [
     pelvis.place(contours.pelvis_front),
     belly.place(contours.belly_front),
@@ -102,12 +102,12 @@ fn trunk_outline(pose: Pose, skeleton: Skeleton) -> Outline {
 }
 
 fn head_outlines(pose: Pose, skeleton: Skeleton) -> [Outline; 4] {
-  frame = frames(pose, skeleton, :spine)[2]
+  axes = axes_of(pose, skeleton, :spine)[2]
   [
-    frame.place(contours.neck),
-    frame.place(contours.face),
-    frame.place(contours.bun),
-    frame.place(contours.hair),
+    axes.place(contours.neck),
+    axes.place(contours.face),
+    axes.place(contours.bun),
+    axes.place(contours.hair),
   ]
 }
 
@@ -131,7 +131,7 @@ fn arm(pose: Pose, skeleton: Skeleton, part: Limb) -> List<Shape> {
 }
 
 fn trunk(pose: Pose, skeleton: Skeleton) -> List<Shape> {
-  belly = frames(pose, skeleton, :spine)[0]
+  belly = axes_of(pose, skeleton, :spine)[0]
   [
     outlined("trunk", :leotard, [trunk_outline(pose, skeleton)]),
     Shape { name: "sash", fill: :gold, path: belly.path(contours.sash) },
@@ -139,16 +139,16 @@ fn trunk(pose: Pose, skeleton: Skeleton) -> List<Shape> {
 }
 
 fn head(pose: Pose, skeleton: Skeleton) -> List<Shape> {
-  frame = frames(pose, skeleton, :spine)[2]
+  axes = axes_of(pose, skeleton, :spine)[2]
   [neck, face, bun, hair] = head_outlines(pose, skeleton)
   [
     outlined("neck", :skin, [neck]),
     outlined("face", :skin, [face]),
-    Shape { name: "cheek", fill: :blush, path: frame.path(contours.cheek) },
-    Shape { name: "eye", fill: :hair, path: frame.path(contours.eye) },
+    Shape { name: "cheek", fill: :blush, path: axes.path(contours.cheek) },
+    Shape { name: "eye", fill: :hair, path: axes.path(contours.eye) },
     outlined("bun", :hair, [bun]),
     outlined("hair", :hair, [hair]),
-    Shape { name: "ribbon", fill: :gold, path: frame.path(contours.ribbon) },
+    Shape { name: "ribbon", fill: :gold, path: axes.path(contours.ribbon) },
   ]
 }
 

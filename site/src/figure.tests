@@ -45,7 +45,7 @@ test "the flesh of each limb keeps its length, in any pose" (generated: AnyPose)
     [hip, knee, ankle, toes] = Skeleton(pose).chain(part)
     expect_along(legs[3 * side], hip, knee, -7.0, 40.0 + 4.4)
     expect_along(legs[3 * side + 1], knee, ankle, -4.4, 39.0 + 2.6)
-    (heel, tip) = if part == pose.stance.limb or part == pose.stance.second {
+    (heel, tip) = if part == pose.stance.first or part == pose.stance.second {
       (-4.1, 0.7)
     } else {
       (-2.6, 0.5)
@@ -102,13 +102,13 @@ fn slid(given: Pose, place: Int) -> Pose {
 }
 
 fn flat_foot_of(pose: Pose, leg: Limb) -> Outline {
-  frames(pose, Skeleton(pose), leg)[2].place(contours.flat_foot)
+  axes_of(pose, Skeleton(pose), leg)[2].place(contours.flat_foot)
 }
 
 // A flat foot's heel is over 8 cm from its ankle, and her shin is 2.6 cm from its bone.
 test "a raised heel stays close to her ankle, and tapers into her shin" {
   pose = slid(Pose.upright(:both_feet, each(Facing.right, Facing.left)), each(-36, -30, 30, 35, 40))
-  [_, shin, foot] = frames(pose, Skeleton(pose), :near_leg)
+  [_, shin, foot] = axes_of(pose, Skeleton(pose), :near_leg)
   expect foot.origin.y > 11.0
   for point in pieces(pose, "leg")[5] {
     offset = point - foot.origin

@@ -9,7 +9,7 @@ import ./support { sinking }
 // Her first support is always on the beam, so this is about the second, if she has one.
 pub fn rests_on_both(pose: Pose) -> Bool {
   second = pose.stance.second else return true
-  is_down(pose.stance, second, pose.bend(pose.stance.limb), pose.bend(second))
+  is_down(pose.stance, second, pose.bend(pose.stance.first), pose.bend(second))
 }
 
 // The second is beside the first, or else it points the same way with its tip just as low. Its
@@ -18,11 +18,11 @@ pub fn rests_on_both(pose: Pose) -> Bool {
 fn is_down(stance: Stance, second: Limb, first_bend: Bend, second_bend: Bend) -> Bool {
   if second_bend == first_bend { return true }
   var pose = Pose.upright(stance, :right)
-  pose.set_bend(stance.limb, first_bend)
+  pose.set_bend(stance.first, first_bend)
   pose.set_bend(second, second_bend)
   skeleton = Skeleton(pose)
   ([_, _, first_joint, first_tip], [_, _, joint, tip]) =
-    (skeleton.chain(stance.limb), skeleton.chain(second))
+    (skeleton.chain(stance.first), skeleton.chain(second))
   raised = joint.y - first_joint.y
   tip.x > joint.x
     and (tip.y - first_tip.y).abs() <= 0.01
@@ -31,12 +31,12 @@ fn is_down(stance: Stance, second: Limb, first_bend: Bend, second_bend: Bend) ->
 }
 
 // Giving the second this bend would rest it on the beam.
-pub fn lands(pose: Pose, second: Limb, bend: Bend) -> Bool {
+pub fn would_rest(pose: Pose, second: Limb, bend: Bend) -> Bool {
   [root, middle, end] = second.joints()
   root.allows(bend[0])
     and middle.allows(bend[1])
     and end.allows(bend[2])
-    and is_down(pose.stance, second, pose.bend(pose.stance.limb), bend)
+    and is_down(pose.stance, second, pose.bend(pose.stance.first), bend)
 }
 
 pub fn place_of(pose: Pose, second: Limb) -> F64 {
@@ -50,14 +50,14 @@ pub const longest_stride = 158
 // go beside the first.
 pub fn nearest_bend(pose: Pose, second: Limb, place: F64) -> Bend {
   proved require pose.stance.second == second
-  claim lands(pose, second, result)
+  claim would_rest(pose, second, result)
 
   places = List.filled_by(2 * longest_stride + 1, at => F64(at - longest_stride))
   for tried in places.sorted_by(each => (each - place).abs()) {
     if bend_at(pose, second, tried) is some(bend) { return bend }
   }
 
-  pose.bend(pose.stance.limb)
+  pose.bend(pose.stance.first)
 }
 
 // In degrees. Any higher, and her foot would point backward.
@@ -67,10 +67,10 @@ const highest_heel = 72
 // would pass its limit, or if a knee or an elbow would be in the beam.
 pub fn bend_at(pose: Pose, second: Limb, place: F64) -> Bend? {
   proved require pose.stance.second == second
-  claim if result is some(bend) { lands(pose, second, bend) }
+  claim if result is some(bend) { would_rest(pose, second, bend) }
   claim if place == 0.0 { result is not none }
 
-  if place == 0.0 { return pose.bend(pose.stance.limb) }
+  if place == 0.0 { return pose.bend(pose.stance.first) }
   reach = Reach(pose)
   for degrees in 0..=(if pose.stance.is_on_feet() { highest_heel } else { 0 }) by 2 {
     var bend = clear_bend(pose, second, reach, place, F64(degrees)) else continue
@@ -87,7 +87,7 @@ pub fn bend_at(pose: Pose, second: Limb, place: F64) -> Bend? {
       }
     }
 
-    if lands(pose, second, bend) { return bend }
+    if would_rest(pose, second, bend) { return bend }
   }
 
   none
@@ -105,7 +105,7 @@ fn clear_bend(pose: Pose, second: Limb, reach: Reach, place: F64, heel: F64) -> 
 data Reach { root: Point, at_rest: F64, flat: F64, tip_height: F64 }
 
 fn Reach.new(pose: Pose) -> Reach {
-  first = pose.stance.limb
+  first = pose.stance.first
   chain = Skeleton(pose).chain(first).map(point => Point(point.x * pose.facing.sign, point.y))
   Reach {
     root: chain[0],

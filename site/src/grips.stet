@@ -24,7 +24,7 @@ const flesh_reach = 3.0
 // So is one from beside it, unless another limb is nearer.
 pub fn is_at_first_support(pose: Pose, pen: Point) -> Bool {
   if pen.distance_to(Point {}) <= support_reach { return true }
-  (skeleton, first) = (Skeleton(pose), pose.stance.limb)
+  (skeleton, first) = (Skeleton(pose), pose.stance.first)
   bone = skeleton.chain(first)[2..]
   flesh = outlines(pose, skeleton, first)[2]
   for point in passing_under(pen, pose) {
@@ -65,7 +65,7 @@ pub fn grip_at(study: Study, pose: Pose, pen: Point) -> Grip? {
 
   // A flailing limb is hard to hit, so a near miss will do.
   nearest = try movable.min_by(limb => distance_to_path(pen, skeleton.chain(limb)))
-  is_flailing = is_wobbling and study.master(study.leader(nearest)) == :balance
+  is_flailing = is_wobbling and study.master(study.takes_angles_from(nearest)) == :balance
   if is_flailing and distance_to_path(pen, skeleton.chain(nearest)[1..]) <= flailing_reach {
     return Grip { limb: nearest, hold: :tip }
   }
@@ -79,7 +79,7 @@ fn limb_grip(study: Study, skeletons: [Skeleton], points: [Point]) -> Grip? {
   claim if result is some(grip) { study.can_direct(grip.limb) }
 
   stance = study.line.stance
-  others = limbs.filter(limb => limb != stance.limb)
+  others = limbs.filter(limb => limb != stance.first)
   nearest = try others.min_by(limb => gap(skeletons, points, limb, 3))
   if gap(skeletons, points, nearest, 3) > limb_reach { return none }
   Grip {

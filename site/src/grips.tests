@@ -1,6 +1,6 @@
 import ./arcs { arc }
 import ./curve { Curve }
-import ./helpers { flesh_of }
+import ./helpers { flesh_of, near_support }
 import ./line { Line }
 import ./motion { flailing, rocking_angle }
 import ./pose { Stance }
@@ -43,10 +43,10 @@ test "a flailing hand can be caught wherever it has swung to" {
 }
 
 test "a stroke from her first support is a new line, even with the second beside it" {
-  (stance, limb) = each((Stance.both_feet, Limb(:near_leg)), (Stance.both_hands, Limb(:near_arm)))
+  stance = each(Stance.both_feet, Stance.both_hands)
   study = Study(Line(arc(155.0, 90.0), stance))
   expect grip_on(study, Point(each(-5.0, 0.0, 10.0, 17.0), each(0.0, 4.0))) is none
-  expect grip_on(study, Point(0.0, 20.0))?.limb == limb
+  expect grip_on(study, Point(0.0, 20.0))?.limb == near_support(stance)
 }
 
 test "a second foot that's clear of the first can be dragged" {
@@ -111,7 +111,7 @@ fn thinned(points: [Point]) -> List<Point> { points.chunks(12).map(chunk => chun
 // A rock can lift her first foot or hand, so this goes by all the places that it passes through.
 fn is_beside_first_support(study: Study, point: Point) -> Bool {
   weighing = weigh(study.pose)
-  end = Skeleton(study.pose).chain(study.line.stance.limb)[2..].list()
+  end = Skeleton(study.pose).chain(study.line.stance.first)[2..].list()
   reach = if weighing.is_balanced() { 0 } else { rocking_angle(study.pose, weighing) }
   for degrees in 0..=reach {
     if distance_to_path(point, tipped(end, weighing, F64(degrees))) <= 10.0 { return true }
@@ -123,7 +123,7 @@ fn is_beside_first_support(study: Study, point: Point) -> Bool {
 test "a press on a limb, wherever it's drawn, is never a new line" (scene: Scene) {
   set_time_limit(2m)
   study = scene.study()
-  for limb in limbs.filter(each => each != scene.stance.limb) {
+  for limb in limbs.filter(each => each != scene.stance.first) {
     for point in scene.on_screen(study, limb).flatten() {
       expect grip_on(study, point) is not none or is_beside_first_support(study, point)
     }
@@ -139,7 +139,9 @@ test "a press that just misses a flailing hand takes it, but one that's well cle
 
 fn expect_line_from_first_support(scene: Scene) {
   study = scene.study()
-  for point in scene.on_screen(study, scene.stance.limb)[2] { expect grip_on(study, point) is none }
+  for point in scene.on_screen(study, scene.stance.first)[2] {
+    expect grip_on(study, point) is none
+  }
 }
 
 test "a press on her first foot or hand, wherever it's drawn, is a new line" (scene: Scene) {
@@ -149,7 +151,7 @@ test "a press on her first foot or hand, wherever it's drawn, is a new line" (sc
 
 test "so it is with the other foot or hand anywhere across it" {
   stance = Stance.all[each(0..4)]
-  limb: Limb = if stance.is_on_feet() { :near_leg } else { :near_arm }
+  limb = near_support(stance)
   corners: Corners = each([(0, 160)], [(100, 125)])
   for x in 0..=30 by 2 {
     drags: Drags = [(limb, i8(x), 0)]

@@ -23,6 +23,11 @@ pub fn AnyPose.pose(self) -> Pose {
   pose
 }
 
+// The near limb that's her second support when she's on both, and could be when she's on one.
+pub fn near_support(stance: Stance) -> Limb {
+  if stance is :foot | :both_feet { :near_leg } else { :near_arm }
+}
+
 pub fn point_at(tab: BrowserTab, point: Point) { tab.point_at(css("#easel"), point.x, -point.y) }
 
 // Draws a stroke, and leaves the pen down.

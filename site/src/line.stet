@@ -58,7 +58,7 @@ pub fn Line.tilted(self, degrees: F64) -> Line {
 }
 
 pub fn Line.runs_through(self, part: Part) -> Bool {
-  part == :spine or part == @stance.limb or (@has_lead and part == @stance.lead)
+  part == :spine or part == @stance.first or (@has_lead and part == @stance.lead)
 }
 
 fn Line.route(self) -> Route {
@@ -67,7 +67,7 @@ fn Line.route(self) -> Route {
     :hand | :both_hands => inward(:spine, count: 2)
   }
 
-  inward(@stance.limb) + spine + outward(@stance.lead, count: if @has_lead { 3 } else { 0 })
+  inward(@stance.first) + spine + outward(@stance.lead, count: if @has_lead { 3 } else { 0 })
 }
 
 // The curve at her size, from her supporting ankle or wrist.

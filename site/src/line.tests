@@ -34,7 +34,7 @@ test "a line is the same when it's drawn from the top, or in midair" {
   expect floating.curve.end().distance_to(stroke.end()) < 1e-9
 }
 
-test "a line that comes back to the beam gives her a second support" {
+test "a line that comes back to the beam props her up with its far end" {
   weighing = weigh(Study(Line(arc(190.0, 90.0, bow: -180.0), each(Stance.foot, Stance.hand))).pose)
   expect weighing.support.right > 1000 and weighing.is_balanced()
 }

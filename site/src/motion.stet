@@ -3,7 +3,7 @@
 import math { pi }
 import ./anatomy { Limb, Part }
 import ./figure { Outline, outlines }
-import ./footing { bend_at, lands, nearest_bend, place_of, rests_on_both }
+import ./footing { bend_at, would_rest, nearest_bend, place_of, rests_on_both }
 import ./leeway { Leeway, keeps_within }
 import ./paths { low_points }
 import ./point { Point }
@@ -47,7 +47,7 @@ fn between(from: Pose, goal: Pose, share: F64) -> Pose {
   claim if keeps_both_down(from, goal) { keeps_both_down(result, goal) }
 
   var pose = goal
-  if from.stance.limb != goal.stance.limb or from.facing != goal.facing { return pose }
+  if from.stance.first != goal.stance.first or from.facing != goal.facing { return pose }
   for part in Part.all {
     var bend = from.bend(part)
     for link in 0..3 {
@@ -72,7 +72,7 @@ pub fn keeps_both_down(from: Pose, goal: Pose) -> Bool {
 // the beam, and skips any of the way that it can't reach.
 fn sliding(pose: Pose, second: Limb, start: F64, goal: Pose, share: F64) -> Bend {
   proved require pose.stance.second == second
-  claim lands(pose, second, result)
+  claim would_rest(pose, second, result)
 
   end = place_of(goal, second)
   var place = approach(start, end, share)
@@ -82,7 +82,7 @@ fn sliding(pose: Pose, second: Limb, start: F64, goal: Pose, share: F64) -> Bend
   }
 
   last = goal.bend(second)
-  if lands(pose, second, last) { last } else { nearest_bend(pose, second, end) }
+  if would_rest(pose, second, last) { last } else { nearest_bend(pose, second, end) }
 }
 
 // How many degrees she rocks toward her fall. It's less than usual if the beam is in the way.

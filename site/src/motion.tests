@@ -2,7 +2,9 @@ import ./aim { Grip }
 import ./anatomy { limbs }
 import ./arcs { arc }
 import ./curve { Curve }
-import ./helpers { AnyPose, drawn_flesh, expect_both_down, expect_together, lowest_flesh }
+import ./helpers {
+  AnyPose, drawn_flesh, expect_both_down, expect_together, lowest_flesh, near_support,
+}
 import ./line { Line }
 import ./samples { sample_sheet }
 import ./study { Study }
@@ -30,7 +32,7 @@ test "on two supports, she first appears with them side by side" {
   (stance, depth) = each((Stance.both_feet, 0.0), (Stance.both_hands, -0.4))
   pose = standing(stance, each(Facing.right, Facing.left))
   expect lowest_flesh(pose).is_near(depth, 0.05) and weigh(pose).is_balanced()
-  expect stance.second is some(second) and pose.bend(second) == pose.bend(stance.limb)
+  expect stance.second is some(second) and pose.bend(second) == pose.bend(stance.first)
 }
 
 test "with nothing in the way, each joint goes its share" {
@@ -73,7 +75,7 @@ data AnyLine { is_on_feet: Bool, lean: i8, bow: i8, length: u8 }
 fn AnyLine.slid_to(self, x: i8) -> Pose {
   curve = arc(100.0 + F64(@length) / 2.0, 90.0 + F64(@lean) / 2.0, bow: F64(@bow))
   var study = Study(Line(curve, if @is_on_feet { :both_feet } else { :both_hands }))
-  limb: Limb = if @is_on_feet { :near_leg } else { :near_arm }
+  limb = near_support(study.pose.stance)
   study.direct(Grip { limb, hold: :tip }, Curve.through([Point(F64(x), 50.0)]))
   study.pose
 }
@@ -100,7 +102,7 @@ test "a slide goes its share of the way along the beam" {
 // The mark stays with the pose that she's trying to hold.
 test "flailing moves her center by under 3 cm" (generated: AnyPose, hundredths: u8) {
   pose = generated.pose()
-  leeway = Leeway { free: limbs.filter(limb => limb != pose.stance.limb), is_together: false }
+  leeway = Leeway { free: limbs.filter(limb => limb != pose.stance.first), is_together: false }
   drawn = flailing(pose, leeway, F64(hundredths) / 100.0)
   expect weigh(drawn).center().distance_to(weigh(pose).center()) < 3.0
 }

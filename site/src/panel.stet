@@ -88,7 +88,7 @@ view Limbs(study: Study) {
   <ul class="limbs" aria-label="Her limbs">
     for limb in limbs {
       master = study.master(limb)
-      <li class="by-{study.master(study.leader(limb)).name}">
+      <li class="by-{study.master(study.takes_angles_from(limb)).name}">
         <span><b>{limb.label}</b>" {master.label}"</span>
         if stage.borne.first_where(each => each.limb == limb) is some(share) {
           <b class="share">"{share.percent}%"</b>

@@ -2,19 +2,19 @@
 import json { Json }
 import ./anatomy { Limb, Link, Part }
 
-// What she stands on. A line of action starts along `limb`, and may run out along `lead`. Any
-// `second` limb holds her up too.
-pub table Stance | label: Str   | limb: Limb | lead: Limb | second: Limb? {
-  foot           | "Foot"       | :far_leg   | :far_arm   | none
-  both_feet      | "Both feet"  | :far_leg   | :far_arm   | :near_leg
-  hand           | "Hand"       | :far_arm   | :far_leg   | none
-  both_hands     | "Both hands" | :far_arm   | :far_leg   | :near_arm
+// What she stands on. A line of action starts along her `first` support, and may run out along the
+// `lead` limb. On both feet or both hands, the near one is her `second` support.
+pub table Stance | label: Str   | first: Limb | lead: Limb | second: Limb? {
+  foot           | "Foot"       | :far_leg    | :far_arm   | none
+  both_feet      | "Both feet"  | :far_leg    | :far_arm   | :near_leg
+  hand           | "Hand"       | :far_arm    | :far_leg   | none
+  both_hands     | "Both hands" | :far_arm    | :far_leg   | :near_arm
 }
 
 pub Stance is Json
 
-pub fn Stance.is_on_feet(self) -> Bool { @limb == :far_leg }
-pub fn Stance.stands_on(self, part: Part) -> Bool { part == @limb or @second == part }
+pub fn Stance.is_on_feet(self) -> Bool { @first == :far_leg }
+pub fn Stance.stands_on(self, part: Part) -> Bool { part == @first or @second == part }
 
 // The lead and its partner are the pair that she doesn't stand on, which she can keep together.
 pub fn Stance.partner(self) -> Limb {
@@ -50,7 +50,7 @@ pub fn Pose.upright(stance: Stance, facing: Facing) -> Pose {
 
   var pose = Pose { stance, facing, bends: [[0.0; 3]; 5] }
   planted = if stance.is_on_feet() { [0.0, 0.0, 74.0] } else { [180.0, 0.0, 86.0] }
-  pose.set_bend(stance.limb, planted)
+  pose.set_bend(stance.first, planted)
   if stance.second is some(second) { pose.set_bend(second, planted) }
   pose
 }

@@ -86,7 +86,7 @@ const planted_hand_heading = -4.0
 
 // Undoes each joint's turn, on the way from the planted hand or foot to the pelvis.
 fn pelvis_heading(pose: Pose) -> F64 {
-  limb_turn = headings(pose, pose.stance.limb, 180.0)[2]
+  limb_turn = headings(pose, pose.stance.first, 180.0)[2]
   match pose.stance {
     :foot | :both_feet => planted_foot_heading - limb_turn
     :hand | :both_hands => planted_hand_heading - limb_turn - headings(pose, :spine, 0.0)[1]

@@ -33,7 +33,7 @@ test "her support stays planted however she bends" (stance: Stance, turns: List<
   for (part, link, degrees) in turns { pose.turn(part, link % 3, F64(degrees)) }
   bent = Skeleton(pose)
   for node in 2..4 {
-    expect bent.chain(stance.limb)[node].distance_to(upright.chain(stance.limb)[node]) < 1e-9
+    expect bent.chain(stance.first)[node].distance_to(upright.chain(stance.first)[node]) < 1e-9
   }
 }
 

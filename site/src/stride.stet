@@ -1,7 +1,7 @@
 // Chooses a place for her second support, when no stroke has.
 import ./anatomy { Limb }
 import ./balance { counterpoise }
-import ./footing { bend_at, lands, longest_stride, rests_on_both }
+import ./footing { bend_at, would_rest, longest_stride, rests_on_both }
 import ./leeway { Leeway, keeps_within_except, moves_pair }
 import ./pose { Bend, Pose }
 import ./skeleton { Skeleton }
@@ -16,7 +16,7 @@ pub fn stand_on_both(edit pose: Pose, second: Limb, leeway: Leeway) {
   claim keeps_within_except(second, leeway, old pose, pose)
   claim if moves_pair(leeway, pose.stance) { pose.is_joined() }
 
-  pose.set_bend(second, pose.bend(pose.stance.limb))
+  pose.set_bend(second, pose.bend(pose.stance.first))
   counterpoise(edit pose, leeway)
   weighing = weigh(pose)
   if weighing.is_balanced() { return }
@@ -36,12 +36,12 @@ const share_of_second = 0.75
 // `fall` is 1 for the right, and -1 for the left.
 fn step_toward(fall: F64, pose: Pose, second: Limb) -> Bend {
   proved require pose.stance.second == second
-  claim lands(pose, second, result)
+  claim would_rest(pose, second, result)
 
-  first = contact(pose, Skeleton(pose), pose.stance.limb) else panic("her sole is on the beam")
-  var best = pose.bend(pose.stance.limb), least = (F64.infinity(), F64.infinity())
+  first = contact(pose, Skeleton(pose), pose.stance.first) else panic("her sole is on the beam")
+  var best = pose.bend(pose.stance.first), least = (F64.infinity(), F64.infinity())
   for length in 0..=longest_stride {
-    invariant lands(pose, second, best)
+    invariant would_rest(pose, second, best)
 
     bend = bend_at(pose, second, F64(length) * fall * pose.facing.sign) else continue
     var trial = copy pose

@@ -1,7 +1,7 @@
 import ./aim { Grip }
 import ./arcs { arc }
 import ./footing { place_of }
-import ./helpers { expect_both_down }
+import ./helpers { expect_both_down, near_support }
 import ./line { Line }
 import ./pose { Stance }
 import ./shares { shares }
@@ -36,7 +36,7 @@ test "the second stays beside the first if that balances her, or else steps towa
 ) {
   set_time_limit(2m)
   study = drawn(if is_on_feet { :both_feet } else { :both_hands }, lean, bow, length)
-  second: Limb = if is_on_feet { :near_leg } else { :near_arm }
+  second = near_support(study.pose.stance)
   expect_both_down(study.pose)
   var beside = with_second_at(study.pose, second, 0) else panic("beside is always possible")
   counterpoise(edit beside, study.leeway())

@@ -31,7 +31,7 @@ pub type Study {
   pub readonly is_together: Bool = false,
 }
   claim @pose.stance == @line.stance
-  claim not @directed.has(@line.stance.limb)
+  claim not @directed.has(@line.stance.first)
   // While the switch is on, the two limbs have the same angles, and no stroke has either one.
   claim if @is_together {
     @pose.is_joined()
@@ -44,7 +44,7 @@ pub type Study {
 pub type SavedStudy { line: Line, pose: Pose, directed: List<Limb> = [], is_together: Bool = false }
   // These are tested whenever a saved pose is read.
   claim @pose.stance == @line.stance
-  claim not @directed.has(@line.stance.limb)
+  claim not @directed.has(@line.stance.first)
   claim if @is_together {
     @pose.is_joined() and not @directed.has(@line.stance.partner())
   }
@@ -106,13 +106,13 @@ pub fn Study.master(self, limb: Limb) -> Master {
 
   // It may only wave a limb that isn't holding her up, or following a line, a stroke or a limb.
   claim (result == :balance)
-    == not (limb == @line.stance.limb
+    == not (limb == @line.stance.first
       or @line.stance.second == limb
       or (@line.has_lead and limb == @line.stance.lead)
       or (@is_together and limb == @line.stance.partner())
       or @directed.has(limb))
 
-  if limb == @line.stance.limb { return :support }
+  if limb == @line.stance.first { return :support }
   if @directed.has(limb) { return :stroke }
   if @line.stance.second == limb { return :second }
   if @is_together and limb == @line.stance.partner() { return :partner }
@@ -124,13 +124,15 @@ pub fn Study.leeway(self) -> Leeway {
 }
 
 // The limb whose angles this one takes, which is itself unless it goes with the far one.
-pub fn Study.leader(self, limb: Limb) -> Limb {
+pub fn Study.takes_angles_from(self, limb: Limb) -> Limb {
   if @master(limb) == :partner { @line.stance.lead } else { limb }
 }
 
 // However a pose came about, the only stroke that a limb takes its angles from is its own.
 pub proof fn no_stroke_holds_two_limbs(study: Study, limb: Limb) {
-  claim if study.master(study.leader(limb)) == :stroke { study.leader(limb) == limb }
+  claim if study.master(study.takes_angles_from(limb)) == :stroke {
+    study.takes_angles_from(limb) == limb
+  }
 }
 
 // Nothing has changed but these limbs, and the limbs that the page is using to balance her. Those
@@ -147,7 +149,7 @@ pub spec fn leaves_all_but(changed: [Limb], before: Study, after: Study) -> Bool
 }
 
 spec fn is_left_to_page(limb: Limb, study: Study) -> Bool {
-  study.master(study.leader(limb)) is :balance | :second
+  study.master(study.takes_angles_from(limb)) is :balance | :second
 }
 
 spec fn holds_still(part: Part, before: Study, after: Study) -> Bool {
@@ -156,7 +158,7 @@ spec fn holds_still(part: Part, before: Study, after: Study) -> Bool {
 
 // A stroke on the far limb of a pair that's together would move two limbs.
 pub fn Study.can_direct(self, limb: Limb) -> Bool {
-  limb != @line.stance.limb and not (@is_together and limb == @line.stance.lead)
+  limb != @line.stance.first and not (@is_together and limb == @line.stance.lead)
 }
 
 // A directing stroke controls exactly one limb. So it takes a partner away from the far limb.
@@ -211,7 +213,7 @@ pub fn Study.with_together(self, is_together: Bool) -> Study {
   claim if rests_on_both(@pose) { rests_on_both(result.pose) }
 
   // Whatever has which master, this never moves her spine or her first support.
-  claim holds_still(:spine, self, result) and holds_still(@line.stance.limb, self, result)
+  claim holds_still(:spine, self, result) and holds_still(@line.stance.first, self, result)
 
   var freed = copy self
   if is_together { freed.release(@line.stance.lead) }
@@ -238,9 +240,9 @@ pub fn Study.turned_around(self) -> Study {
 // the near limb from its master.
 pub fn Study.standing_on(self, stance: Stance) -> Study {
   claim result.pose.stance == stance and rests_on_both(result.pose)
-  claim if stance.limb != @line.stance.limb { result.directed.is_empty() }
-  claim result.is_together == (@is_together and stance.limb == @line.stance.limb)
-  claim if stance.limb == @line.stance.limb {
+  claim if stance.first != @line.stance.first { result.directed.is_empty() }
+  claim result.is_together == (@is_together and stance.first == @line.stance.first)
+  claim if stance.first == @line.stance.first {
     identical(result.line, Line { ..@line, stance })
       and result.pose.facing == @pose.facing
       and holds_still(:spine, self, result)
@@ -249,12 +251,12 @@ pub fn Study.standing_on(self, stance: Stance) -> Study {
           result.master(limb) != :stroke
         } else {
           result.master(limb) == @master(limb)
-            and (@master(@leader(limb)) == :balance or holds_still(limb, self, result))
+            and (@master(@takes_angles_from(limb)) == :balance or holds_still(limb, self, result))
         }
       }
   }
 
-  if stance.limb != @line.stance.limb { return Study(Line(@line.curve, stance)) }
+  if stance.first != @line.stance.first { return Study(Line(@line.curve, stance)) }
   var study = Study {
     line: Line { ..@line, stance },
     pose: @pose.standing_on(stance),

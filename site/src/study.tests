@@ -3,7 +3,7 @@ import ./aim { Hold }
 import ./arcs { arc }
 import ./captions
 import ./curve { Curve }
-import ./helpers { expect_both_down, expect_together, lowest_flesh }
+import ./helpers { expect_both_down, expect_together, lowest_flesh, near_support }
 import ./point { Point }
 import ./pose { Stance }
 import ./skeleton { Skeleton }
@@ -71,7 +71,7 @@ test "a thigh that's dragged points at the pen" {
   expect node(study, :near_leg, 1).distance_to(Point(40.0, 85.0)) < 1.0
 }
 
-test "a second hand that's put on the beam lies flat, and widens her support" {
+test "a free hand that's put on the beam lies flat, and widens her support" {
   var study = Study(Line(arc(190.0, 90.0), :hand))
   study.direct(Grip { limb: :near_arm, hold: :tip }, to(-12.0, 0.0))
   expect weigh(study.pose).support.left < -80 and node(study, :near_arm, 3).y < 3.0
@@ -96,7 +96,7 @@ test "no directing stroke puts a limb through the beam" (
 ) {
   var study = Study(Line(scribble(corners), stance))
   expect_both_down(study.pose)
-  if limb != stance.limb { study.direct(Grip { limb, hold }, scribble(stroke)) }
+  if limb != stance.first { study.direct(Grip { limb, hold }, scribble(stroke)) }
   expect lowest_gap(study) >= -2.0
   expect_both_down(study.pose)
 }
@@ -140,7 +140,7 @@ test "no run of changes leaves her in the beam, a support off it, or a pair apar
 // Expects the switch to leave her spine and her first support just where they were.
 fn switched(before: Study) -> Study {
   after = before.with_together(not before.is_together)
-  for part in [Part.spine, before.line.stance.limb] {
+  for part in [Part.spine, before.line.stance.first] {
     expect Skeleton(after.pose).chain(part) == Skeleton(before.pose).chain(part)
   }
 
@@ -177,10 +177,11 @@ test "turning around keeps the line, and so does changing her support" {
 }
 
 test "going between one support and two keeps all but the near limb's stroke" {
-  (one, both, second, other) = each(
-    (Stance.foot, Stance.both_feet, Limb(:near_leg), Limb(:near_arm)),
-    (Stance.hand, Stance.both_hands, Limb(:near_arm), Limb(:near_leg)),
+  (one, both, other) = each(
+    (Stance.foot, Stance.both_feet, Limb(:near_arm)),
+    (Stance.hand, Stance.both_hands, Limb(:near_leg)),
   )
+  second = near_support(one)
 
   // She has been turned around, so fitting her afresh would turn her back.
   var before = Study(Line(arc(190.0, 80.0, bow: 40.0), one)).turned_around()
@@ -189,7 +190,7 @@ test "going between one support and two keeps all but the near limb's stroke" {
   for after in [on_both, on_both.standing_on(one)] {
     expect after.line.curve == before.line.curve and after.pose.facing == before.pose.facing
     expect after.directed == [other]
-    for part in [Part.spine, one.limb, one.lead, other] {
+    for part in [Part.spine, one.first, one.lead, other] {
       expect after.pose.bend(part) == before.pose.bend(part)
     }
   }
@@ -240,7 +241,7 @@ test "switching on and off again puts her back as she was" (
 
 test "both limbs forget their strokes to be joined, and another limb keeps its own" {
   stance = Stance.all[each(0..4)]
-  other: Limb = if stance.is_on_feet() { :near_leg } else { :near_arm }
+  other = near_support(stance)
   var plain = Study(Line(arc(each(110.0, 190.0), 90.0), stance))
   plain.direct(Grip { limb: other, hold: :tip }, to(30.0, 100.0))
   var before = copy plain

@@ -42,7 +42,7 @@ fn flesh_below(height: F64, pose: Pose, skeleton: Skeleton, part: Part) -> List<
   if not is_low { return [] }
 
   var pieces = outlines(pose, skeleton, part)
-  if part == pose.stance.limb { pieces.pop() }
+  if part == pose.stance.first { pieces.pop() }
   pieces
 }
 
@@ -107,7 +107,7 @@ fn touches(pose: Pose, skeleton: Skeleton, part: Part) -> List<Support> {
   var found = pads_of(pose, skeleton, part)
     .filter(pad => pad.is_touching())
     .map(pad => Support { left: millimeters(pad.x), right: millimeters(pad.x) })
-  if part == pose.stance.limb { found.push(sole(pose)) }
+  if part == pose.stance.first { found.push(sole(pose)) }
   found
 }
 

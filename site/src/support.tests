@@ -82,7 +82,7 @@ test "after a low line and any stroke, she rests on the beam and isn't in it" (
 ) {
   line = corners.map(((x, y)) => Point(F64(x), F64(y) / 6.0))
   var study = Study(Line(Curve.through([Point {}].list() + line), stance))
-  if limb != stance.limb {
+  if limb != stance.first {
     root = Skeleton(study.pose).chain(limb)[0]
     study.direct(Grip { limb, hold }, Curve.through([
       root,
