@@ -2,12 +2,12 @@
 import ./aim { Grip }
 import ./curve { Curve }
 import ./footing { rests_on_both }
-import ./grips { grip_at, is_at_first_support }
+import ./grips { grip_at }
 import ./line { Line, from_support }
 import ./motion { Position }
+import ./placed { Placed }
 import ./point { Point }
 import ./pose { Stance }
-import ./skeleton { Skeleton }
 import ./study { Study, leaves_all_but }
 
 const shortest_line = 40.0
@@ -15,28 +15,6 @@ const shortest_direction = 6.0
 
 // A line whose lower end is any higher than this has nothing to stand on.
 const highest_start = 50.0
-
-// A study, and how far along the beam her support is.
-pub data Placed { study: Study, x: F64 }
-
-// Once a line is finished, her hips move to the middle, where even a phone shows all that she can
-// reach.
-pub fn centered(study: Study) -> Placed {
-  Placed { study, x: -Skeleton(study.pose).hips.x.round() }
-}
-
-// While she's still moving, a limb can be taken where it has `reached`, or where it's going.
-pub fn Placed.grip_at(self, point: Point, reached: Position?) -> Grip? {
-  claim if result is some(grip) { @study.can_direct(grip.limb) }
-
-  if reached is some(drawn) {
-    pen = point - Point(drawn.x, 0.0)
-    if is_at_first_support(drawn.pose, pen) { return none }
-    if grip_at(@study, drawn.pose, pen) is some(grip) { return grip }
-  }
-
-  grip_at(@study, @study.pose, point - Point(@x, 0.0))
-}
 
 pub type Outcome = posed(Placed) | refused(Refusal)
 
@@ -54,14 +32,15 @@ pub type Gesture { pub readonly points: List<Point>, purpose: Purpose }
   claim if @purpose is :direct(grip, placed) { placed.study.can_direct(grip.limb) }
 
 pub fn Gesture.new(start: Point, stance: Stance, on_easel: Placed?, reached: Position?) -> Gesture {
-  claim result.grip() == on_easel?.grip_at(start, reached)
+  claim result.grip()
+    == if on_easel is some(placed) { grip_at(placed, reached, start) } else { none }
   claim match result.purpose {
     :line(chosen, is_together) =>
       chosen == stance and is_together == (on_easel?.study.is_together else false)
     :direct(_, placed) => identical(on_easel, some(placed))
   }
 
-  if on_easel is some(placed) and placed.grip_at(start, reached) is some(grip) {
+  if on_easel is some(placed) and grip_at(placed, reached, start) is some(grip) {
     return Gesture { points: [start], purpose: :direct(grip, placed) }
   }
 

@@ -1,6 +1,8 @@
 import json
 import ./anatomy { Part, limbs }
 import ./arcs { arc }
+import ./placed { centered }
+import ./skeleton { Skeleton }
 
 fn stroke_through(points: [Point], on_easel: Placed? = none) -> Gesture {
   var gesture = Gesture(points[0], :foot, on_easel, none)
@@ -115,15 +117,6 @@ test "whatever is drawn can be saved and read back" (first: (i8, i8), rest: List
   if stroke_through(points).outcome() is :posed(placed) {
     expect json.try_decode<Study>(json.encode(placed.study)) == placed.study
   }
-}
-
-test "while she's moving, a stroke from where her foot has got to is a new line" {
-  var placed = upright()
-  toes = Curve.through([Point(60.0, 0.0)])
-  placed.study.direct(Grip { limb: :near_leg, hold: :tip }, toes)
-  pen = Point(Skeleton(placed.study.pose).chain(:near_leg)[3].x, 8.0)
-  expect placed.grip_at(pen, none)?.limb == :near_leg
-  expect placed.grip_at(pen, Position { pose: placed.study.pose, x: pen.x }) is none
 }
 
 test "a line that dips below the end that she stands on is laid along the beam" {

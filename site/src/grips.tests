@@ -3,12 +3,13 @@ import ./curve { Curve }
 import ./helpers { flesh_of, near_support }
 import ./line { Line }
 import ./motion { flailing, rocking_angle }
+import ./placed { centered }
 import ./pose { Stance }
 import ./weight { Weighing }
 
 const shoulders = Point(0.0, 131.0)
 
-fn grip_on(study: Study, pen: Point) -> Grip? { grip_at(study, study.pose, pen) }
+fn grip_on(study: Study, pen: Point) -> Grip? { grip_at(Placed { study, x: 0.0 }, none, pen) }
 
 test "strokes from the shoulders take the arms in turn" {
   var study = Study(Line(arc(each(155.0, 190.0), 90.0), :foot))
@@ -177,4 +178,13 @@ test "so it is when a rock has lifted her thumb" {
     flail: 0,
     rock: 0,
   })
+}
+
+test "while she's moving, a stroke from where her foot has got to is a new line" {
+  var placed = centered(Study(Line(arc(155.0, 90.0), :foot)))
+  toes = Curve.through([Point(60.0, 0.0)])
+  placed.study.direct(Grip { limb: :near_leg, hold: :tip }, toes)
+  pen = Point(Skeleton(placed.study.pose).chain(:near_leg)[3].x, 8.0)
+  expect grip_at(placed, none, pen)?.limb == :near_leg
+  expect grip_at(placed, Position { pose: placed.study.pose, x: pen.x }, pen) is none
 }

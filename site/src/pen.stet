@@ -2,7 +2,9 @@
 import widgets/toasts
 import ./aim { Grip }
 import ./book
-import ./gesture { Gesture, Placed, centered }
+import ./gesture { Gesture }
+import ./grips { grip_at }
+import ./placed { Placed, centered }
 import ./point { Point }
 import ./sheet { Sheet }
 import ./stage
@@ -30,7 +32,7 @@ pub live grip: Grip? = if @stroke is some(stroke) { stroke.grip() } else { hover
 
 pub live is_sliding = @stroke?.grip() is some(held) and book.stance.second == held.limb
 
-fn hovered_grip() -> Grip? { (try @at_rest).grip_at(try @hover, stage.position) }
+fn hovered_grip() -> Grip? { grip_at(try @at_rest, stage.position, try @hover) }
 
 // A second finger, or the side of a hand, doesn't interrupt the first.
 pub fn put_down(pointer: Int, point: Point) {
