@@ -3,8 +3,7 @@ import ./arcs { arc }
 import ./curve { Curve }
 import ./helpers { AnyPose }
 import ./line { Line }
-import ./point { Point }
-import ./pose { Bend, Facing, Stance }
+import ./pose { Bend, Stance }
 import ./study { Study }
 
 fn with_leg(stance: Stance, facing: Facing, bend: Bend) -> Pose {
@@ -53,7 +52,7 @@ test "a fold that goes on past upside down is still a fold" {
   var pose = Pose.upright(:both_feet, :right)
   for limb in [Part.near_leg, :far_leg] { pose.set_bend(limb, [155.0, 0.0, 74.0]) }
   pose.set_bend(:spine, [50.0, 35.0, 0.0])
-  expect pitch_of(pose, Skeleton(pose)) < 0.0 and title(pose) == "Forward fold"
+  expect trunk_lean(pose, Skeleton(pose)) < 0.0 and title(pose) == "Forward fold"
 }
 
 test "on both feet, she only ever has one of six names" (generated: AnyPose) {
