@@ -9,6 +9,7 @@ import ./line { Line }
 import ./pose { Stance }
 import ./samples { sample_sheet }
 import ./sheet { Entry, Sheet }
+import ./steady { steadied }
 import ./study { Study }
 
 var history = History<Sheet>.new(max_steps: 200)
@@ -157,8 +158,8 @@ pub fn release(limb: Limb) {
 pub fn steady() {
   study = @current else return
   if study.is_balanced() { return }
-  match study.steadied() {
-    some(steadied) => put(steadied)
+  match steadied(study) {
+    some(tilted) => put(tilted)
     none => toasts.show("No tilt of this line balances her. Free a limb, or draw a gentler curve.")
   }
 }

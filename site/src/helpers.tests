@@ -1,6 +1,7 @@
 // Draws on the easel and reads the picture back, in centimeters with y pointing up.
 import test_tabs { BrowserTab, css, wait }
 import ./anatomy { Limb, Part }
+import ./curve { Curve }
 import ./figure
 import ./point { Point }
 import ./pose { Facing, Pose, Stance }
@@ -27,6 +28,8 @@ pub fn AnyPose.pose(self) -> Pose {
 pub fn near_support(stance: Stance) -> Limb {
   if stance is :foot | :both_feet { :near_leg } else { :near_arm }
 }
+
+pub fn stroke_to(x: F64, y: F64) -> Curve { Curve.through([Point(0.0, 100.0), Point(x, y)]) }
 
 pub fn point_at(tab: BrowserTab, point: Point) { tab.point_at(css("#easel"), point.x, -point.y) }
 

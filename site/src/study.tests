@@ -1,12 +1,12 @@
-import json
 import ./aim { Hold }
 import ./arcs { arc }
 import ./captions
 import ./curve { Curve }
-import ./helpers { expect_both_down, expect_together, lowest_flesh, near_support }
+import ./helpers { expect_both_down, expect_together, lowest_flesh, near_support, stroke_to }
 import ./point { Point }
 import ./pose { Stance }
 import ./skeleton { Skeleton }
+import ./steady { steadied }
 
 test "she faces so as to arch into a gentle curve" {
   expect Study(Line(arc(160.0, 75.0, bow: 50.0), :foot)).pose.facing == :right
@@ -46,7 +46,6 @@ test "flesh with a flat bottom isn't let into the beam" {
 
 fn upright() -> Study { Study(Line(arc(155.0, 90.0), :foot)) }
 fn node(study: Study, limb: Limb, at: Int) -> Point { Skeleton(study.pose).chain(limb)[at] }
-fn to(x: F64, y: F64) -> Curve { Curve.through([Point(0.0, 100.0), Point(x, y)]) }
 
 test "a stroke from the hip lays the leg along it, corner and all" {
   var study = upright()
@@ -58,22 +57,22 @@ test "a stroke from the hip lays the leg along it, corner and all" {
 
 test "a hand that's dragged goes to the pen, or as near as her arm reaches" {
   var study = upright()
-  study.direct(Grip { limb: :far_arm, hold: :tip }, to(40.0, 150.0))
+  study.direct(Grip { limb: :far_arm, hold: :tip }, stroke_to(40.0, 150.0))
   expect node(study, :far_arm, 3).distance_to(Point(40.0, 150.0)) < 1.0
-  study.direct(Grip { limb: :far_arm, hold: :tip }, to(300.0, 131.0))
+  study.direct(Grip { limb: :far_arm, hold: :tip }, stroke_to(300.0, 131.0))
   expect node(study, :far_arm, 3).distance_to(Point(66.0, 131.0)) < 1.0
   expect study.directed == [:far_arm]
 }
 
 test "a thigh that's dragged points at the pen" {
   var study = upright()
-  study.direct(Grip { limb: :near_leg, hold: :middle }, to(200.0, 85.0))
+  study.direct(Grip { limb: :near_leg, hold: :middle }, stroke_to(200.0, 85.0))
   expect node(study, :near_leg, 1).distance_to(Point(40.0, 85.0)) < 1.0
 }
 
 test "a free hand that's put on the beam lies flat, and widens her support" {
   var study = Study(Line(arc(190.0, 90.0), :hand))
-  study.direct(Grip { limb: :near_arm, hold: :tip }, to(-12.0, 0.0))
+  study.direct(Grip { limb: :near_arm, hold: :tip }, stroke_to(-12.0, 0.0))
   expect weigh(study.pose).support.left < -80 and node(study, :near_arm, 3).y < 3.0
 }
 
@@ -81,7 +80,7 @@ test "releasing a limb puts her back as she was" {
   before = Study(Line(arc(190.0, 80.0, bow: 40.0), :foot))
   limb: Limb = each(:near_leg, :far_arm)
   var study = copy before
-  study.direct(Grip { limb, hold: :tip }, to(-50.0, 60.0))
+  study.direct(Grip { limb, hold: :tip }, stroke_to(-50.0, 60.0))
   expect study.pose != before.pose
   study.release(limb)
   expect study == before
@@ -127,7 +126,7 @@ test "no run of changes leaves her in the beam, a support off it, or a pair apar
       :release(limb) => study.release(limb)
       :turn_around => study = study.turned_around()
       :stand_on(stance) => study = study.standing_on(stance)
-      :steady => if not study.is_balanced() and study.steadied() is some(steady) { study = steady }
+      :steady => if not study.is_balanced() and steadied(study) is some(steady) { study = steady }
       :switch => study = switched(study)
     }
 
@@ -147,27 +146,6 @@ fn switched(before: Study) -> Study {
   after
 }
 
-test "steadying tilts her no further than it has to, and keeps a directed limb's bend" {
-  side = each(1.0, -1.0)
-  var study = Study(Line(arc(155.0, 90.0 - 40.0 * side), each(Stance.foot, Stance.hand)))
-  study.direct(Grip { limb: :near_arm, hold: :tip }, to(0.0, 200.0))
-  expect not study.is_balanced()
-  steady = study.steadied() else panic("she wasn't steadied")
-  expect weigh(steady.pose).margin() >= 3.0
-  expect weigh(steady.refitted(steady.line.tilted(-2.0 * side)).pose).margin() < 3.0
-  expect steady.pose.bend(:near_arm) == study.pose.bend(:near_arm)
-}
-
-// The first is balanced with 2 cm to spare. The second's toes end up just inside the beam.
-test "she's steadied even if no tilt does it comfortably" {
-  (heading, bow, x, y) = each((60.0, -90.0, -60.0, 40.0), (40.0, 30.0, -40.0, 20.0))
-  var study = Study(Line(arc(150.0, heading, bow: bow), :foot))
-  study.direct(Grip { limb: :near_leg, hold: :tip }, to(x, y))
-  expect not study.is_balanced()
-  steady = study.steadied() else panic("she wasn't steadied")
-  expect steady.is_balanced() and lowest_gap(steady) >= -2.0
-}
-
 test "turning around keeps the line, and so does changing her support" {
   study = Study(Line(arc(190.0, 80.0, bow: 40.0), :foot))
   expect study.turned_around().pose.facing == :left
@@ -185,7 +163,10 @@ test "going between one support and two keeps all but the near limb's stroke" {
 
   // She has been turned around, so fitting her afresh would turn her back.
   var before = Study(Line(arc(190.0, 80.0, bow: 40.0), one)).turned_around()
-  for limb in [other, second] { before.direct(Grip { limb, hold: :tip }, to(60.0, 120.0)) }
+  for limb in [other, second] {
+    before.direct(Grip { limb, hold: :tip }, stroke_to(60.0, 120.0))
+  }
+
   on_both = before.standing_on(both)
   for after in [on_both, on_both.standing_on(one)] {
     expect after.line.curve == before.line.curve and after.pose.facing == before.pose.facing
@@ -203,11 +184,11 @@ test "a second support that was slid stays put, whatever else is directed or ste
   var study = Study(Line(arc(160.0, 90.0 - 38.0 * side), :both_feet))
   study.direct(
     Grip { limb: :near_leg, hold: each(Hold.root, Hold.middle, Hold.tip) },
-    to(12.0 * side, 70.0),
+    stroke_to(12.0 * side, 70.0),
   )
-  study.direct(Grip { limb: :near_arm, hold: :tip }, to(200.0 * side, 100.0))
+  study.direct(Grip { limb: :near_arm, hold: :tip }, stroke_to(200.0 * side, 100.0))
   expect not study.is_balanced()
-  for after in [study, study.steadied() else panic("she wasn't steadied")] {
+  for after in [study, steadied(study) else panic("she wasn't steadied")] {
     expect node(after, :near_leg, 2).x.is_near(12.0 * side, 1e-9)
       and after.master(:near_leg) == :stroke
     expect_both_down(after.pose)
@@ -220,7 +201,7 @@ test "the switch stays on until she goes between her feet and her hands" {
     (Stance.hand, Stance.both_hands, Stance.foot),
   )
   study = switched(Study(Line(arc(each(110.0, 190.0), 50.0), one)))
-  steady = study.steadied() else panic("she wasn't steadied")
+  steady = steadied(study) else panic("she wasn't steadied")
   on_both = study.standing_on(both)
   for after in [study, study.turned_around(), steady, on_both, on_both.standing_on(one)] {
     expect after.is_together and after.master(one.partner()) == :partner
@@ -243,11 +224,11 @@ test "both limbs forget their strokes to be joined, and another limb keeps its o
   stance = Stance.all[each(0..4)]
   other = near_support(stance)
   var plain = Study(Line(arc(each(110.0, 190.0), 90.0), stance))
-  plain.direct(Grip { limb: other, hold: :tip }, to(30.0, 100.0))
+  plain.direct(Grip { limb: other, hold: :tip }, stroke_to(30.0, 100.0))
   var before = copy plain
-  before.direct(Grip { limb: stance.lead, hold: :tip }, to(200.0, 131.0))
+  before.direct(Grip { limb: stance.lead, hold: :tip }, stroke_to(200.0, 131.0))
   if each(true, false) {
-    before.direct(Grip { limb: stance.partner(), hold: :tip }, to(-200.0, 131.0))
+    before.direct(Grip { limb: stance.partner(), hold: :tip }, stroke_to(-200.0, 131.0))
   }
 
   study = switched(before)
@@ -258,15 +239,7 @@ test "both limbs forget their strokes to be joined, and another limb keeps its o
 test "a pair stays together while it answers another limb's stroke" {
   before = Study(Line(arc(155.0, 90.0), :foot), is_together: true)
   var study = copy before
-  study.direct(Grip { limb: :near_leg, hold: :tip }, to(-200.0, 85.0))
+  study.direct(Grip { limb: :near_leg, hold: :tip }, stroke_to(-200.0, 85.0))
   expect study.is_together and study.pose.bend(:far_arm) != before.pose.bend(:far_arm)
   expect_together(study.pose)
-}
-
-test "a saved pose without the switch has it off, and one that's on but apart isn't believed" {
-  (apart, together) = (json.encode(upright()), json.encode(switched(upright())))
-  off = `,"is_together":false`
-  expect apart.contains(off) and json.try_decode<Study>(apart.replace(off, "")) == upright()
-  expect json.try_decode<Study>(together) == switched(upright())
-  expect json.try_decode<Study>(apart.replace(off, `,"is_together":true`)) is none
 }
