@@ -1,4 +1,4 @@
-import ./book
+import ./bones
 import ./figure
 import ./labels { share_labels }
 import ./marks
@@ -62,7 +62,7 @@ pub view Gymnast(pose: Pose, weighing: Weighing) {
     style.transform-origin="{weighing.pivot()}px 0"
     style.--reach="{@reach}deg"
   >
-    <Shapes shapes={@shapes} opacity={marks.flesh_opacity(book.shows_bones)}/>
-    if book.shows_bones { <Shapes shapes={marks.bones(pose)}/> }
+    <Shapes shapes={@shapes} opacity={marks.flesh_opacity(bones.are_shown)}/>
+    if bones.are_shown { <Shapes shapes={marks.bones(pose)}/> }
   </g>
 }

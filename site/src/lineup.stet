@@ -1,8 +1,10 @@
 // The reference sheet as it's drawn: every pose, side by side on one beam.
 import icons { Icon }
 import extra/sortable { Sortable }
+import ./bones
 import ./book
 import ./captions
+import ./clearing
 import ./drawing { Gymnast, Shapes, Shares }
 import ./export { sheet_as_svg }
 import ./frame { beam_depth, frame_of, headroom, label_size }
@@ -51,7 +53,7 @@ view Actions() {
   live is_empty = book.sheet.entries.is_empty()
 
   <div class="actions">
-    <button class="ghost small" disabled={@is_empty} on.click={book.ask_to_clear()}>
+    <button class="ghost small" disabled={@is_empty} on.click={clearing.ask()}>
       <Icon name={icons.eraser}/>"Clear"
     </button>
     <button class="ghost small" disabled={@is_empty} on.click={Window.print()}>
@@ -67,7 +69,7 @@ view Actions() {
 }
 
 fn download() {
-  picture = sheet_as_svg(book.sheet, book.shows_bones)
+  picture = sheet_as_svg(book.sheet, bones.are_shown)
   Files.download(Files.from_bytes("reference-sheet.svg", "image/svg+xml", picture))
 }
 

@@ -1,9 +1,9 @@
 // Says that the saved sheet couldn't be read, and offers its text so that it can be mended.
 import icons { Icon }
-import ./book
+import ./unread
 
 pub view Notice() {
-  if book.unread_text is some(text) {
+  if unread.text is some(text) {
     <div class="notice alert warning">
       <p role="alert">
         "Your saved sheet couldn't be read, so these are the samples, with any changes that you've made."
@@ -11,7 +11,7 @@ pub view Notice() {
       <button class="small" on.click={download(text)}>
         <Icon name={icons.download}/>"Save the unread text"
       </button>
-      <button class="ghost small" on.click={book.dismiss_notice()}>"Dismiss"</button>
+      <button class="ghost small" on.click={unread.dismiss()}>"Dismiss"</button>
     </div>
   }
 }

@@ -1,8 +1,10 @@
 // The verdict on the pose that's on the easel, and the controls for it.
 import icons { Icon }
 import ./anatomy { limbs }
+import ./bones
 import ./book
 import ./captions
+import ./controls
 import ./pen
 import ./pose { Pose, Stance }
 import ./stage
@@ -35,7 +37,7 @@ view Verdict(study: Study, pose: Pose) {
   >
     <h2 aria-live="polite" aria-busy={stage.is_moving}>{captions.verdict(@weighing)}</h2>
     if not @weighing.is_balanced() and not study.is_balanced() {
-      <button class="small" on.click={book.steady()}>"Steady her"</button>
+      <button class="small" on.click={controls.steady()}>"Steady her"</button>
     }
     <p>{captions.explanation(@weighing)}</p>
   </section>
@@ -46,15 +48,15 @@ view Controls() {
     <span id="stance-label">"Stands on her"</span>
     <div class="segmented" role="group" aria-labelledby="stance-label">
       for stance in Stance.all {
-        <button aria-pressed={book.stance == stance} on.click={book.stand_on(stance)}>
+        <button aria-pressed={controls.stance == stance} on.click={controls.stand_on(stance)}>
           {stance.label}
         </button>
       }
     </div>
-    <button disabled={book.current is none} on.click={book.turn_around()}>
+    <button disabled={book.current is none} on.click={controls.turn_around()}>
       <Icon name={icons.arrow_left_right}/>"Turn around"
     </button>
-    <button on.click={book.surprise()}><Icon name={icons.dices}/>"Surprise me"</button>
+    <button on.click={controls.surprise()}><Icon name={icons.dices}/>"Surprise me"</button>
     <Switches/>
   </div>
 }
@@ -68,16 +70,16 @@ view Switches() {
         role="switch"
         disabled={book.current is none}
         checked={pen.shown?.study.is_together else false}
-        on.change={book.keep_together(checked)}
+        on.change={controls.keep_together(checked)}
       />
-      if book.stance.is_on_feet() { "Arms together" } else { "Legs together" }
+      if controls.stance.is_on_feet() { "Arms together" } else { "Legs together" }
     </label>
     <label>
       <input
         type="checkbox"
         role="switch"
-        checked={book.shows_bones}
-        on.change={book.show_bones(checked)}
+        checked={bones.are_shown}
+        on.change={bones.show(checked)}
       />
       "Show her bones"
     </label>
@@ -94,7 +96,7 @@ view Limbs(study: Study) {
           <b class="share">"{share.percent}%"</b>
         }
         if master == :stroke {
-          <button class="link" aria-label="Free her {limb.label}" on.click={book.release(limb)}>
+          <button class="link" aria-label="Free her {limb.label}" on.click={controls.release(limb)}>
             "Free"
           </button>
         }

@@ -2,6 +2,7 @@
 import widgets/toasts
 import ./aim { Grip }
 import ./book
+import ./controls
 import ./gesture { Gesture }
 import ./grips { grip_at }
 import ./placed { Placed, centered }
@@ -30,14 +31,14 @@ pub live shown: Placed? = if @outcome is some(:posed(placed)) { placed } else { 
 // The limb that the pen is directing, or that it would direct if it came down.
 pub live grip: Grip? = if @stroke is some(stroke) { stroke.grip() } else { hovered_grip() }
 
-pub live is_sliding = @stroke?.grip() is some(held) and book.stance.second == held.limb
+pub live is_sliding = @stroke?.grip() is some(held) and controls.stance.second == held.limb
 
 fn hovered_grip() -> Grip? { grip_at(try @at_rest, stage.position, try @hover) }
 
 // A second finger, or the side of a hand, doesn't interrupt the first.
 pub fn put_down(pointer: Int, point: Point) {
   if @press is some(held) and held.pointer != pointer { return }
-  gesture = Gesture(point, book.stance, @at_rest, stage.position)
+  gesture = Gesture(point, controls.stance, @at_rest, stage.position)
   @press = Press { pointer, gesture, begun_on: book.sheet }
 }
 
