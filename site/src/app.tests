@@ -1,5 +1,5 @@
 import test_tabs { css, open_tab, wait }
-import ./helpers { begin, captions_on, clear_sheet, path, sweep }
+import ./tab_helpers { begin, captions_on, clear_sheet, sweep }
 
 with test_tabs
 

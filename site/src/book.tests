@@ -1,7 +1,7 @@
 // A tab that's frozen, or in the back/forward cache, doesn't hear what other tabs save.
 import random
 import test_tabs { BrowserTab, css, open_tab, wait }
-import ./helpers { captions_on, clear_sheet, sweep }
+import ./tab_helpers { captions_on, clear_sheet, sweep }
 
 with test_tabs
 

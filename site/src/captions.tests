@@ -1,9 +1,9 @@
 import ./aim { Grip }
 import ./arcs { arc }
 import ./curve { Curve }
-import ./helpers { AnyPose }
 import ./line { Line }
 import ./pose { Bend, Stance }
+import ./pose_helpers { AnyPose }
 import ./study { Study }
 
 fn with_leg(stance: Stance, facing: Facing, bend: Bend) -> Pose {

@@ -1,8 +1,9 @@
 // figure.tests measures her shapes. These check that those are what each picture shows.
 import test_tabs { BrowserTab, css, open_tab, wait }
-import ./helpers { outline, path, sweep }
 import ./point { Point }
+import ./pose_helpers { outline }
 import ./samples { sample_sheet }
+import ./tab_helpers { drawn, path, sweep }
 
 with test_tabs
 
@@ -101,9 +102,7 @@ fn foot_on_easel(tab: BrowserTab, skin: Str) -> List<Point> {
 
 test "a foot that's slid onto its toes has no spur, and the flat one is unchanged" {
   set_time_limit(2m)
-  tab = open_tab("/")
-  for label in ["New pose", "Both feet"] { tab.click(label) }
-  sweep(tab, [(0, 0), (0, 160)])
+  tab = drawn("Both feet", [(0, 0), (0, 160)])
   flat = foot_on_easel(tab, "#cf9670")
   expect flat == foot_on_easel(tab, "#e9b48f")
     and flat.any(point => point.x < -5.0 and point.y < 2.0)

@@ -1,5 +1,7 @@
 import test_tabs { css, open_tab, wait }
-import ./helpers { begin, captions_on, corners, is_wobbling, masters, path, point_at, sweep }
+import ./tab_helpers {
+  begin, captions_on, corners, drawn, is_wobbling, masters, path, point_at, sweep,
+}
 
 with test_tabs
 
@@ -204,9 +206,7 @@ test "a sweep from her standing toes is a new line, though her free foot is just
 
 test "the hint says what a press would take, which is never her standing leg" {
   set_time_limit(2m)
-  tab = open_tab("/")
-  tab.click("New pose")
-  sweep(tab, [(0, 0), (0, 205)])
+  tab = drawn("Foot", [(0, 0), (0, 205)])
   for (height, hint, halos) in [
     (190.0, "Drag to direct her far arm.", 1),
     (131.0, "Draw from here to direct her near arm.", 1),
@@ -219,9 +219,7 @@ test "the hint says what a press would take, which is never her standing leg" {
 
 test "a right click on the easel changes nothing, and brings no advice" {
   set_time_limit(2m)
-  tab = open_tab("/")
-  tab.click("New pose")
-  sweep(tab, [(0, 0), (0, 205)])
+  tab = drawn("Foot", [(0, 0), (0, 205)])
   tab.hover(css("#easel"))
   before = (tab.stored(:local, "sheet"), tab.screen())
   tab.right_click(css("#easel"))

@@ -1,8 +1,8 @@
 // These measure her flesh from the paths that are drawn, against figures that are written out here.
 import ./footing { nearest_bend }
-import ./helpers { AnyPose, outline }
 import ./paths { edge_below }
 import ./pose { Facing, Stance }
+import ./pose_helpers { AnyPose, outline }
 import ./support { sole }
 
 // The outline of each piece of the shapes that have this name. A far limb's come first.

@@ -1,8 +1,8 @@
 import ./arcs { arc }
 import ./curve { Curve }
-import ./helpers { AnyPose, expect_both_down }
 import ./line { Line }
 import ./pose { Facing }
+import ./pose_helpers { AnyPose, expect_both_down }
 
 fn with_second(take pose: Pose, bend: Bend) -> Pose {
   pose.set_bend(pose.stance.second else panic("she has one support"), bend)

@@ -1,10 +1,10 @@
 import ./arcs { arc }
 import ./curve { Curve }
-import ./helpers { flesh_of, near_support }
 import ./line { Line }
 import ./motion { flailing, rocking_angle }
 import ./placed { centered }
 import ./pose { Stance }
+import ./pose_helpers { flesh_of, near_support }
 import ./weight { Weighing }
 
 const shoulders = Point(0.0, 131.0)

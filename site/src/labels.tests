@@ -1,4 +1,4 @@
-import ./helpers { AnyPose }
+import ./pose_helpers { AnyPose }
 import ./samples { sample_sheet }
 import ./shares { shares }
 

@@ -1,5 +1,5 @@
 import test_tabs { BrowserTab, css, open_blank_tab, open_tab, wait }
-import ./helpers { captions_on, clear_sheet, corners, path, sweep }
+import ./tab_helpers { captions_on, clear_sheet, corners, path, sweep }
 
 with test_tabs
 

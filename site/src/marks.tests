@@ -1,4 +1,4 @@
-import ./helpers { AnyPose, drawn_flesh, points_in }
+import ./pose_helpers { AnyPose, drawn_flesh, points_in }
 import ./samples { sample_sheet }
 
 fn named(shapes: [Shape], name: Str) -> Shape {

@@ -1,7 +1,9 @@
 // These measure the picture itself, against figures that are written out again here.
 import test_tabs { BrowserTab, css, open_blank_tab, open_tab, wait }
-import ./helpers { begin, corners, masters, outline, path, point_at, sweep }
+import ./anatomy { Part }
 import ./point { Point }
+import ./pose_helpers { outline }
+import ./tab_helpers { begin, corners, joints, masters, path, point_at, shift, sweep }
 
 with test_tabs
 
@@ -14,12 +16,13 @@ const spine: List<(F64, F64)> = [(14.0, 125.0), (14.0, 147.0), (18.0, 155.0), (2
 // weight.
 fn measure_bones(tab: BrowserTab) -> Point {
   var center = Point {}
-  for number, bones in [arm, arm, leg, leg, spine] {
-    joints = corners(tab, "#easel .bones:nth-child({number + 1})")
+  for part in Part.all {
+    bones = if part == :spine { spine } else if part.is_arm() { arm } else { leg }
+    ends = joints(tab, part)
     for at, (length, mass) in bones {
-      expect joints[at].distance_to(joints[at + 1]).is_near(length, 0.02)
-      expect joints[at + 1].y >= -1.0
-      center += (joints[at] + joints[at + 1]) * (mass / 2000.0)
+      expect ends[at].distance_to(ends[at + 1]).is_near(length, 0.02)
+      expect ends[at + 1].y >= -1.0
+      center += (ends[at] + ends[at + 1]) * (mass / 2000.0)
     }
   }
 
@@ -91,10 +94,8 @@ test "a limb can be taken where it's drawn, while she's still on her way to a po
   // She starts back toward the middle as soon as the pen is lifted.
   tab.pointer_up()
   wait(each(0ms, 50ms))
-  transform = tab.attribute(css(".model"), "transform") else panic("she isn't there")
-  shift = transform.replace("translate(", "").replace(")", "").to_float() else panic("not a number")
-  expect shift < -60.0
-  point_at(tab, corners(tab, "#easel .bones:nth-child(2)")[3] + Point(shift, 0.0))
+  expect shift(tab) < -60.0
+  point_at(tab, joints(tab, :far_arm)[3] + Point(shift(tab), 0.0))
   tab.pointer_down()
   point_at(tab, Point(-60.0, 40.0))
   tab.pointer_up()

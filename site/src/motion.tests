@@ -2,10 +2,10 @@ import ./aim { Grip }
 import ./anatomy { limbs }
 import ./arcs { arc }
 import ./curve { Curve }
-import ./helpers {
+import ./line { Line }
+import ./pose_helpers {
   AnyPose, drawn_flesh, expect_both_down, expect_together, lowest_flesh, near_support,
 }
-import ./line { Line }
 import ./samples { sample_sheet }
 import ./study { Study }
 import ./weight { weigh }

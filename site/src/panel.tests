@@ -1,5 +1,7 @@
 import test_tabs { BrowserTab, css, open_tab, wait }
-import ./helpers { captions_on, corners, is_wobbling, masters, path, shares_in_panel, sweep }
+import ./tab_helpers {
+  captions_on, corners, drawn, is_wobbling, masters, path, shares_in_panel, sweep,
+}
 
 with test_tabs
 
@@ -118,9 +120,7 @@ fn verdict(tab: BrowserTab) -> List<Text> { tab.texts(css(".verdict h2, .verdict
 
 test "Steady her gives up on a lean with a directed leg, and balances it once that's freed" {
   set_time_limit(2m)
-  tab = open_tab("/")
-  tab.click("New pose")
-  sweep(tab, [(0, 0), (-77, 130)])
+  tab = drawn("Foot", [(0, 0), (-77, 130)])
   sweep(tab, [(0, 74), (34, 19)])
   saved = tab.stored(:local, "sheet")
   tab.click("Steady her")
@@ -140,9 +140,7 @@ test "on her hand, Turn around makes a Planche a Hollowback, and a Bridge a Two-
       "6. Two-point hold Balanced",
     ),
   )
-  tab = open_tab("/")
-  for control in ["New pose", "Hand"] { tab.click(control) }
-  sweep(tab, line)
+  tab = drawn("Hand", line)
   expect captions_on(tab)[5] == before
   tab.click("Turn around")
   expect captions_on(tab)[5] == after
@@ -154,9 +152,7 @@ test "on either side of her support's edge, the panel says less than 1 cm" {
     (46, "Balanced", "Her weight is over her support, less than 1 cm from its edge."),
     (49, "Wobbling", "Her weight is less than 1 cm to the right of her support."),
   )
-  tab = open_tab("/")
-  tab.click("New pose")
-  sweep(tab, [(0, 0), (x, 155)])
+  tab = drawn("Foot", [(0, 0), (x, 155)])
   expect verdict(tab) == [word, explanation]
 }
 

@@ -1,7 +1,7 @@
 import ./aim { Grip }
 import ./curve { Curve }
-import ./helpers { AnyPose, drawn_flesh }
 import ./point { Point }
+import ./pose_helpers { AnyPose, drawn_flesh }
 import ./samples { sample_sheet }
 import ./study { Study }
 import ./weight { Load, loads }

@@ -1,5 +1,5 @@
-import ./helpers { AnyPose }
 import ./pose { Stance }
+import ./pose_helpers { AnyPose }
 
 fn is_at(point: Point, x: F64, y: F64) -> Bool { point.distance_to(Point(x, y)) < 0.1 }
 

@@ -1,44 +1,18 @@
 // These play through standing her on both feet or both hands, and read back what the easel shows.
 import test_tabs { BrowserTab, css, open_tab, wait }
-import ./helpers { begin, captions_on, corners, is_wobbling, masters, path, shares_in_panel, sweep }
+import ./anatomy { Part }
 import ./point { Point }
+import ./tab_helpers {
+  begin, captions_on, corners, drawn, is_wobbling, joints, masters, path, percent_on, press,
+  shares_in_panel, shift, sweep,
+}
 
 with test_tabs
-
-// Adds a sixth pose to the samples, with her bones showing.
-fn draw(stance: Str, line: [(Int, Int)]) -> BrowserTab {
-  tab = open_tab("/")
-  for control in ["Show her bones", "New pose", stance] { tab.click(control) }
-  sweep(tab, line)
-  tab
-}
-
-fn press(tab: BrowserTab, control: Str) {
-  tab.click(control)
-  wait(1s)
-}
-
-table Run  | child: Int {
-  near_arm | 1
-  far_arm  | 2
-  near_leg | 3
-  far_leg  | 4
-  spine    | 5
-}
-
-// A run of her drawn joints, in centimeters from her first support.
-fn joints(tab: BrowserTab, run: Run) -> List<Point> {
-  corners(tab, "#easel .gymnast .bones:nth-child({run.child})")
-}
 
 fn caption(tab: BrowserTab) -> Text { captions_on(tab)[5] }
 
 fn has_no_shares(tab: BrowserTab) -> Bool {
   tab.count(css("aside .share, #easel .share, .poses li:nth-child(6) .share")) == 0
-}
-
-fn percent(tab: BrowserTab, run: Run) -> Int {
-  shares_in_panel(tab)[run.child - 1].replace("%", "").to_int() else panic("there's no share")
 }
 
 fn expect_even_stand(tab: BrowserTab) {
@@ -50,7 +24,7 @@ fn expect_even_stand(tab: BrowserTab) {
 
 test "an upright line on both feet is a Stand, and on one is a High kick" {
   set_time_limit(2m)
-  tab = draw("Both feet", [(0, 0), (0, 160)])
+  tab = drawn("Both feet", [(0, 0), (0, 160)], shows_bones: true)
   expect_even_stand(tab)
   press(tab, "Foot")
   expect caption(tab) == "6. High kick Balanced" and has_no_shares(tab)
@@ -81,7 +55,7 @@ fn expect_toes_to_stay_down(tab: BrowserTab) {
 
 test "a slide that begins before her foot has come down keeps it on the beam" {
   set_time_limit(2m)
-  tab = draw("Foot", [(0, 0), (0, 160)])
+  tab = drawn("Foot", [(0, 0), (0, 160)], shows_bones: true)
   tab.click("Both feet")
   wait(50ms)
   expect joints(tab, :near_leg)[3].y > 10.0
@@ -91,7 +65,7 @@ test "a slide that begins before her foot has come down keeps it on the beam" {
 
 test "a stroke from her hip slides her near foot out to its toes, and Free puts it back" {
   set_time_limit(2m)
-  tab = draw("Both feet", [(0, 0), (0, 160)])
+  tab = drawn("Both feet", [(0, 0), (0, 160)], shows_bones: true)
   before = (joints(tab, :spine), joints(tab, :far_leg))
   begin(tab, [(0, 85), (100, 60)])
   expect_toes_to_stay_down(tab)
@@ -100,7 +74,7 @@ test "a stroke from her hip slides her near foot out to its toes, and Free puts 
   [_, _, ankle, toes] = joints(tab, :near_leg) else panic("a leg has four points")
   expect 44.0 <= toes.x <= 52.0 and toes.y == 1.04 and ankle.y > 12.0
   expect (joints(tab, :spine), joints(tab, :far_leg)) == before
-  expect caption(tab) == "6. Stand Balanced" and percent(tab, :far_leg) >= 85
+  expect caption(tab) == "6. Stand Balanced" and percent_on(tab, :far_leg) >= 85
   expect masters(tab)[2] == "near leg follows your stroke"
 
   // The bar is solid under each foot, and only there.
@@ -112,14 +86,13 @@ test "a stroke from her hip slides her near foot out to its toes, and Free puts 
 
 // Where a drawn joint is on the easel, to the nearest centimeter.
 fn on_easel(tab: BrowserTab, point: Point) -> (Int, Int) {
-  transform = tab.attribute(css(".model"), "transform") else panic("she isn't there")
-  shift = transform.replace("translate(", "").replace(")", "").to_float() else panic("not a number")
-  ((point.x + shift).round().to_int_clamped(-999, 999), point.y.round().to_int_clamped(-999, 999))
+  (x, y) = (point.x + shift(tab), point.y)
+  (x.round().to_int_clamped(-999, 999), y.round().to_int_clamped(-999, 999))
 }
 
 test "a second foot turns a wobbling lean into a Lunge, and an arm keeps its stroke" {
   set_time_limit(2m)
-  tab = draw("Foot", [(0, 0), (100, 125)])
+  tab = drawn("Foot", [(0, 0), (100, 125)], shows_bones: true)
   before = (joints(tab, :spine), joints(tab, :far_leg))
   expect caption(tab).ends_with("Wobbling") and joints(tab, :far_leg)[3].x > 0.0
   press(tab, "Both feet")
@@ -129,7 +102,7 @@ test "a second foot turns a wobbling lean into a Lunge, and an arm keeps its str
   expect 65.0 <= ankle.x <= 85.0
     and (ankle.y, toes.y) == (6.0, 1.04)
     and hip.distance_to(ankle) < 72.0
-  expect 70 <= percent(tab, :near_leg) <= 80
+  expect 70 <= percent_on(tab, :near_leg) <= 80
 
   (x, y) = on_easel(tab, joints(tab, :near_arm)[0])
   sweep(tab, [(x, y), (x + 27, y), (x + 27, y + 39)])
@@ -142,7 +115,7 @@ test "a second foot turns a wobbling lean into a Lunge, and an arm keeps its str
 
 test "a foot that's slid back stays there while she wobbles, and when she's steadied" {
   set_time_limit(2m)
-  tab = draw("Foot", [(0, 0), (100, 125)])
+  tab = drawn("Foot", [(0, 0), (100, 125)], shows_bones: true)
   press(tab, "Both feet")
   sweep(tab, [on_easel(tab, joints(tab, :near_leg)[2]), on_easel(tab, joints(tab, :far_leg)[2])])
   expect is_wobbling(tab) and has_no_shares(tab) and joints(tab, :near_leg) == joints(tab, :far_leg)
@@ -152,14 +125,14 @@ test "a foot that's slid back stays there while she wobbles, and when she's stea
 }
 
 fn expect_hands_flat(tab: BrowserTab) {
-  for run in [Run.near_arm, :far_arm] {
-    expect joints(tab, run)[2..].map(joint => joint.y) == [2.1, 0.98]
+  for arm in [Part.near_arm, :far_arm] {
+    expect joints(tab, arm)[2..].map(joint => joint.y) == [2.1, 0.98]
   }
 }
 
 test "both hands stay down in a handstand, after Turn around, and after Surprise me" {
   set_time_limit(3m)
-  tab = draw("Both hands", [(0, 0), (0, 195)])
+  tab = drawn("Both hands", [(0, 0), (0, 195)], shows_bones: true)
   expect caption(tab) == "6. Handstand Balanced" and joints(tab, :near_arm) == joints(tab, :far_arm)
   expect shares_in_panel(tab) == ["50%", "50%", "", ""]
     and masters(tab)[0] == "near arm holds her up too"
@@ -177,7 +150,7 @@ test "both hands stay down in a handstand, after Turn around, and after Surprise
 
 test "a second hand that can't get under her weight stays down, and doesn't flail" {
   set_time_limit(2m)
-  tab = draw("Hand", [(0, 0), (0, 50), (140, 60)])
+  tab = drawn("Hand", [(0, 0), (0, 50), (140, 60)], shows_bones: true)
   press(tab, "Both hands")
   expect caption(tab) == "6. Planche Wobbling"
     and has_no_shares(tab)
@@ -190,7 +163,7 @@ test "a second hand that can't get under her weight stays down, and doesn't flai
 
 test "a squat is called one on either one foot or both" {
   set_time_limit(2m)
-  tab = draw("Foot", [(0, 0), (30, 30), (-15, 45), (25, 110)])
+  tab = drawn("Foot", [(0, 0), (30, 30), (-15, 45), (25, 110)], shows_bones: true)
   expect caption(tab) == "6. Squat Balanced" and joints(tab, :near_leg)[3].y > 45.0
   press(tab, "Both feet")
   expect caption(tab) == "6. Squat Balanced" and joints(tab, :near_leg) == joints(tab, :far_leg)

@@ -1,8 +1,8 @@
 import ./aim { Grip }
 import ./arcs { arc }
-import ./helpers { lowest_flesh, stroke_to }
 import ./line { Line }
 import ./pose { Stance }
+import ./pose_helpers { lowest_flesh, stroke_to }
 
 test "steadying tilts her no further than it has to, and keeps a directed limb's bend" {
   side = each(1.0, -1.0)

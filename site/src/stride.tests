@@ -1,9 +1,9 @@
 import ./aim { Grip }
 import ./arcs { arc }
 import ./footing { place_of }
-import ./helpers { expect_both_down, near_support }
 import ./line { Line }
 import ./pose { Stance }
+import ./pose_helpers { expect_both_down, near_support }
 import ./shares { shares }
 import ./study { Study }
 

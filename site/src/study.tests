@@ -2,9 +2,9 @@ import ./aim { Hold }
 import ./arcs { arc }
 import ./captions
 import ./curve { Curve }
-import ./helpers { expect_both_down, expect_together, lowest_flesh, near_support, stroke_to }
 import ./point { Point }
 import ./pose { Stance }
+import ./pose_helpers { expect_both_down, expect_together, lowest_flesh, near_support, stroke_to }
 import ./skeleton { Skeleton }
 import ./steady { steadied }
 

@@ -2,9 +2,9 @@
 import ./aim { Grip, Hold }
 import ./anatomy { Limb }
 import ./curve { Curve }
-import ./helpers { AnyPose, drawn_flesh, lowest, lowest_flesh }
 import ./line { Line }
 import ./pose { Bend, Facing }
+import ./pose_helpers { AnyPose, drawn_flesh, lowest, lowest_flesh }
 import ./study { Study }
 import ./weight { weigh }
 

@@ -1,25 +1,14 @@
 // The switch that keeps her arms or her legs together, as a student uses it.
 import test_tabs { BrowserTab, css, open_tab, wait }
-import ./helpers {
-  begin, captions_on, corners, is_wobbling, masters, path, points_in, shares_in_panel, sweep,
+import ./pose_helpers { points_in }
+import ./tab_helpers {
+  begin, captions_on, corners, drawn, is_wobbling, masters, path, press, shares_in_panel, sweep,
 }
 
 with test_tabs
 
 const arms = "Arms together"
 const legs = "Legs together"
-
-fn press(tab: BrowserTab, label: Str) {
-  tab.click(label)
-  wait(1s)
-}
-
-fn drawn(stance: Str, line: [(Int, Int)]) -> BrowserTab {
-  tab = open_tab("/")
-  for label in ["New pose", stance] { tab.click(label) }
-  sweep(tab, line)
-  tab
-}
 
 // The flesh of her far limb, and then of her near one. `piece` is "arm", "hand" or "leg".
 fn flesh(tab: BrowserTab, piece: Str, place: Str = "#easel") -> (Text, Text) {

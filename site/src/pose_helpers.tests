@@ -1,5 +1,4 @@
-// Draws on the easel and reads the picture back, in centimeters with y pointing up.
-import test_tabs { BrowserTab, css, wait }
+// Makes poses, and measures the flesh that's drawn for them, in centimeters with y pointing up.
 import ./anatomy { Limb, Part }
 import ./curve { Curve }
 import ./figure
@@ -30,34 +29,6 @@ pub fn near_support(stance: Stance) -> Limb {
 }
 
 pub fn stroke_to(x: F64, y: F64) -> Curve { Curve.through([Point(0.0, 100.0), Point(x, y)]) }
-
-pub fn point_at(tab: BrowserTab, point: Point) { tab.point_at(css("#easel"), point.x, -point.y) }
-
-// Draws a stroke, and leaves the pen down.
-pub fn begin(tab: BrowserTab, points: [(Int, Int)]) {
-  for at, (x, y) in points {
-    point_at(tab, Point(F64(x), F64(y)))
-    if at == 0 { tab.pointer_down() }
-  }
-}
-
-// Draws a stroke, and gives her time to settle.
-pub fn sweep(tab: BrowserTab, points: [(Int, Int)]) {
-  begin(tab, points)
-  tab.pointer_up()
-  wait(1s)
-}
-
-pub fn clear_sheet(tab: BrowserTab) {
-  tab.click("Clear")
-  tab.click("Clear the sheet")
-}
-
-pub fn path(tab: BrowserTab, selector: Str) -> Text {
-  tab.attribute(css(selector), "d") else panic("that isn't a path")
-}
-
-pub fn corners(tab: BrowserTab, selector: Str) -> List<Point> { points_in(path(tab, selector)) }
 
 // The points that a path of lines or curves is drawn through.
 pub fn points_in(text: Str) -> List<Point> {
@@ -129,17 +100,4 @@ pub fn expect_together(pose: Pose) {
   }
 }
 
-fn number(text: Str) -> F64 { text.to_float() else panic("that isn't a number") }
-
-pub fn is_wobbling(tab: BrowserTab) -> Bool { tab.count(css("#easel .wobbling")) == 1 }
-
-pub fn masters(tab: BrowserTab) -> List<Text> {
-  tab.texts(css(".limbs span")).map(text => text.lower_ascii())
-}
-
-// The shares that the panel shows, in the order near arm, far arm, near leg, far leg.
-pub fn shares_in_panel(tab: BrowserTab) -> List<Text> {
-  List.filled_by(4, at => tab.texts(css(".limbs li:nth-child({at + 1}) .share")).join(""))
-}
-
-pub fn captions_on(tab: BrowserTab) -> List<Text> { tab.texts(css(".caption")) }
+pub fn number(text: Str) -> F64 { text.to_float() else panic("that isn't a number") }
