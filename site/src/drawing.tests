@@ -1,9 +1,9 @@
 // figure.tests measures her shapes. These check that those are what each picture shows.
 import test_tabs { BrowserTab, css, open_tab, wait }
 import ./point { Point }
-import ./pose_helpers { outline }
+import ./pose_helpers { LimbShape, outline }
 import ./samples { sample_sheet }
-import ./tab_helpers { drawn, path, sweep }
+import ./tab_helpers { drawn, limb_path, path, sweep }
 
 with test_tabs
 
@@ -96,20 +96,20 @@ test "the Bridge's shares are by her foot and her hand, on the easel, on the she
   expect (hand.x + hand.width / 2.0).is_near(bar.x + 0.928 * bar.width, 1.0)
 }
 
-fn foot_on_easel(tab: BrowserTab, skin: Str) -> List<Point> {
-  outline(path(tab, "#easel .gymnast .leg[fill='{skin}']").split('M').list()[3])
+fn foot_on_easel(tab: BrowserTab, leg: LimbShape) -> List<Point> {
+  outline(limb_path(tab, leg).cut_last('M').1 else panic("a leg has pieces"))
 }
 
 test "a foot that's slid onto its toes has no spur, and the flat one is unchanged" {
   set_time_limit(2m)
   tab = drawn("Both feet", [(0, 0), (0, 160)])
-  flat = foot_on_easel(tab, "#cf9670")
-  expect flat == foot_on_easel(tab, "#e9b48f")
+  flat = foot_on_easel(tab, :far_leg)
+  expect flat == foot_on_easel(tab, :near_leg)
     and flat.any(point => point.x < -5.0 and point.y < 2.0)
 
   sweep(tab, [(0, 85), (100, 60)])
-  expect foot_on_easel(tab, "#cf9670") == flat
-  (ankle, toes, raised) = (Point(40.0, 16.98), Point(48.35, 1.04), foot_on_easel(tab, "#e9b48f"))
+  expect foot_on_easel(tab, :far_leg) == flat
+  (ankle, toes, raised) = (Point(40.0, 16.98), Point(48.35, 1.04), foot_on_easel(tab, :near_leg))
   expect raised.any(point => point.distance_to(toes) < 1.0)
 
   // The spur stood 7 cm out from the bone.

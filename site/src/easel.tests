@@ -1,6 +1,6 @@
 import test_tabs { css, open_tab, wait }
 import ./tab_helpers {
-  begin, captions_on, corners, drawn, is_wobbling, masters, path, point_at, sweep,
+  begin, captions_on, corners, drawn, is_wobbling, limb_path, masters, path, point_at, sweep,
 }
 
 with test_tabs
@@ -127,12 +127,11 @@ test "a tap on a shoulder directs nothing" {
 test "she flails while she wobbles, and holds still once she's balanced" {
   set_time_limit(2m)
   tab = open_tab("/")
-  near_arm = "#easel .gymnast .arm:last-child"
   for (stroke, moves) in [([(-100, 0), (0, 120)], true), ([(-180, 0), (-180, 155)], false)] {
     sweep(tab, stroke)
-    before = path(tab, near_arm)
+    before = limb_path(tab, :near_sleeve)
     wait(200ms)
-    expect (path(tab, near_arm) != before) == moves
+    expect (limb_path(tab, :near_sleeve) != before) == moves
   }
 }
 
@@ -141,10 +140,9 @@ test "with motion turned off she doesn't flail, but her fall still shows" {
   tab = open_tab("/")
   tab.set_reduced_motion(true)
   sweep(tab, [(-100, 0), (0, 120)])
-  before = path(tab, "#easel .gymnast .arm:last-child")
+  before = limb_path(tab, :near_sleeve)
   wait(200ms)
-  expect path(tab, "#easel .gymnast .arm:last-child") == before
-    and tab.is_visible(css("#easel .echo"))
+  expect limb_path(tab, :near_sleeve) == before and tab.is_visible(css("#easel .echo"))
 }
 
 test "when she stands off center, a limb and the ink still go where they were drawn" {

@@ -2,7 +2,7 @@
 import ./footing { nearest_bend }
 import ./paths { edge_below }
 import ./pose { Facing, Stance }
-import ./pose_helpers { AnyPose, outline }
+import ./pose_helpers { AnyPose, hand_or_foot, outline, owner }
 import ./support { sole }
 
 // The outline of each piece of the shapes that have this name. A far limb's come first.
@@ -84,10 +84,16 @@ test "her straight trunk keeps its length, however she stands" (generated: AnyPo
 
 test "the sole that she's judged on is the one that's drawn on the beam" {
   pose = Pose.upright(each(Stance.foot, Stance.hand), each(Facing.right, Facing.left))
-  planted = if pose.stance == :foot { pieces(pose, "leg")[2] } else { pieces(pose, "hand")[0] }
+  planted = hand_or_foot(pose, pose.stance.first)
   (left, right) = extent(planted.filter(point => point.y.abs() < 1.0).map(point => point.x))
   expect left.is_near(F64(sole(pose).left) / 10.0, 0.7)
   expect right.is_near(F64(sole(pose).right) / 10.0, 0.7)
+}
+
+test "she's drawn from her far arm to her near arm, so that near limbs are in front" {
+  var order = shapes(Pose.upright(:foot, :right)).map(owner)
+  order.dedup()
+  expect order == [:far_arm, :far_leg, :spine, :near_leg, :spine, :near_arm]
 }
 
 test "she looks the way that her toes point" {
@@ -110,7 +116,7 @@ test "a raised heel stays close to her ankle, and tapers into her shin" {
   pose = slid(Pose.upright(:both_feet, each(Facing.right, Facing.left)), each(-36, -30, 30, 35, 40))
   [_, shin, foot] = axes_of(pose, Skeleton(pose), :near_leg)
   expect foot.origin.y > 11.0
-  for point in pieces(pose, "leg")[5] {
+  for point in hand_or_foot(pose, :near_leg) {
     offset = point - foot.origin
     if offset.dot(shin.along) < -4.0 {
       expect offset.dot(shin.front).abs() < 2.6 + 1.0

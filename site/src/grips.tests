@@ -5,6 +5,7 @@ import ./motion { flailing, rocking_angle }
 import ./placed { centered }
 import ./pose { Stance }
 import ./pose_helpers { flesh_of, near_support }
+import ./tab_helpers { drawn }
 import ./weight { Weighing }
 
 const shoulders = Point(0.0, 131.0)
@@ -140,9 +141,8 @@ test "a press that just misses a flailing hand takes it, but one that's well cle
 
 fn expect_line_from_first_support(scene: Scene) {
   study = scene.study()
-  for point in scene.on_screen(study, scene.stance.first)[2] {
-    expect grip_on(study, point) is none
-  }
+  [_, _, end] = scene.on_screen(study, scene.stance.first) else panic("a limb has three pieces")
+  for point in end { expect grip_on(study, point) is none }
 }
 
 test "a press on her first foot or hand, wherever it's drawn, is a new line" (scene: Scene) {

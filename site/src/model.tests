@@ -2,8 +2,8 @@
 import test_tabs { BrowserTab, css, open_blank_tab, open_tab, wait }
 import ./anatomy { Part }
 import ./point { Point }
-import ./pose_helpers { outline }
-import ./tab_helpers { begin, corners, joints, masters, path, point_at, shift, sweep }
+import ./pose_helpers { LimbShape, outline }
+import ./tab_helpers { begin, corners, joints, limb_path, masters, path, point_at, shift, sweep }
 
 with test_tabs
 
@@ -63,8 +63,8 @@ test "both of her feet are on the beam in the page's first frame" {
   tab.visit("/")
 
   // The near foot is drawn pointed, so its toes curl 4 mm lower.
-  for (skin, height) in [("#cf9670", 0.0), ("#e9b48f", -0.4)] {
-    pieces = path(tab, "#easel .gymnast .leg[fill='{skin}']").split('M').list()[1..].map(outline)
+  for (shape, height) in [(LimbShape.far_leg, 0.0), (LimbShape.near_leg, -0.4)] {
+    pieces = limb_path(tab, shape).split('M').list()[1..].map(outline)
     lowest = pieces.flatten().map(point => point.y).min() else panic("there's no leg")
     expect lowest.is_near(height, 0.1)
   }

@@ -8,6 +8,7 @@ import ./pose_helpers {
 }
 import ./samples { sample_sheet }
 import ./study { Study }
+import ./tab_helpers { drawn }
 import ./weight { weigh }
 
 // Each pose on the way, at about the share that one frame goes. She has a second to get there.

@@ -4,6 +4,7 @@ import ./curve { Curve }
 import ./figure
 import ./point { Point }
 import ./pose { Facing, Pose, Stance }
+import ./shape { Shape }
 import ./skeleton { Skeleton }
 
 // Any pose at all, for a test to generate. A share says how far a joint is through its range.
@@ -58,23 +59,45 @@ fn finely(text: Str, steps: Int) -> List<Point> {
   found
 }
 
-// Points all round each piece of her that's drawn with an outline, less than 1 cm apart.
-pub fn drawn_flesh(pose: Pose) -> List<List<Point>> {
-  outlined = figure.shapes(pose).filter(shape => shape.stroke == :ink)
-  outlined.flat_map(shape => shape.path.split('M').list()[1..].map(piece => finely(piece, 24)))
+// The shapes that draw her limbs. On the page, only its color tells a near one from a far one.
+pub table LimbShape | limb: Limb | class: Str | color: Str {
+  near_sleeve | :near_arm | "arm" | "#318ea6"
+  far_sleeve | :far_arm | "arm" | "#175669"
+  near_hand | :near_arm | "hand" | "#e9b48f"
+  far_hand | :far_arm | "hand" | "#cf9670"
+  near_leg | :near_leg | "leg" | "#e9b48f"
+  far_leg | :far_leg | "leg" | "#cf9670"
 }
 
-// The same for just one limb, outward from her trunk.
-pub fn flesh_of(pose: Pose, limb: Limb) -> List<List<Point>> {
-  pieces = match limb {
-    :far_arm => [1, 2, 0]
-    :far_leg => [3, 4, 5]
-    :near_leg => [10, 11, 12]
-    else => [15, 16, 14]
+// Her trunk and her head go with her spine.
+pub fn owner(shape: Shape) -> Part {
+  for known in LimbShape.all {
+    if known.class == shape.name and known.color == shape.fill.color { return known.limb }
   }
 
-  flesh = drawn_flesh(pose)
-  pieces.map(at => flesh[at])
+  :spine
+}
+
+// Points all round each piece of a shape, less than 1 cm apart.
+fn pieces_of(shape: Shape) -> List<List<Point>> {
+  shape.path.split('M').list()[1..].map(piece => finely(piece, 24))
+}
+
+fn outlined(pose: Pose) -> List<Shape> { figure.shapes(pose).filter(shape => shape.stroke == :ink) }
+
+// Each piece of her that's drawn with an outline.
+pub fn drawn_flesh(pose: Pose) -> List<List<Point>> { outlined(pose).flat_map(pieces_of) }
+
+// The same for just one part. A limb has a piece for each bone, outward from her trunk.
+pub fn flesh_of(pose: Pose, part: Part) -> List<List<Point>> {
+  own = outlined(pose).filter(shape => owner(shape) == part)
+  pieces = own.sorted_by(shape => shape.name == "hand").flat_map(pieces_of)
+  expect part == :spine or pieces.size == 3
+  pieces
+}
+
+pub fn hand_or_foot(pose: Pose, limb: Limb) -> List<Point> {
+  flesh_of(pose, limb).last() else panic("a limb has three pieces")
 }
 
 pub fn lowest(points: [Point]) -> F64 { points.map(point => point.y).min() else panic("no points") }
@@ -88,7 +111,7 @@ pub fn expect_both_down(pose: Pose) {
   [_, _, joint, tip] = Skeleton(pose).chain(second)
   expect (tip.x - joint.x) * pose.facing.sign > 0.0
   expect if second.is_arm() { joint.y.is_near(2.1, 0.01) } else { joint.y >= 5.99 }
-  expect lowest(drawn_flesh(pose)[if second.is_arm() { 14 } else { 12 }]).abs() <= 0.5
+  expect lowest(hand_or_foot(pose, second)).abs() <= 0.5
 }
 
 // Expects the two limbs that she doesn't stand on to have the same angles.

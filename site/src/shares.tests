@@ -1,7 +1,8 @@
 import ./aim { Grip }
+import ./anatomy { Part }
 import ./curve { Curve }
 import ./point { Point }
-import ./pose_helpers { AnyPose, drawn_flesh }
+import ./pose_helpers { AnyPose, flesh_of }
 import ./samples { sample_sheet }
 import ./study { Study }
 import ./weight { Load, loads }
@@ -50,39 +51,28 @@ test "a third limb on the beam takes the shares away" {
   expect shares(study.pose).is_empty()
 }
 
-// Which part each piece of `drawn_flesh` belongs to.
-const owners: List<Limb?> = [
-  :far_arm, :far_arm, :far_arm, :far_leg, :far_leg, :far_leg, none, none, none, none, :near_leg,
-  :near_leg, :near_leg, none, :near_arm, :near_arm, :near_arm,
-]
-
-// Where a limb's drawn flesh, or that of her trunk and head, is this near to the top of the beam.
-fn drawn_touches(pieces: [List<Point>], owner: Limb?, within: F64) -> List<F64> {
-  var found = List<F64>()
-  for at, piece in pieces {
-    if owners[at] != owner { continue }
-    found.append(piece.filter(point => point.y.abs() <= within).map(point => point.x))
-  }
-
-  found.sorted()
+// Where a part's drawn flesh is this near to the top of the beam.
+fn drawn_touches(pose: Pose, part: Part, within: F64) -> List<F64> {
+  flesh = flesh_of(pose, part).flatten()
+  flesh.filter(point => point.y.abs() <= within).map(point => point.x).sorted()
 }
 
 test "in any pose, the shares are those of the flesh that's drawn" (generated: AnyPose) {
   pose = generated.pose()
-  (pieces, weighing) = (drawn_flesh(pose), weigh(pose))
-  everything: List<Limb?> = [none, :near_arm, :far_arm, :near_leg, :far_leg]
-  down = everything.filter(owner => not drawn_touches(pieces, owner, 2.05).is_empty())
+  weighing = weigh(pose)
+  down = Part.all.filter(part => not drawn_touches(pose, part, 2.05).is_empty())
 
   // Flesh that's at the very edge of touching could count either way.
-  if down.any(owner => drawn_touches(pieces, owner, 1.95).is_empty()) { return }
-  has_shares = weighing.is_balanced() and down.size == 2 and not down.has(none)
-  expect shares(pose).map(each => some(each.limb)) == if has_shares { down } else { [] }
+  if down.any(part => drawn_touches(pose, part, 1.95).is_empty()) { return }
+  has_shares = weighing.is_balanced() and down.size == 2 and not down.has(:spine)
+  bearers: List<Part> = shares(pose).map(each => each.limb)
+  expect bearers == if has_shares { down } else { [] }
 
   [one, other] = shares(pose) else return
   for share in [one, other] {
     // Each end is between the flesh that may touch and the flesh that must. The slack is for the
     // gaps between the points that are measured.
-    (may, must) = (drawn_touches(pieces, share.limb, 2.05), drawn_touches(pieces, share.limb, 1.95))
+    (may, must) = (drawn_touches(pose, share.limb, 2.05), drawn_touches(pose, share.limb, 1.95))
     (left, right) = (F64(share.contact.left) / 10.0, F64(share.contact.right) / 10.0)
     expect may[0] - 1.0 <= left <= must[0] + 3.2
     expect must[must.size - 1] - 3.2 <= right <= may[may.size - 1] + 1.0

@@ -2,7 +2,7 @@
 import test_tabs { BrowserTab, css, open_tab, wait }
 import ./anatomy { Part }
 import ./point { Point }
-import ./pose_helpers { number, points_in }
+import ./pose_helpers { LimbShape, number, points_in }
 
 pub fn point_at(tab: BrowserTab, point: Point) { tab.point_at(css("#easel"), point.x, -point.y) }
 
@@ -43,6 +43,11 @@ pub fn clear_sheet(tab: BrowserTab) {
 
 pub fn path(tab: BrowserTab, selector: Str) -> Text {
   tab.attribute(css(selector), "d") else panic("that isn't a path")
+}
+
+// The path of one of her limbs' shapes, in a picture.
+pub fn limb_path(tab: BrowserTab, shape: LimbShape, picture: Str = "#easel") -> Text {
+  path(tab, "{picture} .gymnast .{shape.class}[fill='{shape.color}']")
 }
 
 pub fn corners(tab: BrowserTab, selector: Str) -> List<Point> { points_in(path(tab, selector)) }

@@ -1,8 +1,9 @@
 // The switch that keeps her arms or her legs together, as a student uses it.
 import test_tabs { BrowserTab, css, open_tab, wait }
-import ./pose_helpers { points_in }
+import ./pose_helpers { LimbShape, points_in }
 import ./tab_helpers {
-  begin, captions_on, corners, drawn, is_wobbling, masters, path, press, shares_in_panel, sweep,
+  begin, captions_on, corners, drawn, is_wobbling, limb_path, masters, path, press, shares_in_panel,
+  sweep,
 }
 
 with test_tabs
@@ -10,11 +11,10 @@ with test_tabs
 const arms = "Arms together"
 const legs = "Legs together"
 
-// The flesh of her far limb, and then of her near one. `piece` is "arm", "hand" or "leg".
+// The paths of her far limb, and then of her near one. `piece` is "arm", "hand" or "leg".
 fn flesh(tab: BrowserTab, piece: Str, place: Str = "#easel") -> (Text, Text) {
-  (far, near) = if piece == "arm" { ("#175669", "#318ea6") } else { ("#cf9670", "#e9b48f") }
-  selector = "{place} .gymnast .{piece}"
-  (path(tab, "{selector}[fill='{far}']"), path(tab, "{selector}[fill='{near}']"))
+  [near, far] = LimbShape.all.filter(shape => shape.class == piece) else panic("it isn't a pair")
+  (limb_path(tab, far, picture: place), limb_path(tab, near, picture: place))
 }
 
 fn are_together(tab: BrowserTab, label: Str, place: Str = "#easel") -> Bool {
@@ -46,7 +46,7 @@ test "a handstand's legs are joined in one step, which outlasts a reload" {
   press(tab, legs)
   expect_switch(tab, legs, true)
   expect flesh(tab, "leg").1 == spread.0
-  expect corners(tab, "#easel .leg[fill='#e9b48f']").all(corner => corner.x.abs() < 11.0)
+  expect points_in(limb_path(tab, :near_leg)).all(corner => corner.x.abs() < 11.0)
   expect captions_on(tab)[5] == "6. Handstand Balanced"
   expect shares_in_panel(tab) == ["50%", "50%", "", ""]
   expect masters(tab)[2..] == ["near leg goes with the far one", "far leg follows the line"]
