@@ -20,16 +20,19 @@ test "no limb can save a steep lean" {
   expect not weigh(pose).is_balanced()
 }
 
-// Tries her straight limbs at every few degrees, with both arms together.
-fn can_balance_by_brute_force(take pose: Pose) -> Bool {
+// Tries each limb that may move, held straight, at every few degrees. Two arms or two legs go
+// together.
+fn can_balance_by_brute_force(take pose: Pose, leeway: Leeway) -> Bool {
+  var moved = copy leeway.free
+  if leeway.is_together { moved.push(pose.stance.partner()) }
   for hip in -75..=155 by 5 {
     for shoulder in -85..=220 by 15 {
-      for limb in all_free.free {
+      for limb in moved {
         pose.set_bend(limb, [F64(if limb.is_arm() { shoulder } else { hip }), 0.0, 0.0])
       }
 
       is_clear =
-        all_free.free.all(limb => sinking(pose, Skeleton(pose), limb, clearance: clearance) == 0.0)
+        leeway.free.all(limb => sinking(pose, Skeleton(pose), limb, clearance: clearance) == 0.0)
       if is_clear and weigh(pose).is_balanced() { return true }
     }
   }
@@ -39,25 +42,9 @@ fn can_balance_by_brute_force(take pose: Pose) -> Bool {
 
 test "she finds her balance whenever brute force does" {
   var pose = leaning(each(-16..24))
-  is_possible = can_balance_by_brute_force(pose)
+  is_possible = can_balance_by_brute_force(pose, all_free)
   counterpoise(edit pose, all_free)
   expect weigh(pose).is_balanced() == is_possible
-}
-
-// Tries a straight pair at every few degrees, with her other free limb straight too.
-fn can_balance_together(take pose: Pose, free: [Limb]) -> Bool {
-  for hip in -75..=155 by 5 {
-    for shoulder in -85..=220 by 15 {
-      for limb in free + [pose.stance.partner()] {
-        pose.set_bend(limb, [F64(if limb.is_arm() { shoulder } else { hip }), 0.0, 0.0])
-      }
-
-      is_clear = free.all(limb => sinking(pose, Skeleton(pose), limb, clearance: clearance) == 0.0)
-      if is_clear and weigh(pose).is_balanced() { return true }
-    }
-  }
-
-  false
 }
 
 test "a pair that's together finds her balance whenever brute force does" {
@@ -69,8 +56,9 @@ test "a pair that's together finds her balance whenever brute force does" {
     (Stance.both_hands, 110.0, [Limb(:far_leg)].list()),
   )
   var pose = Line(arc(length, 90.0 - 2.0 * F64(each(-20..=20))), stance).fit(:right).0
-  is_possible = can_balance_together(pose, free)
-  counterpoise(edit pose, Leeway { free, is_together: true })
+  leeway = Leeway { free, is_together: true }
+  is_possible = can_balance_by_brute_force(pose, leeway)
+  counterpoise(edit pose, leeway)
   expect pose.bend(stance.partner()) == pose.bend(stance.lead)
   expect weigh(pose).is_balanced() or not is_possible
 }

@@ -1,8 +1,7 @@
 // These measure her flesh from the paths that are drawn, against figures that are written out here.
-import ./footing { nearest_bend }
 import ./paths { edge_below }
 import ./pose { Facing, Stance }
-import ./pose_helpers { AnyPose, hand_or_foot, outline, owner }
+import ./pose_helpers { AnyPose, hand_or_foot, outline, owner, slid_toward }
 import ./support { sole }
 
 // The outline of each piece of the shapes that have this name. A far limb's come first.
@@ -101,19 +100,14 @@ test "she looks the way that her toes point" {
   expect pieces(Pose.upright(:foot, facing), "eye")[0].all(point => point.x * facing.sign > 5.0)
 }
 
-fn slid(given: Pose, place: Int) -> Pose {
-  var pose = given
-  pose.set_bend(:near_leg, nearest_bend(pose, :near_leg, F64(place)))
-  pose
-}
-
 fn flat_foot_of(pose: Pose, leg: Limb) -> Outline {
   axes_of(pose, Skeleton(pose), leg)[2].place(contours.flat_foot)
 }
 
 // A flat foot's heel is over 8 cm from its ankle, and her shin is 2.6 cm from its bone.
 test "a raised heel stays close to her ankle, and tapers into her shin" {
-  pose = slid(Pose.upright(:both_feet, each(Facing.right, Facing.left)), each(-36, -30, 30, 35, 40))
+  place = each(-36.0, -30.0, 30.0, 35.0, 40.0)
+  pose = slid_toward(Pose.upright(:both_feet, each(Facing.right, Facing.left)), place)
   [_, shin, foot] = axes_of(pose, Skeleton(pose), :near_leg)
   expect foot.origin.y > 11.0
   for point in hand_or_foot(pose, :near_leg) {
@@ -130,7 +124,7 @@ test "rounding a heel changes nothing that rests on the beam, or any foot that l
   generated: AnyPose,
   place: i8,
 ) {
-  pose = slid(AnyPose { ..generated, stance: :both_feet }.pose(), Int(place))
+  pose = slid_toward(AnyPose { ..generated, stance: :both_feet }.pose(), F64(place))
   foot = outlines(pose, Skeleton(pose), :near_leg)[2]
   expect touching(foot) == touching(flat_foot_of(pose, :near_leg))
   expect outlines(pose, Skeleton(pose), :far_leg)[2] == flat_foot_of(pose, :far_leg)

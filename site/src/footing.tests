@@ -2,38 +2,31 @@ import ./arcs { arc }
 import ./curve { Curve }
 import ./line { Line }
 import ./pose { Facing }
-import ./pose_helpers { AnyPose, expect_both_down }
-
-fn with_second(take pose: Pose, bend: Bend) -> Pose {
-  pose.set_bend(pose.stance.second else panic("she has one support"), bend)
-  pose
-}
-
-fn slid(pose: Pose, place: F64) -> Pose {
-  with_second(pose, nearest_bend(pose, pose.stance.second else panic("she has one support"), place))
-}
+import ./pose_helpers { AnyPose, expect_both_down, slid_to, slid_toward }
 
 // Her hips are 85 cm up, so a straight leg of 97 cm meets the beam 48.5 cm ahead.
 test "upright, her second foot goes out as far as its toes reach" {
   facing = each(Facing.right, Facing.left)
-  [_, _, ankle, toes] = Skeleton(slid(Pose.upright(:both_feet, facing), 100.0)).chain(:near_leg)
+  [_, _, ankle, toes] =
+    Skeleton(slid_toward(Pose.upright(:both_feet, facing), 100.0)).chain(:near_leg)
   expect 46.0 < toes.x * facing.sign < 48.6 and ankle.y > 15.0
 }
 
 test "a foot lies flat where it can, and raises its heel no more than it must" {
   leaning = Line(Curve.through([Point {}, Point(100.0, 125.0)]), :both_feet).fit(:right).0
   place = F64(each(1..=98))
-  expect Skeleton(slid(leaning, place)).chain(:near_leg)[2].distance_to(Point(place, 6.0)) < 1e-9
-    or slid(leaning, place).bend(:near_leg)[2].is_near(115.0, 0.05)
+  expect Skeleton(slid_toward(leaning, place)).chain(:near_leg)[2].distance_to(Point(place, 6.0))
+      < 1e-9
+    or slid_toward(leaning, place).bend(:near_leg)[2].is_near(115.0, 0.05)
 
   // A straight leg of 79 cm, from hips that are 85 cm up.
-  ankle = Skeleton(slid(Pose.upright(:both_feet, :right), -20.0)).chain(:near_leg)[2]
+  ankle = Skeleton(slid_toward(Pose.upright(:both_feet, :right), -20.0)).chain(:near_leg)[2]
   expect ankle.distance_to(Point(-20.0, 85.0 - F64(79 * 79 - 20 * 20).sqrt())) < 0.01
 }
 
 test "under a straight, upright arm, the second hand can only go beside the first" {
   pose = Pose.upright(:both_hands, :right)
-  expect slid(pose, each(-50.0, 50.0)) == pose
+  expect slid_toward(pose, each(-50.0, 50.0)) == pose
 }
 
 test "in any pose, the second goes to the nearest place that it can reach, and rests there" (
@@ -42,7 +35,7 @@ test "in any pose, the second goes to the nearest place that it can reach, and r
 ) {
   pose = generated.pose()
   second = pose.stance.second else return
-  after = slid(pose, F64(place))
+  after = slid_toward(pose, F64(place))
   expect_both_down(after)
   expect rests_on_both(after)
   miss = (place_of(after, second) - F64(place)).abs()
@@ -55,7 +48,7 @@ test "in any pose, the second goes to the nearest place that it can reach, and r
 
 test "only a second that's on the beam is said to rest on it" (generated: AnyPose, link: Link) {
   if generated.stance.second is not some(second) { return }
-  var pose = slid(generated.pose(), 30.0)
+  var pose = slid_toward(generated.pose(), 30.0)
   pose.turn(second, link, each(-20.0, 20.0))
   if rests_on_both(pose) { expect_both_down(pose) }
 }
@@ -82,8 +75,7 @@ test "her second foot lies flat wherever brute force can lay it" {
   places = flat_places_by_brute_force(pose)
   expect places.size > 0
   for place in places {
-    bend = bend_at(pose, :near_leg, place) else panic("it's said to be out of reach")
-    expect Skeleton(with_second(pose, bend)).chain(:near_leg)[2].distance_to(Point(place, 6.0))
-      < 1e-9
+    slid = slid_to(pose, place) else panic("it's said to be out of reach")
+    expect Skeleton(slid).chain(:near_leg)[2].distance_to(Point(place, 6.0)) < 1e-9
   }
 }

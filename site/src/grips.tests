@@ -5,7 +5,6 @@ import ./motion { flailing, rocking_angle }
 import ./placed { centered }
 import ./pose { Stance }
 import ./pose_helpers { flesh_of, near_support }
-import ./tab_helpers { drawn }
 import ./weight { Weighing }
 
 const shoulders = Point(0.0, 131.0)

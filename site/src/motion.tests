@@ -8,7 +8,6 @@ import ./pose_helpers {
 }
 import ./samples { sample_sheet }
 import ./study { Study }
-import ./tab_helpers { drawn }
 import ./weight { weigh }
 
 // Each pose on the way, at about the share that one frame goes. She has a second to get there.
@@ -73,7 +72,7 @@ test "she always arrives" (from: AnyPose, goal: AnyPose) {
 
 data AnyLine { is_on_feet: Bool, lean: i8, bow: i8, length: u8 }
 
-fn AnyLine.slid_to(self, x: i8) -> Pose {
+fn AnyLine.dragged_to(self, x: i8) -> Pose {
   curve = arc(100.0 + F64(@length) / 2.0, 90.0 + F64(@lean) / 2.0, bow: F64(@bow))
   var study = Study(Line(curve, if @is_on_feet { :both_feet } else { :both_hands }))
   limb = near_support(study.pose.stance)
@@ -83,7 +82,7 @@ fn AnyLine.slid_to(self, x: i8) -> Pose {
 
 test "both supports stay on the beam all through a slide" (line: AnyLine, from: i8, to: i8) {
   set_time_limit(2m)
-  for pose in way(line.slid_to(from), line.slid_to(to)) {
+  for pose in way(line.dragged_to(from), line.dragged_to(to)) {
     expect_both_down(pose)
     expect lowest_flesh(pose) >= -2.0
   }
@@ -92,12 +91,13 @@ test "both supports stay on the beam all through a slide" (line: AnyLine, from: 
 test "they stay on it between two lines too" (from: AnyLine, goal: AnyLine, places: (i8, i8)) {
   set_time_limit(2m)
   start = AnyLine { ..from, is_on_feet: goal.is_on_feet }
-  for pose in way(start.slid_to(places.0), goal.slid_to(places.1)) { expect_both_down(pose) }
+  for pose in way(start.dragged_to(places.0), goal.dragged_to(places.1)) { expect_both_down(pose) }
 }
 
 test "a slide goes its share of the way along the beam" {
   line = AnyLine { is_on_feet: true, lean: -76, bow: 0, length: 120 }
-  expect place_of(eased(line.slid_to(20), line.slid_to(60), 0.25), :near_leg).is_near(30.0, 1e-9)
+  expect place_of(eased(line.dragged_to(20), line.dragged_to(60), 0.25), :near_leg)
+    .is_near(30.0, 1e-9)
 }
 
 // The mark stays with the pose that she's trying to hold.

@@ -1,5 +1,7 @@
 import test_tabs { BrowserTab, css, open_tab, wait }
-import ./tab_helpers { captions_on, corners, drawn, is_wobbling, masters, path, shares_in_panel, sweep }
+import ./tab_helpers {
+  captions_on, corners, drawn, is_wobbling, masters, path, shares_in_panel, sweep,
+}
 
 with test_tabs
 

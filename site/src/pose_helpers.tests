@@ -2,8 +2,9 @@
 import ./anatomy { Limb, Part }
 import ./curve { Curve }
 import ./figure
+import ./footing { bend_at, nearest_bend }
 import ./point { Point }
-import ./pose { Facing, Pose, Stance }
+import ./pose { Bend, Facing, Pose, Stance }
 import ./shape { Shape }
 import ./skeleton { Skeleton }
 
@@ -27,6 +28,21 @@ pub fn AnyPose.pose(self) -> Pose {
 // The near limb that's her second support when she's on both, and could be when she's on one.
 pub fn near_support(stance: Stance) -> Limb {
   if stance is :foot | :both_feet { :near_leg } else { :near_arm }
+}
+
+// Puts her second support as near to a place as it can reach.
+pub fn slid_toward(pose: Pose, place: F64) -> Pose {
+  with_second(pose, nearest_bend(pose, near_support(pose.stance), place))
+}
+
+// Puts it just there, if it can reach.
+pub fn slid_to(pose: Pose, place: F64) -> Pose? {
+  with_second(pose, try bend_at(pose, near_support(pose.stance), place))
+}
+
+fn with_second(take pose: Pose, bend: Bend) -> Pose {
+  pose.set_bend(pose.stance.second else panic("she has one support"), bend)
+  pose
 }
 
 pub fn stroke_to(x: F64, y: F64) -> Curve { Curve.through([Point(0.0, 100.0), Point(x, y)]) }
@@ -61,12 +77,12 @@ fn finely(text: Str, steps: Int) -> List<Point> {
 
 // The shapes that draw her limbs. On the page, only its color tells a near one from a far one.
 pub table LimbShape | limb: Limb | class: Str | color: Str {
-  near_sleeve | :near_arm | "arm" | "#318ea6"
-  far_sleeve | :far_arm | "arm" | "#175669"
-  near_hand | :near_arm | "hand" | "#e9b48f"
-  far_hand | :far_arm | "hand" | "#cf9670"
-  near_leg | :near_leg | "leg" | "#e9b48f"
-  far_leg | :far_leg | "leg" | "#cf9670"
+  near_sleeve       | :near_arm  | "arm"      | "#318ea6"
+  far_sleeve        | :far_arm   | "arm"      | "#175669"
+  near_hand         | :near_arm  | "hand"     | "#e9b48f"
+  far_hand          | :far_arm   | "hand"     | "#cf9670"
+  near_leg          | :near_leg  | "leg"      | "#e9b48f"
+  far_leg           | :far_leg   | "leg"      | "#cf9670"
 }
 
 // Her trunk and her head go with her spine.

@@ -2,7 +2,10 @@
 import test_tabs { BrowserTab, css, open_tab, wait }
 import ./anatomy { Part }
 import ./point { Point }
-import ./tab_helpers { begin, captions_on, corners, drawn, is_wobbling, joints, masters, path, percent_on, press, shares_in_panel, shift, sweep }
+import ./tab_helpers {
+  begin, captions_on, corners, drawn, is_wobbling, joints, masters, path, percent_on, press,
+  shares_in_panel, shift, sweep,
+}
 
 with test_tabs
 

@@ -3,7 +3,7 @@ import ./arcs { arc }
 import ./footing { place_of }
 import ./line { Line }
 import ./pose { Stance }
-import ./pose_helpers { expect_both_down, near_support }
+import ./pose_helpers { expect_both_down, near_support, slid_to }
 import ./shares { shares }
 import ./study { Study }
 
@@ -11,17 +11,12 @@ type Lean = Int where -55 <= it <= 55
 type Bow = Int where -80 <= it <= 80
 type Length = Int where 130 <= it <= 200
 
-fn drawn(stance: Stance, lean: Lean, bow: Bow, length: Length) -> Study {
+fn posed(stance: Stance, lean: Lean, bow: Bow, length: Length) -> Study {
   Study(Line(arc(F64(length), F64(90 - lean - bow / 2), bow: F64(bow)), stance))
 }
 
-fn with_second_at(take pose: Pose, second: Limb, place: Int) -> Pose? {
-  pose.set_bend(second, try bend_at(pose, second, F64(place)))
-  pose
-}
-
 test "a second foot balances an ordinary lean, and takes about three quarters of her weight" {
-  one = drawn(:foot, each(-40, -30, 30, 40), each(-30, 0, 30), each(150, 190))
+  one = posed(:foot, each(-40, -30, 30, 40), each(-30, 0, 30), each(150, 190))
   both = one.standing_on(:both_feet)
   expect not one.is_balanced() and both.is_balanced()
   [second, first] = shares(both.pose) else panic("she has no shares")
@@ -35,10 +30,10 @@ test "the second stays beside the first if that balances her, or else steps towa
   length: Length,
 ) {
   set_time_limit(2m)
-  study = drawn(if is_on_feet { :both_feet } else { :both_hands }, lean, bow, length)
+  study = posed(if is_on_feet { :both_feet } else { :both_hands }, lean, bow, length)
   second = near_support(study.pose.stance)
   expect_both_down(study.pose)
-  var beside = with_second_at(study.pose, second, 0) else panic("beside is always possible")
+  var beside = slid_to(study.pose, 0.0) else panic("beside is always possible")
   counterpoise(edit beside, study.leeway())
   if weigh(beside).is_balanced() {
     expect study.pose == beside
@@ -51,9 +46,7 @@ test "the second stays beside the first if that balances her, or else steps towa
   // She only wobbles if no place would do, whichever way it's from the first.
   if study.is_balanced() { return }
   for place in -160..=160 {
-    if with_second_at(study.pose, second, place) is some(other) {
-      expect not weigh(other).is_balanced()
-    }
+    if slid_to(study.pose, F64(place)) is some(other) { expect not weigh(other).is_balanced() }
   }
 }
 
@@ -61,11 +54,11 @@ test "a hand that can't reach far enough goes as far as it can" {
   study = Study(Line(arc(190.0, each(40.0, 50.0), bow: each(0.0, 30.0)), :both_hands))
   reached = (place_of(study.pose, :near_arm).round().to_int() else panic("not a number"))
   expect shares(study.pose)[1].percent < 20 and reached.abs() > 50
-  expect with_second_at(study.pose, :near_arm, reached + reached.sign()) is none
+  expect slid_to(study.pose, F64(reached + reached.sign())) is none
 }
 
 test "her second foot answers her directed arms, and goes back when they're freed" {
-  before = drawn(:both_feet, 38, 0, 160)
+  before = posed(:both_feet, 38, 0, 160)
   var study = copy before
   arms: List<Limb> = [:near_arm, :far_arm]
   for limb in arms { study.direct(Grip { limb, hold: :root }, arc(60.0, 0.0)) }

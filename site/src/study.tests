@@ -7,7 +7,6 @@ import ./pose { Stance }
 import ./pose_helpers { expect_both_down, expect_together, lowest_flesh, near_support, stroke_to }
 import ./skeleton { Skeleton }
 import ./steady { steadied }
-import ./tab_helpers { corners }
 
 test "she faces so as to arch into a gentle curve" {
   expect Study(Line(arc(160.0, 75.0, bow: 50.0), :foot)).pose.facing == :right
