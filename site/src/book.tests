@@ -66,7 +66,7 @@ test "whatever is pressed in a tab that's behind, the newest poses stay, and it 
 }
 
 // These need Chromium, which is slower.
-test "so they do after a stroke or a move" {
+test "a stroke or a move in a tab that's behind leaves the newest poses, and it shows them" {
   set_time_limit(2m)
   expect_to_catch_up(each("a stroke", "a move"))
 }

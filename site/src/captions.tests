@@ -98,13 +98,13 @@ test "a lean with her straight leg raised behind her is an Arabesque, and with i
   expect title(beside) == "Stand" and not weigh(beside).is_balanced()
 }
 
-test "a fold past upside down is still one on her foot" {
+test "a fold past upside down is still a Forward fold when she goes onto one foot" {
   study = through([(20, 85), (40, 60), (-30, 0)], each(1, -1), :both_feet)
   expect title(study.pose) == "Forward fold"
     and title(study.standing_on(:foot).pose) == "Forward fold"
 }
 
-test "a backbend that deep is a Layback" {
+test "a backbend past upside down is a Layback" {
   study = through([(0, 85), (40, 70), (30, 30), (-40, 0)], 1, :both_feet)
   expect study.pose.facing == :left and study.pose.bend(:far_leg)[0] == -75.0
   expect title(study.pose) == "Layback"

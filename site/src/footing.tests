@@ -29,7 +29,7 @@ test "under a straight, upright arm, the second hand can only go beside the firs
   expect slid_toward(pose, each(-50.0, 50.0)) == pose
 }
 
-test "in any pose, the second goes to the nearest place that it can reach, and rests there" (
+test "in any pose, her second support comes to rest at the nearest place that it can reach" (
   generated: AnyPose,
   place: i8,
 ) {
@@ -46,7 +46,10 @@ test "in any pose, the second goes to the nearest place that it can reach, and r
   }
 }
 
-test "only a second that's on the beam is said to rest on it" (generated: AnyPose, link: Link) {
+test "only a second support that's on the beam is said to rest on it" (
+  generated: AnyPose,
+  link: Link,
+) {
   if generated.stance.second is not some(second) { return }
   var pose = slid_toward(generated.pose(), 30.0)
   pose.turn(second, link, each(-20.0, 20.0))

@@ -96,7 +96,11 @@ test "following through into the beam doesn't change a line" (
   expect_same_line(downward.reversed(), upward)
 }
 
-test "nor does it change an arch, at either end" (slant: Slant, first: Depth, last: Depth) {
+test "following through at either end doesn't change an arch" (
+  slant: Slant,
+  first: Depth,
+  last: Depth,
+) {
   rise = F64(min(slant, 180 - slant))
   arch = arc(180.0, F64(slant), bow: if slant < 90 { -2.0 * rise } else { 2.0 * rise }).points
   expect_same_line(

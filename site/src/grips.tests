@@ -149,7 +149,7 @@ test "a press on her first foot or hand, wherever it's drawn, is a new line" (sc
   expect_line_from_first_support(scene)
 }
 
-test "so it is with the other foot or hand anywhere across it" {
+test "a press on her first foot or hand is a new line, with the other anywhere across it" {
   stance = Stance.all[each(0..4)]
   limb = near_support(stance)
   corners: Corners = each([(0, 160)], [(100, 125)])
@@ -167,7 +167,7 @@ test "so it is with the other foot or hand anywhere across it" {
 }
 
 // She lies along the beam, and rocks on something far from her hand, which lifts it.
-test "so it is when a rock has lifted her thumb" {
+test "a press on her first hand is a new line when a rock has lifted her thumb" {
   corners: Corners = [(1, 0), (2, 2)]
   expect_line_from_first_support(Scene {
     stance: :hand,

@@ -65,7 +65,7 @@ test "she gets from any sample to any other without going through the beam" {
   }
 }
 
-test "she always arrives" (from: AnyPose, goal: AnyPose) {
+test "a move between any two poses arrives within a second" (from: AnyPose, goal: AnyPose) {
   start = AnyPose { ..goal, shares: from.shares }
   expect way(start.pose(), goal.pose()).last() == goal.pose()
 }
@@ -88,7 +88,11 @@ test "both supports stay on the beam all through a slide" (line: AnyLine, from: 
   }
 }
 
-test "they stay on it between two lines too" (from: AnyLine, goal: AnyLine, places: (i8, i8)) {
+test "both supports stay on the beam between two lines" (
+  from: AnyLine,
+  goal: AnyLine,
+  places: (i8, i8),
+) {
   set_time_limit(2m)
   start = AnyLine { ..from, is_on_feet: goal.is_on_feet }
   for pose in way(start.dragged_to(places.0), goal.dragged_to(places.1)) { expect_both_down(pose) }

@@ -23,7 +23,7 @@ test "a second foot balances an ordinary lean, and takes about three quarters of
   expect second.limb == :near_leg and 23 <= first.percent <= 27
 }
 
-test "the second stays beside the first if that balances her, or else steps toward her fall" (
+test "her second support stays by the first if that balances her, or steps toward her fall" (
   is_on_feet: Bool,
   lean: Lean,
   bow: Bow,

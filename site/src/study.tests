@@ -220,7 +220,7 @@ test "switching on and off again puts her back as she was" (
   expect switched(switched(before)) == before
 }
 
-test "both limbs forget their strokes to be joined, and another limb keeps its own" {
+test "both limbs of a pair forget their strokes to be joined, and another limb keeps its own" {
   stance = Stance.all[each(0..4)]
   other = near_support(stance)
   var plain = Study(Line(arc(each(110.0, 190.0), 90.0), stance))

@@ -172,7 +172,7 @@ test "the switch stays on through new lines and a turn, until she goes onto her 
   expect not tab.is_checked(legs) and tab.count(arms) == 0
 }
 
-test "the switch goes off under a stroke that parts them, and comes back if that's abandoned" {
+test "the switch goes off under a stroke that parts her arms, and comes back if that's abandoned" {
   set_time_limit(2m)
   tab = drawn("Foot", [(0, 0), (0, 205)])
   press(tab, arms)
@@ -193,7 +193,7 @@ test "the switch goes off under a stroke that parts them, and comes back if that
   expect_switch(tab, arms, true)
 }
 
-test "pressing the switch in the middle of such a stroke doesn't show it on while they're apart" {
+test "pressing the switch in mid-stroke doesn't show it on while her arms are apart" {
   set_time_limit(2m)
   tab = drawn("Foot", [(0, 0), (0, 205)])
   press(tab, arms)
@@ -206,7 +206,7 @@ test "pressing the switch in the middle of such a stroke doesn't show it on whil
   expect tab.is_checked(arms) == are_together(tab, arms)
 }
 
-test "nor does pressing it in a tab that has missed another's work" {
+test "pressing the switch in a tab that has missed another's work leaves it off" {
   set_time_limit(2m)
   (tab, other) = (open_tab("/"), open_tab("/", browser: "other"))
   other.press_in("Remove pose 5", "enter")
