@@ -92,13 +92,40 @@ def open_pose(browser, number):
     settle(browser)
 
 
+def hover(browser, x, y):
+    browser.call("Input.dispatchMouseEvent", type="mouseMoved", x=x, y=y)
+
+
+def trace(browser, tool, places):
+    """Puts a "mouse", "pen" or "finger" down at the first place, and lifts it at the last.
+
+    A place is (x, y) in pixels of the window, and just one makes a click or a tap.
+    """
+    first, *rest = [{"x": x, "y": y} for x, y in places]
+    if tool == "finger":
+        touch = functools.partial(browser.call, "Input.dispatchTouchEvent")
+        touch(type="touchStart", touchPoints=[first])
+        for place in rest:
+            touch(type="touchMove", touchPoints=[place])
+        touch(type="touchEnd", touchPoints=[])
+    else:
+        mouse = functools.partial(browser.call, "Input.dispatchMouseEvent", button="left", pointerType=tool)
+        mouse(type="mousePressed", clickCount=1, **first)
+        for place in rest:
+            mouse(type="mouseMoved", **place)
+        mouse(type="mouseReleased", clickCount=1, **(rest[-1] if rest else first))
+
+
+def on_screen(browser, x, y):
+    """Finds the pixel for a point that's in centimeters from the middle of the beam."""
+    place = browser.evaluate(f"""new DOMPoint({x}, {-y})
+      .matrixTransform(document.querySelector('#easel').getScreenCTM()).toJSON()""")
+    return place["x"], place["y"]
+
+
 def sweep(browser, points):
     """Draws a stroke through points that are in centimeters from the middle of the beam."""
-    kinds = ["mousePressed"] + ["mouseMoved"] * (len(points) - 1) + ["mouseReleased"]
-    for kind, (x, y) in zip(kinds, points + points[-1:]):
-        place = browser.evaluate(f"""new DOMPoint({x}, {-y})
-          .matrixTransform(document.querySelector('#easel').getScreenCTM()).toJSON()""")
-        browser.call("Input.dispatchMouseEvent", type=kind, x=place["x"], y=place["y"], button="left")
+    trace(browser, "mouse", [on_screen(browser, x, y) for x, y in points])
     settle(browser)
 
 

@@ -8,7 +8,7 @@ import random
 import sys
 import time
 
-from browser import run
+from browser import hover, run, trace
 
 # Each pose's name and picture, and those of its own buttons that can be seen.
 LOOK = """[...document.querySelectorAll('.poses li:has(.caption)')].map(row => {
@@ -39,13 +39,7 @@ def show_sheet(browser):
 def tap(browser, tool, x, y):
     # Any sooner, and Stet might drop this as the second half of a double tap.
     time.sleep(0.55)
-    if tool == "finger":
-        browser.call("Input.dispatchTouchEvent", type="touchStart", touchPoints=[{"x": x, "y": y}])
-        browser.call("Input.dispatchTouchEvent", type="touchEnd", touchPoints=[])
-    else:
-        for kind in ["mousePressed", "mouseReleased"]:
-            browser.call("Input.dispatchMouseEvent",
-                         type=kind, x=x, y=y, button="left", clickCount=1, pointerType=tool)
+    trace(browser, tool, [(x, y)])
 
 
 def middle(box):
@@ -91,8 +85,7 @@ def remove_the_open_pose(browser, tool, _):
 def remove_by_mouse(browser, _, chance):
     """A mouse needn't open a pose first, even just after a touch."""
     at = chance.randrange(5)
-    x, y = middle(show_sheet(browser)[at]["picture"])
-    browser.call("Input.dispatchMouseEvent", type="mouseMoved", x=x, y=y)
+    hover(browser, *middle(show_sheet(browser)[at]["picture"]))
     remove_and_undo(browser, "mouse", at)
 
 

@@ -2,7 +2,7 @@
 """Watches her rock in the built page. It's a CSS animation, and those stand still in page tests."""
 import sys
 
-from browser import open_pose, run, settle, sweep
+from browser import open_pose, run, settle, sweep, trace
 
 # Reports how each gymnast is turned against her own support, at each of some moments. The running
 # animations are wound to those moments, so the answer doesn't depend on the machine's speed.
@@ -49,21 +49,15 @@ FAR_HAND = """(() => {
   rock.pause();
   rock.currentTime = 450;
   const { x, y, width, height } = document.querySelector('#easel .gymnast .hand').getBoundingClientRect();
-  return { x: x + width / 2, y: y + height / 2 };
+  return [x + width / 2, y + height / 2];
 })()"""
 
 LINE = "document.querySelector('#easel .line-of-action').getAttribute('d')"
 
 
 def drag_rocking_hand(browser, tool):
-    line, start = browser.evaluate(LINE), browser.evaluate(FAR_HAND)
-    end = {"x": start["x"], "y": start["y"] + 180}
-    if tool == "mouse":
-        for kind, place in [("mousePressed", start), ("mouseMoved", end), ("mouseReleased", end)]:
-            browser.call("Input.dispatchMouseEvent", type=kind, button="left", **place)
-    else:
-        for kind, places in [("touchStart", [start]), ("touchMove", [end]), ("touchEnd", [])]:
-            browser.call("Input.dispatchTouchEvent", type=kind, touchPoints=places)
+    line, (x, y) = browser.evaluate(LINE), browser.evaluate(FAR_HAND)
+    trace(browser, tool, [(x, y), (x, y + 180)])
     browser.wait_until("!document.querySelector('[aria-label=Undo]').disabled")
     settle(browser)
 
