@@ -46,8 +46,9 @@ pub fn tally(sheet: Sheet) -> Text {
 
 // The thresholds for her titles. Angles are in degrees, and distances are in centimeters.
 
-// She's propped by whatever rests on the beam this far from her first support.
-const prop_distance = 20.0
+// She's propped by whatever rests on the beam this far from her first support. It's converted
+// here, since a support is measured in millimeters.
+const prop_distance = millimeters(20.0)
 
 // How far her trunk leans forward from upright, which is negative when it leans back.
 const fold_lean = 60.0
@@ -100,11 +101,11 @@ pub fn title(pose: Pose) -> Str {
 
 // Her second support doesn't count as a prop.
 fn is_propped(pose: Pose, skeleton: Skeleton) -> Bool {
-  (own, distance) = (sole(pose), millimeters(prop_distance))
+  own = sole(pose)
   Part.all.any(
     part => pose.stance.second != part
       and contact(pose, skeleton, part) is some(under)
-      and (under.left < own.left - distance or under.right > own.right + distance)
+      and (under.left < own.left - prop_distance or under.right > own.right + prop_distance)
   )
 }
 
